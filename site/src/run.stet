@@ -1,0 +1,102 @@
+// The rules of one trip: which side each hump is for, and how much soup is left.
+import ./hump { Held, Hold, Hump, longest_hold }
+
+pub const full_bowl = 500
+
+// A press that's shorter than this many milliseconds is taken for a slip, and casts nothing.
+pub const shortest_press = 150
+
+pub type Run {
+  // The ideal hold for each side of the wheel, in the order that they meet the road.
+  pub readonly holds: List<Hold>,
+  // How many humps it takes to reach the customer.
+  pub readonly length: Size,
+  pub readonly humps: List<Hump>,
+  // How many of the humps the cart has rolled onto.
+  pub readonly ridden: Size,
+  pub readonly soup: Int,
+}
+  claim @holds.size > 0 and @ridden <= @humps.size <= @length
+  // Humps meet the sides in strict order, one hump to a side.
+  claim every i, hump in @humps {
+    hump.side == i % @holds.size and hump.ideal == @holds[hump.side]
+  }
+  // Soup is lost to the humps that were ridden, and to nothing else.
+  claim @soup == max(full_bowl - @humps[..@ridden].sum(hump => hump.spill()), 0)
+  claim 0 <= @soup <= full_bowl
+  // A perfectly timed road never spills soup.
+  claim if @humps.all(hump => hump.held == hump.ideal) { @soup == full_bowl }
+
+pub fn Run.new(take holds: List<Hold>, length: Size) -> Run {
+  require holds.size > 0
+
+  claim result.holds == holds and result.length == length and result.humps.is_empty()
+
+  Run { holds, length, humps: [], ridden: 0, soup: full_bowl }
+}
+
+pub fn Run.next_side(self) -> Size { @humps.size % @holds.size }
+pub fn Run.next_hold(self) -> Hold { @holds[@next_side()] }
+
+pub fn Run.can_cast(self) -> Bool {
+  claim result == (@humps.size < @length and @soup > 0)
+
+  @humps.size != @length and not @is_spilled()
+}
+
+pub fn Run.is_spilled(self) -> Bool { @soup == 0 }
+pub fn Run.is_delivered(self) -> Bool { @ridden == @length and @soup > 0 }
+
+// Adds a hump for a press of this many milliseconds, and returns whether it did.
+pub fn Run.cast(edit self, press: Int) -> Bool {
+  claim result == (old @can_cast() and press >= shortest_press)
+  claim if not result { identical(self, old self) }
+  claim if result {
+    @humps.size == old @humps.size + 1
+      and @humps[..old @humps.size] == old @humps
+      and @humps[old @humps.size].held == min(press, old @next_hold() * 3 / 2)
+  }
+
+  claim identical(self, Run { ..old self, humps: @humps })
+
+  if not @can_cast() or press < shortest_press { return false }
+  held = Held(min(press, longest_hold(@next_hold())))
+  @humps.push(Hump { side: @next_side(), ideal: @next_hold(), held })
+  true
+}
+
+// Rolls the cart onto the next hump, if there's one and any soup to carry, and returns that hump.
+pub fn Run.ride(edit self) -> Hump? {
+  claim (result is none) == (old @ridden == old @humps.size or old @soup == 0)
+  claim if result is some(hump) {
+    hump == @humps[old @ridden] and @ridden == old @ridden + 1
+  } else {
+    identical(self, old self)
+  }
+
+  claim identical(self, Run { ..old self, ridden: @ridden, soup: @soup })
+  claim @soup <= old @soup
+
+  if @is_spilled() { return none }
+  hump = try @humps.get(@ridden)
+  @ridden += 1
+  @soup = max(@soup - hump.spill(), 0)
+  hump
+}
+
+// The soup that each ridden hump cost. The one that empties the bowl costs only what was left.
+pub fn Run.losses(self) -> List<Int> {
+  claim result.size == @ridden and result.sum() == full_bowl - @soup
+
+  var losses = List<Int>(), left = full_bowl
+  for i, hump in @humps[..@ridden] {
+    invariant left == max(full_bowl - @humps[..i].sum(it => it.spill()), 0)
+    invariant losses.sum() == full_bowl - left
+
+    loss = min(hump.spill(), left)
+    losses.push(loss)
+    left -= loss
+  }
+
+  losses
+}
