@@ -1,0 +1,31 @@
+pub fn wheel_of(pairs: [(Coordinate, Coordinate)]) -> Wheel {
+  Wheel(pairs.map(((x, y)) => Corner { x, y }))
+}
+
+test "a square's sides all need the same hold" {
+  wheel = wheel_of([(-71, -71), (71, -71), (71, 71), (-71, 71)])
+  expect wheel.holds == [1000, 1000, 1000, 1000]
+  expect wheel.radius().is_near(100.409, 0.001)
+}
+
+test "a rectangle's holds go long and short, starting from the bottom" {
+  // These are 100 asinh(1.8) and 180 asinh(5/9), at 8 ms each.
+  expect wheel_of([(-90, -50), (90, -50), (90, 50), (-90, 50)]).holds == [1080, 760, 1080, 760]
+}
+
+test "shapes that can't roll are refused, with the reason" {
+  expect wheel_of([]) fails Fault.corner_count
+  expect wheel_of([(-70, -70), (70, -70)]) fails Fault.corner_count
+  expect wheel_of([(-70, -70), (70, -70), (0, 131)]) fails Fault.too_large
+  expect wheel_of([(-70, -70), (0, -50), (70, -70), (0, 100)]) fails Fault.dented
+  expect wheel_of([(-70, -70), (0, -70), (70, -70), (0, 100)]) fails Fault.dented
+  expect wheel_of([(-70, -19), (70, -19), (0, 100)]) fails Fault.off_the_axle
+  expect wheel_of([(-70, 30), (70, 30), (0, 100)]) fails Fault.off_the_axle
+  expect wheel_of([(-70, -70), (70, -70), (10, 100), (-10, 100)]) fails Fault.short_side
+}
+
+test "a star, a clockwise wheel and a corner that's given twice all count as dents" {
+  expect wheel_of([(0, 100), (-59, -81), (95, 31), (-95, 31), (59, -81)]) fails Fault.dented
+  expect wheel_of([(-70, -70), (0, 100), (70, -70)]) fails Fault.dented
+  expect wheel_of([(-70, -70), (70, -70), (70, -70), (0, 100)]) fails Fault.dented
+}
