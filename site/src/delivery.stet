@@ -1,0 +1,120 @@
+// The deliveries that the player makes, from the easiest to the hardest.
+import ./run { Run }
+import ./wheel { Coordinate, Corner, Wheel }
+
+pub table Soup | label: Str     | color: Literal {
+  tomato       | "tomato soup"  | "#e2482d"
+  pea          | "pea soup"     | "#7cb342"
+  pumpkin      | "pumpkin soup" | "#f28c1b"
+  dal          | "dal"          | "#e9b820"
+  borscht      | "borscht"      | "#b3204d"
+  miso         | "miso soup"    | "#c98f45"
+  carrot       | "carrot soup"  | "#f26a21"
+  spinach      | "spinach soup" | "#3f9652"
+}
+
+pub type Sky = morning | noon | evening | night
+
+pub data Delivery {
+  key name: Text,
+  hint: Text,
+  wheel: Wheel,
+  soup: Soup,
+  sky: Sky,
+  // How many times the wheel goes round, and for how many of those the road is marked in chalk.
+  turns: Size,
+  chalked_turns: Size,
+}
+
+pub const deliveries: List<Delivery> = [
+  Delivery {
+    name: "Square",
+    hint: "Four equal sides, so every hump takes the same hold.",
+    wheel: wheel_through([(-71, -71), (71, -71), (71, 71), (-71, 71)]),
+    soup: :tomato,
+    sky: :morning,
+    turns: 3,
+    chalked_turns: 3,
+  },
+  Delivery {
+    name: "Crouton",
+    hint: "A smaller square and a quicker beat. Learn it before the chalk runs out.",
+    wheel: wheel_through([(-48, -48), (48, -48), (48, 48), (-48, 48)]),
+    soup: :pea,
+    sky: :morning,
+    turns: 4,
+    chalked_turns: 2,
+  },
+  Delivery {
+    name: "Triangle",
+    hint: "Three long sides need three tall humps.",
+    wheel: wheel_through([(-97, -56), (97, -56), (0, 112)]),
+    soup: :pumpkin,
+    sky: :noon,
+    turns: 4,
+    chalked_turns: 2,
+  },
+  Delivery {
+    name: "Samosa",
+    hint: "One long side and two short ones. Long, short, short.",
+    wheel: wheel_through([(-100, -56), (100, -56), (0, 58)]),
+    soup: :dal,
+    sky: :noon,
+    turns: 5,
+    chalked_turns: 3,
+  },
+  Delivery {
+    name: "Wedge",
+    hint: "No two sides are alike. Long, middling, short.",
+    wheel: wheel_through([(-62, -52), (114, -52), (-2, 60)]),
+    soup: :borscht,
+    sky: :evening,
+    turns: 5,
+    chalked_turns: 3,
+  },
+  Delivery {
+    name: "Wonky",
+    hint: "A true square with its axle off center, so equal sides need unequal holds.",
+    wheel: wheel_through([(-26, -48), (98, -48), (98, 76), (-26, 76)]),
+    soup: :miso,
+    sky: :evening,
+    turns: 4,
+    chalked_turns: 2,
+  },
+  Delivery {
+    name: "Shard",
+    hint: "Four sides, four holds. Long, short, short, long, but never quite the same.",
+    wheel: wheel_through([(-88, -62), (104, -48), (66, 38), (-22, 86)]),
+    soup: :spinach,
+    sky: :night,
+    turns: 5,
+    chalked_turns: 2,
+  },
+  Delivery {
+    name: "Potato",
+    hint: "Five sides and no excuses.",
+    wheel: wheel_through([(-92, -66), (72, -82), (104, -18), (30, 96), (-58, 52)]),
+    soup: :carrot,
+    sky: :night,
+    turns: 4,
+    chalked_turns: 2,
+  },
+]
+
+// This runs at build time, so a wheel that can't roll stops the build.
+fn wheel_through(pairs: [(Coordinate, Coordinate)]) -> Wheel {
+  Wheel(pairs.map(((x, y)) => Corner { x, y })) catch fault { panic("{fault.advice}") }
+}
+
+pub fn Delivery.start(self) -> Run {
+  claim result.holds == @wheel.holds and result.humps.is_empty()
+
+  Run(@wheel.holds, @turns * @wheel.holds.size)
+}
+
+// Whether the next hump is outlined. Once the chalk has run out, that's only done for a side whose
+// last hump was bad enough to spill.
+pub fn Delivery.is_chalked(self, run: Run) -> Bool {
+  (next, sides) = (run.humps.size, run.holds.size)
+  next < max(@chalked_turns, 1) * sides or run.humps[next - sides].spill() > 0
+}

@@ -1,0 +1,75 @@
+// The road that a run's humps make, and where a wheel sits on it. The road's own x starts at the
+// player's first hump, and its y is 0 at the height where the axle ought to stay.
+import ./hump { Hump }
+import ./point { Point }
+import ./side { Side }
+import ./wheel { Wheel }
+
+// This many perfect humps are already laid, for the cart to roll in on.
+pub const lead_in = 18
+
+// A hump in its place on the road. The player's humps are numbered from 0, and the lead-in's are
+// negative.
+pub data Slab { key number: Int, hump: Hump, side: Side, start: F64 }
+
+fn Slab.stretch(self) -> F64 { F64(@hump.held) / F64(@hump.ideal) }
+pub fn Slab.width(self) -> F64 { @side.width * @stretch() }
+pub fn Slab.end(self) -> F64 { @start + @width() }
+pub fn Slab.middle(self) -> F64 { @start + @width() / 2.0 }
+pub fn Slab.part_at(self, x: F64) -> F64 { ((x - @start) / @width()).clamp(0.0, 1.0) }
+
+// A hump that's held too long comes out both wider and steeper, and one that's cut short is narrow
+// and flat. Its ends stay at the depth of the wheel's corners, so it always joins its neighbors.
+pub fn Slab.surface(self, part: F64) -> Point {
+  swelling = (@stretch() * @stretch() - 1.0) * @side.bulge(part)
+  Point { x: @start + part * @width(), y: swelling - @side.depth(part) }
+}
+
+// The side skids as much as it has to, to cross its own hump from corner to corner. So the axle
+// stays above the point of contact, and is lifted by whatever the hump has too much.
+pub fn Slab.axle(self, part: F64) -> Point {
+  @surface(part) + Point { x: 0.0, y: @side.depth(part) }
+}
+
+// Where the axle is, and how far the wheel has turned clockwise, in radians.
+pub data Pose { axle: Point, turn: F64 }
+
+pub type Road { pub readonly wheel: Wheel, pub readonly slabs: List<Slab> }
+
+pub fn Road.new(take wheel: Wheel, humps: [Hump]) -> Road {
+  var road = Road { wheel, slabs: [] }
+  for _ in 0..lead_in { road.slabs.push(road.next_ideal()) }
+  lead_in_width = road.end()
+  for edit slab in road.slabs { slab.start -= lead_in_width }
+  for hump in humps { road.slabs.push(Slab { ..road.next_ideal(), hump }) }
+  road
+}
+
+pub fn Road.end(self) -> F64 { @slabs.last()?.end() else 0.0 }
+
+// The hump that ought to be cast next.
+pub fn Road.next_ideal(self) -> Slab {
+  number = @slabs.size - lead_in
+  side = number.floor_mod(@wheel.sides.size)
+  ideal = @wheel.holds[side]
+  Slab { number, hump: Hump { side, ideal, held: ideal }, side: @wheel.sides[side], start: @end() }
+}
+
+pub fn Road.slab(self, number: Int) -> Slab { @slabs[number + lead_in] }
+
+// Where the wheel is when its axle has come this far along the road.
+pub fn Road.pose(self, x: F64) -> Pose {
+  slab = @slabs.last_where(it => it.start <= x) else @slabs[0]
+  part = slab.part_at(x)
+  Pose { axle: slab.axle(part), turn: slab.side.turn(part) }
+}
+
+// Where the road will end if the rest of its humps are perfect.
+pub fn Road.expected_end(self, length: Int) -> F64 {
+  var end = @end()
+  for number in @slabs.size - lead_in..length {
+    end += @wheel.sides[number % @wheel.sides.size].width
+  }
+
+  end
+}
