@@ -1,0 +1,19 @@
+// How the cart follows the paver. It's drawn along as if by a spring that's damped just enough not
+// to overshoot, so it rolls on steadily while humps keep coming, and glides to a stop if they
+// don't.
+
+const stiffness = 3.2
+
+pub data Cart { x: F64, speed: F64 = 0.0 }
+
+// This is the spring's exact solution, so the motion is the same at any frame rate.
+pub fn Cart.roll(edit self, stop: F64, seconds: F64) {
+  claim not (@x > stop)
+
+  behind = stop - @x
+  drift = @speed - stiffness * behind
+  decay = (-stiffness * seconds).exp()
+  @x = stop + (drift * seconds - behind) * decay
+  @speed = (@speed - stiffness * drift * seconds) * decay
+  if @x > stop - 0.2 { self = Cart { x: stop } }
+}

@@ -1,0 +1,29 @@
+import ./paths
+import ../rules/point { Point }
+import ../rules/wheel { Wheel }
+
+// A wheel with its axle at the origin. Each side has a slice in the color of its humps, and a
+// number that stays upright as the wheel turns.
+pub view WheelPicture(wheel: Wheel, turn: F64 = 0.0) {
+  <g class="wheel" transform="rotate({turn.to_degrees().to_fixed(2)})">
+    for side in 0..wheel.corners.size {
+      (from, to) = wheel.ends(side)
+      label = paths.coordinates((from + to) * 0.34)
+      <path
+        class="slice side-{side + 1}"
+        d="{paths.through([Point { x: 0.0, y: 0.0 }, from, to])} Z"
+      />
+      <text
+        class="numeral"
+        transform="translate({label}) rotate({(-turn).to_degrees().to_fixed(2)})"
+      >
+        "{side + 1}"
+      </text>
+    }
+    <path class="rim" d={outline(wheel)}/>
+  </g>
+}
+
+pub fn outline(wheel: Wheel) -> Text {
+  "{paths.through(wheel.corners.map(corner => corner.point()))} Z"
+}
