@@ -1,4 +1,5 @@
 @import "stet/look";
+@import "./scene.css";
 
 @palette { color: #c8401f; gray: warm }
 
@@ -43,24 +44,5 @@
 
 .bar h1 { margin: 0; font-size: 1.35rem; line-height: 1.1 }
 
-.stage { position: relative; overflow: hidden; background: #cfe9f0 }
+.stage { position: relative; overflow: hidden }
 .scene { position: absolute; inset: 0; width: 100%; height: 100% }
-
-/* The wheel and the road, which are drawn in several places */
-
-.slice, .slab path { fill: var(--side); stroke: var(--ink); stroke-linejoin: round }
-.slice { stroke-width: 1 }
-.slab path { stroke-width: 2 }
-.rim { fill: none; stroke: var(--ink); stroke-width: 3; stroke-linejoin: round }
-
-.numeral {
-  fill: var(--ink);
-  font-size: 17px;
-  font-weight: 700;
-  text-anchor: middle;
-  dominant-baseline: central;
-}
-
-.level { stroke: var(--line, var(--ink)); stroke-width: 1.5; stroke-dasharray: 3 8; opacity: 0.55 }
-.trace { fill: none; stroke: var(--line, var(--ink)); stroke-width: 3; stroke-linecap: round }
-.trace-error { fill: #f0381a }

@@ -1,35 +1,57 @@
 // The whole picture. The view follows the cart, whose axle is always at x = 0, and the ground is at
 // y = 0. A wide window shows more to either side than the viewBox has.
+import ./backdrop { Backdrop }
+import ./cart_picture { Bowl, Cook, Frame, cook_distance, tray_height }
 import ./paths
+import ./paver_picture { Paver }
 import ./road_picture { SlabPicture, Trace, ground_depth }
 import ./wheel_picture { WheelPicture }
 import ../play
 
-// Nothing is drawn that's further from the cart than this.
+// No road is drawn that's further from the cart than this.
 const horizon = 1500.0
 
-pub view Scene() {
-  live ground = ground_depth(play.road.wheel)
-  live pose = play.road.pose(play.cart.x)
-  live slabs = play.road.slabs.filter(slab => slab.end() > play.cart.x - horizon)
+live radius = play.delivery.wheel.radius()
+live ground = ground_depth(play.delivery.wheel)
+live pose = play.road.pose(play.cart.x)
+live slabs = play.road.slabs.filter(slab => slab.end() > play.cart.x - horizon)
 
+pub view Scene() {
   <svg
     class="scene"
-    viewBox="-250 -440 660 510"
+    viewBox="-240 -430 660 500"
     preserveAspectRatio="xMidYMax meet"
     role="img"
     aria-label="A soup cart following a paving machine"
   >
-    <g transform="translate({-play.cart.x} {-@ground})">
-      <line class="level" x1={play.road.slabs[0].start} x2={play.road.end() + horizon}/>
-      // The wheel goes behind the road, which hides any corner that digs into a hump.
-      <g class="axle" transform="translate({paths.coordinates(@pose.axle)})">
-        <WheelPicture wheel={play.road.wheel} turn={@pose.turn}/>
-      </g>
-      for slab in @slabs { <SlabPicture slab={slab} ground={@ground}/> }
-      for slab in @slabs if slab.start < play.cart.x {
-        <Trace slab={slab} up_to={slab.part_at(play.cart.x)}/>
-      }
-    </g>
+    <Backdrop traveled={play.cart.x}/>
+    <g transform="translate({-play.cart.x} {-@ground})"><Roadworks/></g>
+    <g transform="translate({-cook_distance} 16)"><Cook traveled={play.cart.x}/></g>
   </svg>
+}
+
+// These are drawn in the road's own coordinates.
+view Roadworks() {
+  live at_axle = "translate({paths.coordinates(@pose.axle)})"
+  live road_end = play.road.next_ideal().surface(0.0)
+
+  <line class="level" x1={play.road.slabs[0].start} x2={play.road.end() + horizon}/>
+
+  // The wheel goes behind the road, which hides any corner that digs into a hump.
+  <g class="axle" transform={@at_axle}>
+    <WheelPicture wheel={play.road.wheel} turn={@pose.turn}/>
+  </g>
+  for slab in @slabs { <SlabPicture slab={slab} ground={@ground}/> }
+  <g transform="translate({@road_end.x} {@ground})">
+    <Paver traveled={@road_end.x} height={@ground + @road_end.y} is_pouring={false}/>
+  </g>
+  for slab in @slabs if slab.start < play.cart.x {
+    <Trace slab={slab} up_to={slab.part_at(play.cart.x)}/>
+  }
+  <g transform={@at_axle}>
+    <Frame radius={@radius} ground={@ground + @pose.axle.y}/>
+    <g transform="translate(0 {-tray_height(@radius)})">
+      <Bowl soup={play.delivery.soup} amount={play.run.soup}/>
+    </g>
+  </g>
 }
