@@ -15,6 +15,8 @@
   dominant-baseline: central;
 }
 
+.chalk .outline { fill: #fff5; stroke: #fff; stroke-width: 3; stroke-dasharray: 8 6 }
+.flag { fill: var(--side); stroke: var(--ink); stroke-width: 2.5; stroke-linejoin: round }
 .level { stroke: var(--line, var(--ink)); stroke-width: 1.5; stroke-dasharray: 3 8; opacity: 0.55 }
 .trace { fill: none; stroke: var(--line, var(--ink)); stroke-width: 3; stroke-linecap: round }
 .trace-error { fill: #f0381a }
@@ -129,6 +131,17 @@
 .pouring .body { animation: rumble 0.09s alternate infinite }
 .scene .puff-1 { animation-delay: -1s }
 .scene .puff-2 { animation-delay: -2s }
+
+/* The callout */
+
+.callout { transform-origin: 316px -192px; animation: pop 0.18s ease-out }
+.callout path { fill: var(--cream); stroke: var(--ink); stroke-width: 2.5; stroke-linejoin: round }
+.callout text { fill: var(--ink); font-size: 20px; text-anchor: middle }
+.callout .callout-title { fill: var(--tone, var(--ink)); font: 700 30px var(--font-heading) }
+.callout.good { --tone: var(--good) }
+.callout.bad { --tone: var(--bad) }
+
+@keyframes pop { from { scale: 0.8; opacity: 0 } }
 
 @keyframes steam {
   30% { opacity: 0.8 }

@@ -46,3 +46,65 @@
 
 .stage { position: relative; overflow: hidden }
 .scene { position: absolute; inset: 0; width: 100%; height: 100% }
+
+.hold-area {
+  cursor: pointer;
+  touch-action: none;
+  user-select: none;
+  -webkit-user-select: none;
+  -webkit-touch-callout: none;
+  -webkit-tap-highlight-color: transparent;
+}
+
+/* The dashboard */
+
+.dashboard {
+  display: grid;
+  grid-template-columns: minmax(0, 1fr) minmax(0, 22rem);
+  gap: 0.75rem 1.5rem;
+  align-items: center;
+  width: min(100%, 72rem);
+  margin-inline: auto;
+  padding: 0.9rem 1.25rem 1.1rem;
+  color: var(--cream);
+}
+
+.sides { display: flex; gap: 0.4rem; margin: 0; padding: 0; list-style: none }
+
+.sides li {
+  display: grid;
+  flex: 0 1 6.5rem;
+  min-width: 0;
+  margin: 0;
+  padding: 0.4rem 0;
+  border: 2px solid var(--side);
+  border-radius: 10px;
+  color: var(--side);
+  line-height: 1.25;
+  text-align: center;
+  white-space: nowrap;
+}
+
+.sides small { color: inherit }
+.sides strong { font-size: 1.15rem; font-variant-numeric: tabular-nums }
+.sides [aria-current="step"] { color: var(--ink); background: var(--side) }
+
+.pedal {
+  display: grid;
+  gap: 0;
+  justify-content: center;
+  width: 100%;
+  padding: 0.55rem 1rem;
+  border-radius: 14px;
+  color: var(--ink);
+  background: var(--gold);
+  box-shadow: 0 5px #b57e12;
+  line-height: 1.25;
+  text-align: center;
+}
+
+.pedal strong { font: 700 1.4rem var(--font-heading) }
+.pedal small { color: inherit }
+.pedal.down { translate: 0 4px; box-shadow: 0 1px #b57e12 }
+.pedal:focus-visible { outline: 2px solid var(--cream); outline-offset: 3px }
+.pedal:disabled { opacity: 0.35 }

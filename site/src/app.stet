@@ -1,9 +1,22 @@
+import ./callout { CalloutStatus }
+import ./controls { HoldArea, Pedal, SideList }
 import ./play
 import ./scene/scene { Scene }
 
 view Page() {
-  <main class="game light">
+  <main
+    class="game light"
+    on.keydown={if event.key == " " { controls.key_down(event) }}
+    on.keyup={if event.key == " " { controls.key_up(event) }}
+  >
     <header class="bar"><h1>"A Road for Square Wheels"</h1></header>
-    <div class="stage sky-{play.delivery.sky.name}"><Scene/></div>
+    <div class="stage sky-{play.delivery.sky.name}">
+      <HoldArea class="hold-area"><Scene/></HoldArea>
+      <CalloutStatus/>
+    </div>
+    <div class="dashboard">
+      <SideList/>
+      <Pedal/>
+    </div>
   </main>
 }

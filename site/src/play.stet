@@ -1,15 +1,76 @@
-// The delivery that's under way.
+// The delivery that's under way. Times are those of events and frames, in milliseconds, so a hold
+// is measured from the press to the release however slowly the page is drawn.
 import ./rules/cart { Cart }
 import ./rules/delivery { deliveries }
-import ./rules/road { Road }
+import ./rules/hump { Held, Hump, longest_hold }
+import ./rules/road { Road, Slab }
+
+// What's holding the pour open. Only the same key or finger can end it.
+pub type Grip = key(Text) | pointer(Int)
+
+data Pour { grip: Grip, started: F64, held: Held = 0 }
+
+// What came of the latest press.
+pub type News = nothing_yet | cast(Hump) | tapped | interrupted
 
 pub var delivery = deliveries[0]
 pub var run = deliveries[0].start()
-pub live road = Road(@delivery.wheel, @run.humps)
 pub var cart = Cart { x: -420.0 }
+pub var news = News.nothing_yet
+var pour: Pour? = none
+
+pub live road = Road(@delivery.wheel, @run.humps)
+pub live is_pouring = @pour is not none
+
+// The hump that's being cast, as far as it has got.
+pub live wet_slab: Slab? = @pour.map(pour => @road.next_held_for(pour.held))
 
 // The cart waits on top of the newest hump, so it never runs out of road.
 live stop = @road.slab(@run.humps.size - 1).middle()
+
+pub fn press(grip: Grip, time: F64) {
+  if @pour is none and @run.can_cast() { @pour = Pour { grip, started: time } }
+}
+
+pub fn release(grip: Grip, time: F64) {
+  if @pour is some(pour) and pour.grip == grip { finish_hump(held_at(pour, time)) }
+}
+
+// A hold that's cut off by the browser isn't the player's mistake, so it casts nothing.
+pub fn interrupt() {
+  if @pour is none { return }
+  @pour = none
+  @news = :interrupted
+}
+
+fn held_at(pour: Pour, time: F64) -> Held {
+  Held((time - pour.started).round().to_int_clamped(0, longest_hold(@run.next_hold())))
+}
+
+fn finish_hump(held: Held) {
+  @pour = none
+  @news = if @run.cast(held) { :cast(@run.humps[@run.humps.size - 1]) } else { :tapped }
+}
+
+task extend_hump {
+  run while @is_pouring
+
+  loop {
+    now = await Window.next_frame()
+    current = @pour else continue
+    held = held_at(current, now)
+    @pour = Pour { ..current, held }
+    if held == longest_hold(@run.next_hold()) { finish_hump(held) }
+  }
+}
+
+// A key that's let go in another window is never reported.
+task watch_for_leaving {
+  loop {
+    await Window.wait_for(["blur", "visibilitychange"])
+    interrupt()
+  }
+}
 
 task roll {
   run while @cart.x < @stop

@@ -1,6 +1,6 @@
 // The road that a run's humps make, and where a wheel sits on it. The road's own x starts at the
 // player's first hump, and its y is 0 at the height where the axle ought to stay.
-import ./hump { Hump }
+import ./hump { Held, Hump }
 import ./point { Point }
 import ./side { Side }
 import ./wheel { Wheel }
@@ -41,7 +41,7 @@ pub fn Road.new(take wheel: Wheel, humps: [Hump]) -> Road {
   for _ in 0..lead_in { road.slabs.push(road.next_ideal()) }
   lead_in_width = road.end()
   for edit slab in road.slabs { slab.start -= lead_in_width }
-  for hump in humps { road.slabs.push(Slab { ..road.next_ideal(), hump }) }
+  for hump in humps { road.slabs.push(road.next_held_for(hump.held)) }
   road
 }
 
@@ -53,6 +53,12 @@ pub fn Road.next_ideal(self) -> Slab {
   side = number.floor_mod(@wheel.sides.size)
   ideal = @wheel.holds[side]
   Slab { number, hump: Hump { side, ideal, held: ideal }, side: @wheel.sides[side], start: @end() }
+}
+
+// The next hump as it would be after a hold of this length.
+pub fn Road.next_held_for(self, held: Held) -> Slab {
+  ideal = @next_ideal()
+  Slab { ..ideal, hump: Hump { ..ideal.hump, held } }
 }
 
 pub fn Road.slab(self, number: Int) -> Slab { @slabs[number + lead_in] }

@@ -6,14 +6,28 @@ import ../rules/wheel { Wheel }
 // How far below the axle the ground is. The deepest valley keeps a little road under it.
 pub fn ground_depth(wheel: Wheel) -> F64 { wheel.radius() + 18.0 }
 
-pub fn slab_outline(slab: Slab, ground: F64) -> Text {
+fn slab_outline(slab: Slab, ground: F64) -> Text {
   "{paths.curve(1.0, part => slab.surface(part))} V {ground} H {slab.start.to_fixed(2)} Z"
 }
 
-pub view SlabPicture(slab: Slab, ground: F64) {
-  <g class="slab side-{slab.hump.side + 1}" class.lead-in={slab.number < 0}>
+pub view SlabPicture(slab: Slab, ground: F64, is_wet: Bool = false) {
+  <g class="slab side-{slab.hump.side + 1}" class.lead-in={slab.number < 0} class.wet={is_wet}>
     <path d={slab_outline(slab, ground)}/>
-    <text class="numeral" x={slab.middle()} y={ground - 17.0}>"{slab.hump.side + 1}"</text>
+    if slab.width() > 24.0 {
+      <text class="numeral" x={slab.middle()} y={ground - 14.0}>"{slab.hump.side + 1}"</text>
+    }
+  </g>
+}
+
+// The outline of the ideal hump, and a flag at its end.
+pub view Chalk(slab: Slab, ground: F64) {
+  live pole = ground + slab.surface(1.0).y + 62.0
+
+  <g class="chalk side-{slab.hump.side + 1}">
+    <path class="outline" d={slab_outline(slab, ground)}/>
+    <g class="flag" transform="translate({slab.end()} {ground})">
+      <path d="M 0 10 V {-@pole} l -30 11 l 30 11"/>
+    </g>
   </g>
 }
 

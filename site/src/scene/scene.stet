@@ -4,8 +4,9 @@ import ./backdrop { Backdrop }
 import ./cart_picture { Bowl, Cook, Frame, cook_distance, tray_height }
 import ./paths
 import ./paver_picture { Paver }
-import ./road_picture { SlabPicture, Trace, ground_depth }
+import ./road_picture { Chalk, SlabPicture, Trace, ground_depth }
 import ./wheel_picture { WheelPicture }
+import ../callout { CalloutPicture }
 import ../play
 
 // No road is drawn that's further from the cart than this.
@@ -27,13 +28,14 @@ pub view Scene() {
     <Backdrop traveled={play.cart.x}/>
     <g transform="translate({-play.cart.x} {-@ground})"><Roadworks/></g>
     <g transform="translate({-cook_distance} 16)"><Cook traveled={play.cart.x}/></g>
+    <CalloutPicture/>
   </svg>
 }
 
 // These are drawn in the road's own coordinates.
 view Roadworks() {
   live at_axle = "translate({paths.coordinates(@pose.axle)})"
-  live road_end = play.road.next_ideal().surface(0.0)
+  live road_end = play.wet_slab?.surface(1.0) else play.road.next_ideal().surface(0.0)
 
   <line class="level" x1={play.road.slabs[0].start} x2={play.road.end() + horizon}/>
 
@@ -42,9 +44,18 @@ view Roadworks() {
     <WheelPicture wheel={play.road.wheel} turn={@pose.turn}/>
   </g>
   for slab in @slabs { <SlabPicture slab={slab} ground={@ground}/> }
-  <g transform="translate({@road_end.x} {@ground})">
-    <Paver traveled={@road_end.x} height={@ground + @road_end.y} is_pouring={false}/>
+  if play.wet_slab is some(slab) {
+    <SlabPicture slab={slab} ground={@ground} is_wet={true}/>
+  }
+  <g
+    class="paver-place side-{play.run.next_side() + 1}"
+    transform="translate({@road_end.x} {@ground})"
+  >
+    <Paver traveled={@road_end.x} height={@ground + @road_end.y} is_pouring={play.is_pouring}/>
   </g>
+  if play.run.can_cast() and play.delivery.is_chalked(play.run) {
+    <Chalk slab={play.road.next_ideal()} ground={@ground}/>
+  }
   for slab in @slabs if slab.start < play.cart.x {
     <Trace slab={slab} up_to={slab.part_at(play.cart.x)}/>
   }

@@ -1,0 +1,30 @@
+// The words that hang over the paver, and say how the latest press went.
+import ./play
+import ./words
+
+data Callout { title: Text, detail: Text, tone: Literal = "plain" }
+
+live callout = match play.news {
+  :nothing_yet => Callout { title: "Hold to pour", detail: "Let go at the flag" }
+  :tapped => Callout { title: "Keep holding", detail: "A tap pours nothing" }
+  :interrupted => Callout { title: "Interrupted", detail: "Pour that one again" }
+  :cast(hump) => Callout {
+    title: hump.verdict().label,
+    detail: words.timing(hump),
+    tone: if hump.spill() > 0 { "bad" } else { "good" },
+  }
+}
+
+pub view CalloutPicture() {
+  // The key makes it pop again for a hump with the same verdict as the last.
+  <g class="callout {@callout.tone}" key={play.run.humps.size}>
+    <path d="M 166 -292 h 208 q 16 0 16 16 v 48 q 0 16 -16 16 h -54 l -4 20 l -20 -20 h -130 q -16 0 -16 -16 v -48 q 0 -16 16 -16 Z"/>
+    <text class="callout-title" x="270" y="-256">{@callout.title}</text>
+    <text x="270" y="-228">{@callout.detail}</text>
+  </g>
+}
+
+// The same words for a screen reader, which doesn't look inside the picture.
+pub view CalloutStatus() {
+  <p class="sr-only" role="status">"{@callout.title}: {@callout.detail}"</p>
+}

@@ -1,0 +1,59 @@
+// The ways to hold a pour open: the space bar, the pedal, and the picture itself.
+import ./play
+import ./words
+
+pub fn key_down(event: KeyEvent) {
+  if event.ctrl or event.alt or event.meta { return }
+  event.prevent_default()
+  if not event.repeat { play.press(:key(event.key), event.time_stamp) }
+}
+
+pub fn key_up(event: KeyEvent) {
+  // Otherwise a button that has the focus would be clicked.
+  event.prevent_default()
+  play.release(:key(event.key), event.time_stamp)
+}
+
+// Pressing anywhere on this pours. The empty pointermove makes it hear a release outside its edges.
+pub view HoldArea(children: view(), ...div) {
+  <div
+    on.pointerdown={if event.button == 0 { play.press(:pointer(event.id), event.time_stamp) }}
+    on.pointermove={}
+    on.pointerup={play.release(:pointer(event.id), event.time_stamp)}
+    on.pointercancel={play.interrupt()}
+    on.contextmenu={event.prevent_default()}
+    ...
+  >
+    children()
+  </div>
+}
+
+pub view Pedal() {
+  <HoldArea class="hold-area">
+    <button
+      id="pedal"
+      class="pedal plain"
+      class.down={play.is_pouring}
+      disabled={not play.run.can_cast()}
+      on.keydown={if event.key == "Enter" { key_down(event) }}
+      on.keyup={if event.key == "Enter" { key_up(event) }}
+    >
+      <strong>"Hold to pour"</strong>
+      <small>"here, on the picture, or with Space"</small>
+    </button>
+  </HoldArea>
+}
+
+// The wheel's sides in the order that they meet the road, with the hold that each one needs.
+pub view SideList() {
+  <ol class="sides" aria-label="The hold that each side needs">
+    for side, hold in play.run.holds key side {
+      is_next = play.run.can_cast() and side == play.run.next_side()
+      <li class="side-{side + 1}" aria-current={if is_next { "step" } else { "false" }}>
+        <small>"Side {side + 1}"</small>
+        " "
+        <strong>{words.seconds(hold)}</strong>
+      </li>
+    }
+  </ol>
+}

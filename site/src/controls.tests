@@ -1,0 +1,114 @@
+import test_tabs { css, open_blank_tab, open_tab, wait }
+import ./helpers { cast_sides, hold, news, numbers, pave }
+
+with test_tabs
+
+test "each hold of Space casts one hump, for the next side" {
+  tab = open_tab("/")
+  expect news(tab) == "Hold to pour: Let go at the flag"
+  expect tab.texts(css(".sides [aria-current=step]")) == ["Side 1 1.00 s"]
+  pave(tab, [1000, 1000])
+  expect tab.texts(css(".sides [aria-current=step]")) == ["Side 3 1.00 s"]
+  pave(tab, [900, 1000, 1000])
+  expect cast_sides(tab) == ["1", "2", "3", "4", "1"]
+}
+
+test "the verdict gives the error, whatever the frame rate" {
+  tab = open_tab("/")
+  tab.set_frame_rate(each(4, 60))
+  hold(tab, 1000)
+  expect news(tab) == "Spot on: to the millisecond"
+  hold(tab, 1033)
+  expect news(tab) == "Close enough: 33 ms late"
+  hold(tab, 880)
+  expect tab.texts(css(".callout.bad text")) == ["Too short", "120 ms early"]
+}
+
+test "the hump grows while it's held, toward a flag at the ideal hump's end" {
+  tab = open_tab("/")
+  tab.key_down("space")
+  wait(500ms)
+
+  // The path's last curve point is the hump's far end, and the square's hump is 125.15 wide.
+  expect numbers(tab, ".wet path", "d")[48].is_near(62.6, 2.5)
+  expect numbers(tab, ".paver-place", "transform")[0].is_near(62.6, 2.5)
+  expect numbers(tab, ".flag", "transform")[0].is_near(125.15, 0.01)
+  expect cast_sides(tab).is_empty()
+}
+
+test "the pedal and the picture can be held with the mouse, and let go anywhere" {
+  tab = open_tab("/")
+  tab.hover(css(each(".pedal", ".scene")))
+  tab.pointer_down()
+  wait(1100ms)
+  tab.hover(css("h1"))
+  tab.pointer_up()
+  expect news(tab) == "Too long: 100 ms late"
+}
+
+test "Enter holds the pedal when it has the focus" {
+  tab = open_tab("/")
+  tab.focus(css(".pedal"))
+  tab.key_down("enter")
+  wait(990ms)
+  tab.key_up("enter")
+  expect news(tab) == "Spot on: 10 ms early"
+}
+
+test "a tap casts nothing, and says so" {
+  tab = open_tab("/")
+  tab.click(css(".pedal"))
+  expect news(tab) == "Keep holding: A tap pours nothing" and cast_sides(tab).is_empty()
+}
+
+test "a key that's never let go casts one overlong hump, and no more" {
+  tab = open_tab("/")
+  tab.key_down("space")
+  for _ in 0..8 {
+    wait(500ms)
+    tab.key_repeat("space")
+  }
+
+  tab.key_up("space")
+  expect news(tab) == "Too long: 500 ms late" and cast_sides(tab) == ["1"]
+}
+
+test "a click during a key's hold neither restarts it nor ends it" {
+  tab = open_tab("/")
+  tab.key_down("space")
+  wait(400ms)
+  tab.click(css(".pedal"))
+  wait(600ms)
+  tab.key_up("space")
+  expect news(tab) == "Spot on: to the millisecond" and cast_sides(tab) == ["1"]
+}
+
+test "leaving the tab in the middle of a hold casts nothing" {
+  tab = open_tab("/")
+  tab.key_down("space")
+  wait(500ms)
+  tab.hide()
+  wait(5s)
+  tab.show()
+  wait(100ms)
+  tab.key_up("space")
+  expect news(tab) == "Interrupted: Pour that one again" and cast_sides(tab).is_empty()
+}
+
+test "a second finger doesn't end the first one's hold, and a canceled touch casts nothing" {
+  tab = open_blank_tab()
+  tab.add_touch_screen()
+  tab.visit("/")
+  tab.finger_down(css(".pedal"), 20.0, 20.0)
+  wait(300ms)
+  tab.finger_down(css(".scene"), 100.0, -100.0, finger: 2)
+  tab.finger_up(finger: 2)
+  wait(700ms)
+  tab.finger_up()
+  expect news(tab) == "Spot on: to the millisecond"
+
+  tab.finger_down(css(".pedal"), 20.0, 20.0)
+  wait(500ms)
+  tab.cancel_touch()
+  expect news(tab) == "Interrupted: Pour that one again" and cast_sides(tab) == ["1"]
+}

@@ -1,0 +1,28 @@
+import test_tabs { BrowserTab, css, role, wait }
+
+pub fn hold(tab: BrowserTab, milliseconds: Int) {
+  tab.key_down("space")
+  wait(Duration.from_ms(milliseconds))
+  tab.key_up("space")
+}
+
+pub fn pave(tab: BrowserTab, holds: [Int]) {
+  for milliseconds in holds { hold(tab, milliseconds) }
+}
+
+pub fn news(tab: BrowserTab) -> Text { tab.texts(css(".stage [role=status]")).join("") }
+
+// The side numbers on the humps that the player has finished.
+pub fn cast_sides(tab: BrowserTab) -> List<Text> {
+  tab.texts(css(".scene .slab:not(.lead-in):not(.wet) text"))
+}
+
+pub fn attribute(tab: BrowserTab, selector: Str, name: Str) -> Text {
+  tab.attribute(css(selector), name) else panic("{selector} has no {name}")
+}
+
+// The numbers in a path or a transform.
+pub fn numbers(tab: BrowserTab, selector: Str, name: Str) -> List<F64> {
+  text = attribute(tab, selector, name).replace("(", " ").replace(")", " ")
+  text.words().list().filter_map(word => word.to_float())
+}
