@@ -18,7 +18,7 @@
 .chalk .outline { fill: #fff5; stroke: #fff; stroke-width: 3; stroke-dasharray: 8 6 }
 .flag { fill: var(--side); stroke: var(--ink); stroke-width: 2.5; stroke-linejoin: round }
 .level { stroke: var(--line, var(--ink)); stroke-width: 1.5; stroke-dasharray: 3 8; opacity: 0.55 }
-.trace { fill: none; stroke: var(--line, var(--ink)); stroke-width: 3; stroke-linecap: round }
+.trace { fill: none; stroke: var(--line, #2458c9); stroke-width: 3; stroke-linecap: round }
 .trace-error { fill: #f0381a }
 
 /* The countryside, at four times of day */
@@ -70,8 +70,8 @@
 }
 
 .stage { background: linear-gradient(var(--sky)) }
-.sun { fill: var(--sun); transform: translate(330px, -330px) }
-.sky-evening .sun { transform: translate(400px, -240px) }
+.sun { fill: var(--sun); transform: translate(470px, -290px) }
+.sky-evening .sun { transform: translate(500px, -215px) }
 .sun .halo { opacity: 0.25 }
 .stars { stroke: #fff; stroke-width: 2.5; stroke-linecap: round; opacity: var(--stars, 0) }
 .cloud { fill: var(--cloud, #fff); opacity: 0.8 }

@@ -28,6 +28,8 @@ pub view Backdrop(traveled: F64) {
       d="M 0 -80 C 100 -80 140 -52 250 -52 S 400 -102 520 -102 S 700 -48 850 -48 S 1080 -80 1201 -80 V 1 H 0 Z"
     />
   </Layer>
+  <rect class="verge" x="-3000" width="6000" height="80"/>
+  <rect class="gravel" x="-3000" width="6000" height="30"/>
   <Layer shift={traveled}><Verge/></Layer>
 }
 
@@ -69,8 +71,6 @@ view Cottage(x: F64, y: F64) {
 }
 
 view Verge() {
-  <rect class="verge" width="1201" height="80"/>
-  <rect class="gravel" width="1201" height="30"/>
   for i in 0..9 {
     <path
       class="tuft"

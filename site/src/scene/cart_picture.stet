@@ -14,13 +14,16 @@ const grip_height = 72.0
 // How far the tray is above the axle, which leaves room for the wheel's corners to pass.
 pub fn tray_height(radius: F64) -> F64 { radius + 18.0 }
 
-pub view Frame(radius: F64, ground: F64) {
-  live frame =
-    "M 0 {-tray_height(radius)} V 0 L {46.0 - cook_distance} {ground - grip_height} h -14"
+pub view Mast(radius: F64) { <Tube path="M 0 0 V {-tray_height(radius)}"/> }
 
-  <path class="frame-edge" d={@frame}/>
-  <path class="frame" d={@frame}/>
+pub view Handle(ground: F64) {
+  <Tube path="M 0 0 L {46.0 - cook_distance} {ground - grip_height} h -14"/>
   <circle class="hub" r="9"/>
+}
+
+view Tube(path: Str) {
+  <path class="frame-edge" d={path}/>
+  <path class="frame" d={path}/>
 }
 
 // The bowl is glass, so that the soup's level shows. Its foot is at the origin.

@@ -1,7 +1,7 @@
 // The whole picture. The view follows the cart, whose axle is always at x = 0, and the ground is at
 // y = 0. A wide window shows more to either side than the viewBox has.
 import ./backdrop { Backdrop }
-import ./cart_picture { Bowl, Cook, Frame, cook_distance, tray_height }
+import ./cart_picture { Bowl, Cook, Handle, Mast, cook_distance, tray_height }
 import ./paths
 import ./paver_picture { Paver }
 import ./road_picture { Chalk, SlabPicture, Trace, ground_depth }
@@ -38,9 +38,13 @@ view Roadworks() {
   live road_end = play.wet_slab?.surface(1.0) else play.road.next_ideal().surface(0.0)
 
   <line class="level" x1={play.road.slabs[0].start} x2={play.road.end() + horizon}/>
+  for slab in @slabs if slab.start < play.cart.x {
+    <Trace slab={slab} up_to={slab.part_at(play.cart.x)}/>
+  }
 
   // The wheel goes behind the road, which hides any corner that digs into a hump.
   <g class="axle" transform={@at_axle}>
+    <Mast radius={@radius}/>
     <WheelPicture wheel={play.road.wheel} turn={@pose.turn}/>
   </g>
   for slab in @slabs { <SlabPicture slab={slab} ground={@ground}/> }
@@ -56,11 +60,8 @@ view Roadworks() {
   if play.run.can_cast() and play.delivery.is_chalked(play.run) {
     <Chalk slab={play.road.next_ideal()} ground={@ground}/>
   }
-  for slab in @slabs if slab.start < play.cart.x {
-    <Trace slab={slab} up_to={slab.part_at(play.cart.x)}/>
-  }
   <g transform={@at_axle}>
-    <Frame radius={@radius} ground={@ground + @pose.axle.y}/>
+    <Handle ground={@ground + @pose.axle.y}/>
     <g transform="translate(0 {-tray_height(@radius)})">
       <Bowl soup={play.delivery.soup} amount={play.run.soup}/>
     </g>
