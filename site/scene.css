@@ -16,6 +16,7 @@
 }
 
 .chalk .outline { fill: #fff5; stroke: #fff; stroke-width: 3; stroke-dasharray: 8 6 }
+.wet ~ .chalk .outline { fill: none }
 .flag { fill: var(--side); stroke: var(--ink); stroke-width: 2.5; stroke-linejoin: round }
 .level { stroke: var(--line, var(--ink)); stroke-width: 1.5; stroke-dasharray: 3 8; opacity: 0.55 }
 .trace { fill: none; stroke: var(--line, #2458c9); stroke-width: 3; stroke-linecap: round }
@@ -131,6 +132,11 @@
 .pouring .body { animation: rumble 0.09s alternate infinite }
 .scene .puff-1 { animation-delay: -1s }
 .scene .puff-2 { animation-delay: -2s }
+
+.drop { stroke: #0004; stroke-width: 1.5 }
+.puddle { animation: spread 0.6s 0.8s ease-out backwards }
+
+@keyframes spread { from { scale: 0 } }
 
 /* The callout */
 

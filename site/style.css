@@ -56,6 +56,36 @@
   -webkit-tap-highlight-color: transparent;
 }
 
+/* What's written over the picture */
+
+.heads-up {
+  position: absolute;
+  inset: 1rem 1.25rem auto;
+  display: flex;
+  gap: 1rem;
+  align-items: start;
+  justify-content: space-between;
+  pointer-events: none;
+}
+
+.sky-night .heads-up { color: var(--cream) }
+.heads-up h2 { margin: 0; color: inherit; font: 700 2rem/1.1 var(--font-heading) }
+.heads-up p { margin: 0; color: inherit }
+.heads-up hgroup { max-width: 20rem }
+.gauge { flex: none; min-width: 13rem; text-align: right }
+.gauge strong { font: 700 2rem/1.1 var(--font-heading); font-variant-numeric: tabular-nums }
+
+.gauge-track {
+  height: 0.9rem;
+  margin-top: 0.3rem;
+  overflow: hidden;
+  border: 2px solid;
+  border-radius: 1rem;
+  background: #fff8;
+}
+
+.gauge-track div { height: 100%; transition: width 0.5s }
+
 /* The dashboard */
 
 .dashboard {

@@ -1,5 +1,6 @@
 import ./callout { CalloutStatus }
 import ./controls { HoldArea, Pedal, SideList }
+import ./heads_up { HeadsUp }
 import ./play
 import ./scene/scene { Scene }
 
@@ -12,6 +13,7 @@ view Page() {
     <header class="bar"><h1>"A Road for Square Wheels"</h1></header>
     <div class="stage sky-{play.delivery.sky.name}">
       <HoldArea class="hold-area"><Scene/></HoldArea>
+      <HeadsUp/>
       <CalloutStatus/>
     </div>
     <div class="dashboard">

@@ -1,4 +1,5 @@
-import test_tabs { css, open_tab, wait }
+import test_tabs { BrowserTab, becomes_true, css, open_tab, wait }
+import ./helpers { attribute, cast_sides, hold, numbers, pave, soup }
 
 with test_tabs
 
@@ -7,4 +8,56 @@ test "the cart rolls in on a perfect road, and waits on its last hump with a sid
   wait(5s)
   expect tab.attribute(css(".scene .axle"), "transform") == "translate(-62.58 0.00)"
   expect tab.attribute(css(".scene .wheel"), "transform") == "rotate(-90.00)"
+}
+
+fn is_level(tab: BrowserTab) -> Bool {
+  numbers(tab, ".scene .axle", "transform")[1] == 0.0
+    and numbers(tab, ".bowl", "transform")[2] == 0.0
+}
+
+test "on a perfectly timed road the axle and the bowl stay level on every frame" {
+  tab = open_tab("/")
+  tab.set_frame_rate(20)
+  always(
+    () => is_level(tab) and soup(tab) == "500 ml" and tab.count(css(".drop")) == 0,
+    () => {
+      pave(tab, [1000, 1000, 1000, 1000, 1000])
+      wait(4s)
+    },
+  )
+
+  // The cart has come to the middle of the fifth hump.
+  expect numbers(tab, ".scene .axle", "transform")[0].is_near(4.5 * 125.155, 0.01)
+}
+
+test "a small error jolts the cart and spills nothing" {
+  tab = open_tab("/")
+  hold(tab, 1030)
+  expect becomes_true(2s, () => numbers(tab, ".bowl", "transform")[2].abs() > 1.0)
+  wait(4s)
+  expect soup(tab) == "500 ml" and tab.count(css(".puddle")) == 0
+}
+
+test "a long hump lifts the axle and its trace, and spills when the cart gets there" {
+  tab = open_tab("/")
+  hold(tab, 1190)
+  expect soup(tab) == "500 ml"
+  expect becomes_true(2s, () => tab.count(css(".drop")) > 0)
+  wait(4s)
+  expect soup(tab) == "450 ml" and tab.count(css(".puddle")) == 1
+  expect attribute(tab, ".gauge-track div", "style").contains("width: 90%")
+  expect numbers(tab, ".soup", "transform")[1] == -47.0
+
+  // The hump's 29.41 of height has grown by 1.19 squared, and SVG's y points down.
+  expect numbers(tab, ".scene .axle", "transform")[1] == -12.24
+  expect numbers(tab, ".traces g:last-child .trace", "d")[48..] == [74.47, -12.24]
+}
+
+test "the bowl can run dry in the middle of a hold, which then casts nothing" {
+  tab = open_tab("/")
+  wait(4s)  // Until it has rolled in, the cart is too far behind to get there in time.
+  pave(tab, [200, 200])
+  hold(tab, 1450)
+  wait(4s)
+  expect soup(tab) == "0 ml" and cast_sides(tab) == ["1", "2"]
 }

@@ -26,3 +26,5 @@ pub fn numbers(tab: BrowserTab, selector: Str, name: Str) -> List<F64> {
   text = attribute(tab, selector, name).replace("(", " ").replace(")", " ")
   text.words().list().filter_map(word => word.to_float())
 }
+
+pub fn soup(tab: BrowserTab) -> Text { tab.texts(css(".gauge strong")).join("") }

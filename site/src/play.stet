@@ -3,7 +3,11 @@
 import ./rules/cart { Cart }
 import ./rules/delivery { deliveries }
 import ./rules/hump { Held, Hump, longest_hold }
+import ./rules/jolt { Jolt }
 import ./rules/road { Road, Slab }
+
+// The cart feels a hump when it's this far across it.
+const jolting_part = 0.15
 
 // What's holding the pour open. Only the same key or finger can end it.
 pub type Grip = key(Text) | pointer(Int)
@@ -16,6 +20,7 @@ pub type News = nothing_yet | cast(Hump) | tapped | interrupted
 pub var delivery = deliveries[0]
 pub var run = deliveries[0].start()
 pub var cart = Cart { x: -420.0 }
+pub var jolts = List<Jolt>()
 pub var news = News.nothing_yet
 var pour: Pour? = none
 
@@ -25,8 +30,9 @@ pub live is_pouring = @pour is not none
 // The hump that's being cast, as far as it has got.
 pub live wet_slab: Slab? = @pour.map(pour => @road.next_held_for(pour.held))
 
-// The cart waits on top of the newest hump, so it never runs out of road.
-live stop = @road.slab(@run.humps.size - 1).middle()
+// The cart waits on top of the newest hump, so it never runs out of road. With no soup left, it
+// goes no further.
+live stop = @road.slab((if @run.is_spilled() { @run.ridden } else { @run.humps.size }) - 1).middle()
 
 pub fn press(grip: Grip, time: F64) {
   if @pour is none and @run.can_cast() { @pour = Pour { grip, started: time } }
@@ -72,13 +78,33 @@ task watch_for_leaving {
   }
 }
 
-task roll {
-  run while @cart.x < @stop
+task animate {
+  run while @cart.x < @stop or not @jolts.is_empty()
 
   var last_frame = await Window.next_frame()
   loop {
     now = await Window.next_frame()
-    @cart.roll(@stop, (now - last_frame) / 1000.0)
+    advance((now - last_frame) / 1000.0)
     last_frame = now
   }
+}
+
+fn advance(seconds: F64) {
+  for edit jolt in @jolts { jolt.age += seconds }
+  @jolts.retain(jolt => not jolt.is_over())
+  @cart.roll(@stop, seconds)
+  while has_reached_next_hump() { ride_next_hump() }
+}
+
+fn has_reached_next_hump() -> Bool {
+  @run.ridden < @run.humps.size
+    and not @run.is_spilled()
+    and @road.slab(@run.ridden).part_at(@cart.x) >= jolting_part
+}
+
+fn ride_next_hump() {
+  soup_before = @run.soup
+  hump = @run.ride() else panic("there's a hump to ride")
+  @jolts.push(Jolt { number: @run.ridden, hump, loss: soup_before - @run.soup, x: @cart.x })
+  if @run.is_spilled() { @pour = none }
 }

@@ -4,6 +4,8 @@ import ../rules/run { full_bowl }
 
 const bowl = "M -66 -62 C -66 -20 -44 -2 -24 -2 H 24 C 44 -2 66 -20 66 -62 Z"
 
+pub const bowl_height = 62.0
+
 // How high the soup stands in a full bowl.
 const full_depth = 50.0
 
@@ -26,8 +28,9 @@ view Tube(path: Str) {
   <path class="frame" d={path}/>
 }
 
-// The bowl is glass, so that the soup's level shows. Its foot is at the origin.
-pub view Bowl(soup: Soup, amount: Int) {
+// The bowl is glass, so that the soup's level shows. Its foot is at the origin, and the soup
+// sloshes against its tilt.
+pub view Bowl(soup: Soup, amount: Int, tilt: F64) {
   live depth = full_depth * F64(amount) / F64(full_bowl)
 
   <clipPath id="bowl"><path d={bowl}/></clipPath>
@@ -38,10 +41,16 @@ pub view Bowl(soup: Soup, amount: Int) {
   }
   <path class="glass" d={bowl}/>
   <g clip-path="url(#bowl)">
-    <g class="soup" transform="translate(0 {-2.0 - @depth})" fill={soup.color}>
-      <rect x="-90" width="180" height="90"/>
-      <rect class="froth" x="-90" width="180" height="5"/>
-    </g>
+    if amount > 0 {
+      <g
+        class="soup"
+        transform="translate(0 {-2.0 - @depth}) rotate({-1.5 * tilt})"
+        fill={soup.color}
+      >
+        <rect x="-90" width="180" height="90"/>
+        <rect class="froth" x="-90" width="180" height="5"/>
+      </g>
+    }
   </g>
   <path class="shine" d="M -52 -42 q 4 17 17 26"/>
   <path class="bowl-edge" d={bowl}/>
@@ -50,7 +59,7 @@ pub view Bowl(soup: Soup, amount: Int) {
 }
 
 // The cook stands at the origin, and takes a step for every 55 units that the cart goes.
-pub view Cook(traveled: F64) {
+pub view Cook(traveled: F64, is_alarmed: Bool) {
   live stride = (traveled * 0.057).sin()
 
   <g class="cook">
@@ -66,6 +75,10 @@ pub view Cook(traveled: F64) {
         d="M -15 -152 v -14 a 14 14 0 0 1 0 -27 a 19 19 0 0 1 34 -3 a 14 14 0 0 1 3 28 v 14 Z"
       />
       <circle class="cheek" cx="3" cy="-134" r="4.5"/>
+      if is_alarmed {
+        <circle class="whites" cx="13" cy="-144" r="6"/>
+        <ellipse class="dark" cx="15" cy="-125" rx="4" ry="5"/>
+      }
       <circle class="dark" cx="14" cy="-144" r="2.4"/>
       <path class="dark" d="M 25 -133 q -9 -3 -15 3 q 8 6 15 -3 Z"/>
     </g>

@@ -35,6 +35,8 @@ pub view Chalk(slab: Slab, ground: F64) {
 pub view Trace(slab: Slab, up_to: F64) {
   live line = paths.curve(up_to, part => slab.axle(part))
 
-  <path class="trace-error" d="{@line} V 0 Z"/>
-  <path class="trace" d={@line}/>
+  <g>
+    <path class="trace-error" d="{@line} V 0 Z"/>
+    <path class="trace" d={@line}/>
+  </g>
 }

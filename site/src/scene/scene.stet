@@ -1,10 +1,11 @@
 // The whole picture. The view follows the cart, whose axle is always at x = 0, and the ground is at
 // y = 0. A wide window shows more to either side than the viewBox has.
 import ./backdrop { Backdrop }
-import ./cart_picture { Bowl, Cook, Handle, Mast, cook_distance, tray_height }
+import ./cart_picture { Bowl, Cook, Handle, Mast, bowl_height, cook_distance, tray_height }
 import ./paths
 import ./paver_picture { Paver }
 import ./road_picture { Chalk, SlabPicture, Trace, ground_depth }
+import ./spills { Puddle, Splash }
 import ./wheel_picture { WheelPicture }
 import ../callout { CalloutPicture }
 import ../play
@@ -16,6 +17,8 @@ live radius = play.delivery.wheel.radius()
 live ground = ground_depth(play.delivery.wheel)
 live pose = play.road.pose(play.cart.x)
 live slabs = play.road.slabs.filter(slab => slab.end() > play.cart.x - horizon)
+live tilt = play.jolts.sum(jolt => jolt.tilt())
+live is_alarmed = play.run.is_spilled() or play.jolts.any(jolt => jolt.loss > 0)
 
 pub view Scene() {
   <svg
@@ -27,7 +30,9 @@ pub view Scene() {
   >
     <Backdrop traveled={play.cart.x}/>
     <g transform="translate({-play.cart.x} {-@ground})"><Roadworks/></g>
-    <g transform="translate({-cook_distance} 16)"><Cook traveled={play.cart.x}/></g>
+    <g transform="translate({-cook_distance} 16)">
+      <Cook traveled={play.cart.x} is_alarmed={@is_alarmed}/>
+    </g>
     <CalloutPicture/>
   </svg>
 }
@@ -38,9 +43,11 @@ view Roadworks() {
   live road_end = play.wet_slab?.surface(1.0) else play.road.next_ideal().surface(0.0)
 
   <line class="level" x1={play.road.slabs[0].start} x2={play.road.end() + horizon}/>
-  for slab in @slabs if slab.start < play.cart.x {
-    <Trace slab={slab} up_to={slab.part_at(play.cart.x)}/>
-  }
+  <g class="traces">
+    for slab in @slabs if slab.start < play.cart.x {
+      <Trace slab={slab} up_to={slab.part_at(play.cart.x)}/>
+    }
+  </g>
 
   // The wheel goes behind the road, which hides any corner that digs into a hump.
   <g class="axle" transform={@at_axle}>
@@ -62,8 +69,22 @@ view Roadworks() {
   }
   <g transform={@at_axle}>
     <Handle ground={@ground + @pose.axle.y}/>
-    <g transform="translate(0 {-tray_height(@radius)})">
-      <Bowl soup={play.delivery.soup} amount={play.run.soup}/>
+    <g class="bowl" transform="translate(0 {-tray_height(@radius)}) rotate({@tilt.to_fixed(2)})">
+      <Bowl soup={play.delivery.soup} amount={play.run.soup} tilt={@tilt}/>
     </g>
+  </g>
+  <Spills/>
+}
+
+view Spills() {
+  <g class="spills" fill={play.delivery.soup.color}>
+    for number, loss in play.run.losses() key number {
+      if loss > 0 {
+        <Puddle x={play.road.slab(number).middle()} ground={@ground} loss={loss}/>
+      }
+    }
+    for jolt in play.jolts {
+      <Splash jolt={jolt} rim={tray_height(@radius) + bowl_height} ground={@ground}/>
+    }
   </g>
 }
