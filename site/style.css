@@ -99,6 +99,36 @@
   color: var(--cream);
 }
 
+.strip { --line: var(--cream); grid-column: 1 / -1; margin: 0 }
+.strip figcaption { display: flex; justify-content: space-between; margin: 0 0 0.3rem; color: #d9c7b4 }
+.strip ol { display: flex; margin: 0; padding: 0; list-style: none }
+
+.strip li {
+  position: relative;
+  flex: 1 1 0;
+  min-width: 0;
+  margin: 0;
+  border-bottom: 4px solid color-mix(in srgb, var(--side) 30%, transparent);
+  background: #0003;
+}
+
+.strip li:nth-child(even) { background: #0002 }
+.strip li.cast { border-color: var(--side) }
+.strip svg { display: block; width: 100%; height: 3.25rem }
+.strip path { vector-effect: non-scaling-stroke }
+.strip .trace { stroke-width: 2 }
+
+.strip .loss {
+  position: absolute;
+  inset: auto 0 0;
+  font-size: 0.8rem;
+  font-weight: 700;
+  text-align: center;
+}
+
+/* A figure keeps to the side of the level line that the trace has left clear. */
+.strip .dipped .loss { inset: 0 0 auto }
+
 .sides { display: flex; gap: 0.4rem; margin: 0; padding: 0; list-style: none }
 
 .sides li {

@@ -3,6 +3,7 @@ import ./controls { HoldArea, Pedal, SideList }
 import ./heads_up { HeadsUp }
 import ./play
 import ./scene/scene { Scene }
+import ./strip { Strip }
 
 view Page() {
   <main
@@ -17,6 +18,7 @@ view Page() {
       <CalloutStatus/>
     </div>
     <div class="dashboard">
+      <Strip/>
       <SideList/>
       <Pedal/>
     </div>

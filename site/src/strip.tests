@@ -1,0 +1,24 @@
+import test_tabs { css, open_tab, wait }
+import ./helpers { numbers, pave }
+
+with test_tabs
+
+test "the strip starts with an empty cell for each hump" {
+  tab = open_tab("/")
+  expect tab.is_visible("0 of 12 humps") and tab.count(css(".strip li")) == 12
+  expect tab.count(css(".strip .trace")) == 0
+}
+
+test "the trace rises over a long hump, dips over a short one, and stops where the cart is" {
+  tab = open_tab("/")
+  pave(tab, [1100, 1000, 830, 1000])
+  wait(4s)
+  expect tab.is_visible("4 of 12 humps")
+  expect tab.texts(css(".strip li:nth-child(1) .loss")) == ["−20"]
+  expect tab.texts(css(".strip .loss")) == ["−20", "−44"]
+
+  // The axle is 6.18 high and then 9.15 low, and each is drawn at 24 tanh(5 y / 24).
+  middle = [1, 2, 3].map(n => numbers(tab, ".strip li:nth-child({n}) .trace", "d")[25])
+  expect middle == [-20.6, 0.0, 22.96]
+  expect numbers(tab, ".strip li:nth-child(4) .trace", "d")[48..] == [50.0, 0.0]
+}
