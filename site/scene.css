@@ -20,7 +20,8 @@
 .flag { fill: var(--side); stroke: var(--ink); stroke-width: 2.5; stroke-linejoin: round }
 .level { stroke: var(--line, var(--ink)); stroke-width: 1.5; stroke-dasharray: 3 8; opacity: 0.55 }
 .trace { fill: none; stroke: var(--line, #2458c9); stroke-width: 3; stroke-linecap: round }
-.trace-error { fill: #f0381a }
+.trace-error { fill: var(--gold) }
+.trace-error.spilled { fill: #f0381a }
 
 /* The countryside, at four times of day */
 
@@ -88,7 +89,7 @@
 
 /* The cart, the cook and the paver */
 
-.whites, .skin, .scarf, .trousers, .paint, .pane, .steel, .lamp, .hub, .tray, .lip, .bowl-edge {
+.coat, .hair, .whites, .skin, .scarf, .trousers, .paint, .pane, .steel, .lamp, .hub, .tray, .lip, .bowl-edge {
   stroke: var(--ink);
   stroke-width: 2.5;
   stroke-linejoin: round;
@@ -103,6 +104,8 @@
 
 .whites, .lip, .hub { fill: #fffdf7 }
 .skin { fill: #e9b18a }
+.coat { fill: #8d6bc9 }
+.hair { fill: #e4e1e6 }
 .cheek { fill: #e58a73 }
 .dark { fill: var(--ink) }
 .scarf, .tray { fill: #d6452a }
@@ -126,6 +129,9 @@
 .track { fill: #544641; stroke: var(--ink); stroke-width: 5; stroke-dasharray: 9 4 }
 .hose-edge { stroke-width: 11; stroke-linecap: butt }
 .hose { stroke: #a9adb5; stroke-width: 6; stroke-linecap: butt }
+/* The road's end moves a little with each error, so she's eased to her new place. */
+.diner.settling { transition: translate 0.8s }
+.leaving { translate: 1600px; transition: translate 3s cubic-bezier(0.4, 0, 1, 1) }
 .smoke { fill: #fff; opacity: 0 }
 .pouring .hose { stroke: var(--side); stroke-dasharray: 12 6; animation: pump 0.2s linear infinite }
 .pouring .smoke { animation: steam 0.6s linear infinite }
@@ -158,5 +164,5 @@
 @keyframes rumble { to { translate: 0 -1.5px } }
 
 @media (prefers-reduced-motion: reduce) {
-  .stage .scene * { animation: none }
+  .stage .scene * { animation: none; transition: none }
 }

@@ -86,6 +86,32 @@
 
 .gauge-track div { height: 100%; transition: width 0.5s }
 
+/* The result */
+
+.result {
+  position: absolute;
+  inset: 50% max(1.25rem, 50% - 46rem) auto auto;
+  display: grid;
+  gap: 0.5rem;
+  justify-items: center;
+  width: min(19rem, 100% - 2rem);
+  padding: 1.25rem;
+  translate: 0 -50%;
+  border: 2.5px solid var(--ink);
+  border-radius: 18px;
+  background: var(--cream);
+  box-shadow: 0 6px #0003;
+  text-align: center;
+}
+
+.result h2 { margin: 0; font: 700 1.6rem/1.15 var(--font-heading) }
+.result p { margin: 0 }
+.result > .row { justify-content: center; margin-top: 0.4rem }
+.result .rating { font-size: 2.5rem }
+.rating { display: flex; line-height: 0 }
+.rating svg { width: 1em; height: 1em; color: #b5a590; stroke-width: 1.5 }
+.rating .earned svg { color: var(--ink); fill: var(--gold) }
+
 /* The dashboard */
 
 .dashboard {

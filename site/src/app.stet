@@ -2,6 +2,7 @@ import ./callout { CalloutStatus }
 import ./controls { HoldArea, Pedal, SideList }
 import ./heads_up { HeadsUp }
 import ./play
+import ./result_card { ResultCard }
 import ./scene/scene { Scene }
 import ./strip { Strip }
 
@@ -16,6 +17,7 @@ view Page() {
       <HoldArea class="hold-area"><Scene/></HoldArea>
       <HeadsUp/>
       <CalloutStatus/>
+      if play.is_over { <ResultCard/> }
     </div>
     <div class="dashboard">
       <Strip/>

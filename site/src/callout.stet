@@ -1,10 +1,21 @@
-// The words that hang over the paver, and say how the latest press went.
+// The speech bubble, in which the paver's driver says how the latest press went, and the customer
+// says what she thinks of the soup.
 import ./play
+import ./rules/score { stars_for }
 import ./words
 
 data Callout { title: Text, detail: Text, tone: Literal = "plain" }
 
-live callout = match play.news {
+table review(stars: Int) -> Callout {
+  0    => Callout { title: "Oh no", detail: "There goes lunch", tone: "bad" }
+  1    => Callout { title: "Is that all?", detail: "I'll have the bread" }
+  2    => Callout { title: "Lovely", detail: "Most of a bowlful", tone: "good" }
+  else => Callout { title: "Delicious!", detail: "What a smooth ride", tone: "good" }
+}
+
+live callout = if play.is_over { review(stars_for(play.run.soup)) } else { @latest_press }
+
+live latest_press = match play.news {
   :nothing_yet => Callout { title: "Hold to pour", detail: "Let go at the flag" }
   :tapped => Callout { title: "Keep holding", detail: "A tap pours nothing" }
   :interrupted => Callout { title: "Interrupted", detail: "Pour that one again" }

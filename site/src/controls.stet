@@ -2,15 +2,22 @@
 import ./play
 import ./words
 
+// Whether the key that's down was pressed during a trip. If so, it mustn't go on to click a button,
+// even one that has appeared since.
+var is_key_taken = false
+
 pub fn key_down(event: KeyEvent) {
   if event.ctrl or event.alt or event.meta { return }
-  event.prevent_default()
-  if not event.repeat { play.press(:key(event.key), event.time_stamp) }
+  if not event.repeat {
+    @is_key_taken = not play.is_over
+    play.press(:key(event.key), event.time_stamp)
+  }
+
+  if @is_key_taken { event.prevent_default() }
 }
 
 pub fn key_up(event: KeyEvent) {
-  // Otherwise a button that has the focus would be clicked.
-  event.prevent_default()
+  if @is_key_taken { event.prevent_default() }
   play.release(:key(event.key), event.time_stamp)
 }
 

@@ -1,13 +1,15 @@
 // The delivery that's under way. Times are those of events and frames, in milliseconds, so a hold
 // is measured from the press to the release however slowly the page is drawn.
 import ./rules/cart { Cart }
-import ./rules/delivery { deliveries }
+import ./rules/delivery { Delivery, deliveries }
 import ./rules/hump { Held, Hump, longest_hold }
 import ./rules/jolt { Jolt }
 import ./rules/road { Road, Slab }
 
 // The cart feels a hump when it's this far across it.
 const jolting_part = 0.15
+
+const starting_cart = Cart { x: -330.0 }
 
 // What's holding the pour open. Only the same key or finger can end it.
 pub type Grip = key(Text) | pointer(Int)
@@ -19,7 +21,7 @@ pub type News = nothing_yet | cast(Hump) | tapped | interrupted
 
 pub var delivery = deliveries[0]
 pub var run = deliveries[0].start()
-pub var cart = Cart { x: -420.0 }
+pub var cart = starting_cart
 pub var jolts = List<Jolt>()
 pub var news = News.nothing_yet
 var pour: Pour? = none
@@ -27,12 +29,27 @@ var pour: Pour? = none
 pub live road = Road(@delivery.wheel, @run.humps)
 pub live is_pouring = @pour is not none
 
+// A trip isn't over until its last jolt has died away.
+pub live is_over = (@run.is_delivered() or @run.is_spilled()) and @jolts.is_empty()
+
 // The hump that's being cast, as far as it has got.
 pub live wet_slab: Slab? = @pour.map(pour => @road.next_held_for(pour.held))
 
 // The cart waits on top of the newest hump, so it never runs out of road. With no soup left, it
 // goes no further.
 live stop = @road.slab((if @run.is_spilled() { @run.ridden } else { @run.humps.size }) - 1).middle()
+
+pub fn start(take next: Delivery) {
+  @run = next.start()
+  @delivery = next
+  @cart = starting_cart
+  @jolts = []
+  @news = :nothing_yet
+  @pour = none
+  Window.focus("pedal")
+}
+
+pub fn restart() { start(@delivery) }
 
 pub fn press(grip: Grip, time: F64) {
   if @pour is none and @run.can_cast() { @pour = Pour { grip, started: time } }

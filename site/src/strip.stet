@@ -42,7 +42,7 @@ view Cell(number: Int, loss: Int) {
       <path class="level" d="M 0 0 H 100"/>
       if @slab is some(slab) and @crossed > 0.0 {
         line = paths.curve(@crossed, part => magnified(slab, part))
-        <path class="trace-error" d="{line} V 0 Z"/>
+        <path class="trace-error" class.spilled={loss > 0} d="{line} V 0 Z"/>
         <path class="trace" d={line}/>
       }
     </svg>

@@ -106,6 +106,10 @@ fn wheel_through(pairs: [(Coordinate, Coordinate)]) -> Wheel {
   Wheel(pairs.map(((x, y)) => Corner { x, y })) catch fault { panic("{fault.advice}") }
 }
 
+pub fn Delivery.next(self) -> Delivery? {
+  deliveries.get((try deliveries.find_where(it => it.name == @name)) + 1)
+}
+
 pub fn Delivery.start(self) -> Run {
   claim result.holds == @wheel.holds and result.humps.is_empty()
 

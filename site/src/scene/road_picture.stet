@@ -36,7 +36,7 @@ pub view Trace(slab: Slab, up_to: F64) {
   live line = paths.curve(up_to, part => slab.axle(part))
 
   <g>
-    <path class="trace-error" d="{@line} V 0 Z"/>
+    <path class="trace-error" class.spilled={slab.hump.spill() > 0} d="{@line} V 0 Z"/>
     <path class="trace" d={@line}/>
   </g>
 }

@@ -2,6 +2,7 @@
 // y = 0. A wide window shows more to either side than the viewBox has.
 import ./backdrop { Backdrop }
 import ./cart_picture { Bowl, Cook, Handle, Mast, bowl_height, cook_distance, tray_height }
+import ./diner_picture { Diner }
 import ./paths
 import ./paver_picture { Paver }
 import ./road_picture { Chalk, SlabPicture, Trace, ground_depth }
@@ -17,6 +18,7 @@ live radius = play.delivery.wheel.radius()
 live ground = ground_depth(play.delivery.wheel)
 live pose = play.road.pose(play.cart.x)
 live slabs = play.road.slabs.filter(slab => slab.end() > play.cart.x - horizon)
+live diner_x = play.road.expected_end(play.run.length) + 140.0
 live tilt = play.jolts.sum(jolt => jolt.tilt())
 live is_alarmed = play.run.is_spilled() or play.jolts.any(jolt => jolt.loss > 0)
 
@@ -42,6 +44,9 @@ view Roadworks() {
   live at_axle = "translate({paths.coordinates(@pose.axle)})"
   live road_end = play.wet_slab?.surface(1.0) else play.road.next_ideal().surface(0.0)
 
+  <g class="diner" class.settling={not play.run.humps.is_empty()} style.translate="{@diner_x}px {@ground}px">
+    <Diner is_served={play.run.is_delivered()}/>
+  </g>
   <line class="level" x1={play.road.slabs[0].start} x2={play.road.end() + horizon}/>
   <g class="traces">
     for slab in @slabs if slab.start < play.cart.x {
@@ -62,7 +67,9 @@ view Roadworks() {
     class="paver-place side-{play.run.next_side() + 1}"
     transform="translate({@road_end.x} {@ground})"
   >
-    <Paver traveled={@road_end.x} height={@ground + @road_end.y} is_pouring={play.is_pouring}/>
+    <g class.leaving={play.run.humps.size == play.run.length}>
+      <Paver traveled={@road_end.x} height={@ground + @road_end.y} is_pouring={play.is_pouring}/>
+    </g>
   </g>
   if play.run.can_cast() and play.delivery.is_chalked(play.run) {
     <Chalk slab={play.road.next_ideal()} ground={@ground}/>

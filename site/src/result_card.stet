@@ -1,0 +1,43 @@
+// How the trip went, and where to go next.
+import icons { Icon }
+import ./play
+import ./rules/score { soup_for_three_stars, soup_for_two_stars, stars_for, worst_habit }
+
+pub view ResultCard() {
+  live stars = stars_for(play.run.soup)
+  live next = if play.run.is_delivered() { play.delivery.next() } else { none }
+
+  <section class="result" aria-label="Result">
+    <Stars count={@stars}/>
+    <h2>
+      {if play.run.is_delivered() { "{play.run.soup} ml delivered" } else { "The bowl is empty" }}
+    </h2>
+    <p class="advice">{advice()}</p>
+    if @stars is 1 | 2 {
+      needed = if @stars == 1 { soup_for_two_stars } else { soup_for_three_stars }
+      <p class="muted">"Deliver {needed} ml for another star."</p>
+    }
+    <div class="row">
+      if @next is some(next) {
+        <button class="primary" autofocus on.click={play.start(next)}>"Next: {next.name}"</button>
+        <button on.click={play.restart()}>"Try again"</button>
+      } else {
+        <button class="primary" autofocus on.click={play.restart()}>"Try again"</button>
+      }
+    </div>
+  </section>
+}
+
+fn advice() -> Text {
+  habit = worst_habit(play.run) else return "Not a drop was spilled."
+  timing = if habit.is_early { "early" } else { "late" }
+  "Letting go {timing} on side {habit.side + 1} cost the most: {habit.loss} ml."
+}
+
+pub view Stars(count: Int) {
+  <span class="rating" role="img" aria-label="{count} of 3 stars">
+    for star in 0..3 {
+      <span class.earned={star < count}><Icon name={icons.star}/></span>
+    }
+  </span>
+}

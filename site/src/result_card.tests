@@ -1,0 +1,62 @@
+import test_tabs { css, open_tab, wait }
+import ./helpers { attribute, cast_sides, hold, news, numbers, pave, soup }
+
+with test_tabs
+
+test "a perfect road delivers a full bowl, and leads on to the next wheel" {
+  tab = open_tab("/")
+  tab.set_frame_rate(4)
+  pave(tab, List.filled(12, 1000))
+  hold(tab, 1000)
+  wait(4s)
+  expect tab.is_visible("12 of 12 humps")
+  expect tab.texts(css(".result h2, .result p")) == ["500 ml delivered", "Not a drop was spilled."]
+  expect attribute(tab, ".result .rating", "aria-label") == "3 of 3 stars"
+  expect news(tab) == "Delicious!: What a smooth ride"
+
+  tab.press("enter")
+  expect tab.texts(css("h2")) == ["Crouton"] and tab.is_visible("0 of 16 humps")
+  expect soup(tab) == "500 ml" and cast_sides(tab).is_empty() and tab.is_focused(css(".pedal"))
+}
+
+test "a rough road earns fewer stars, and is told what went wrong" {
+  tab = open_tab("/")
+  tab.set_frame_rate(4)
+  pave(tab, [1130, 900, 1000, 1000, 1000, 900, 1000, 1000, 1000, 1000, 1000, 1070])
+  wait(4s)
+  expect tab.texts(css(".result h2, .result p")) == [
+    "420 ml delivered",
+    "Letting go early on side 2 cost the most: 40 ml.",
+    "Deliver 470 ml for another star.",
+  ]
+  expect tab.count(css(".result .earned")) == 2
+}
+
+test "an empty bowl can only be tried again, which starts afresh" {
+  tab = open_tab("/")
+  tab.set_frame_rate(4)
+  pave(tab, [200, 200, 200])
+  wait(6s)
+  expect tab.texts(css(".result h2")) == ["The bowl is empty"] and tab.is_disabled(css(".pedal"))
+  expect tab.texts(css(".result .row button")) == ["Try again"]
+  expect tab.texts(css(".strip .loss")) == ["−254", "−246"]
+
+  // The cart stops on the hump that emptied it, and each of them is 25.03 wide.
+  expect numbers(tab, ".scene .axle", "transform")[0] == 37.55
+
+  tab.press("space")
+  expect soup(tab) == "500 ml" and cast_sides(tab).is_empty() and tab.count(css(".puddle")) == 0
+  hold(tab, 1000)
+  expect cast_sides(tab) == ["1"]
+}
+
+test "a key that's still down when the result appears doesn't dismiss it" {
+  tab = open_tab("/")
+  tab.set_frame_rate(4)
+  pave(tab, [200, 200])
+  tab.key_down("space")
+  wait(6s)
+  tab.key_repeat("space")
+  tab.key_up("space")
+  expect tab.is_visible("The bowl is empty")
+}
