@@ -38,11 +38,32 @@
   display: flex;
   align-items: center;
   gap: 0.25rem 1.5rem;
-  padding: 0.5rem 1.25rem;
+  padding: 0.35rem 1.25rem;
   background: var(--cream);
 }
 
 .bar h1 { margin: 0; font-size: 1.35rem; line-height: 1.1 }
+
+.rack { display: flex; gap: 0.2rem; margin-inline: auto }
+
+.rack button {
+  display: grid;
+  flex: 0 1 3.4rem;
+  gap: 0.1rem;
+  justify-content: center;
+  justify-items: center;
+  width: 3.4rem;
+  min-width: 0;
+  padding: 0.2rem 0 0.3rem;
+  border-radius: 10px;
+}
+
+.rack button:hover { background: #0001 }
+.rack button[aria-current="true"] { background: var(--gold) }
+.rack .shape { width: 2.1rem; height: 1.9rem }
+.rack .shape path { fill: #fff; stroke: var(--ink); stroke-width: 13; stroke-linejoin: round }
+.rack .shape circle { fill: var(--ink) }
+.rack .rating { font-size: 0.75rem }
 
 .stage { position: relative; overflow: hidden }
 .scene { position: absolute; inset: 0; width: 100%; height: 100% }

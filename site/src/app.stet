@@ -1,3 +1,4 @@
+import widgets/tooltips
 import ./callout { CalloutStatus }
 import ./controls { HoldArea, Pedal, SideList }
 import ./heads_up { HeadsUp }
@@ -5,6 +6,7 @@ import ./play
 import ./result_card { ResultCard }
 import ./scene/scene { Scene }
 import ./strip { Strip }
+import ./wheel_rack { WheelRack }
 
 view Page() {
   <main
@@ -12,7 +14,10 @@ view Page() {
     on.keydown={if event.key == " " { controls.key_down(event) }}
     on.keyup={if event.key == " " { controls.key_up(event) }}
   >
-    <header class="bar"><h1>"A Road for Square Wheels"</h1></header>
+    <header class="bar">
+      <h1>"A Road for Square Wheels"</h1>
+      <WheelRack/>
+    </header>
     <div class="stage sky-{play.delivery.sky.name}">
       <HoldArea class="hold-area"><Scene/></HoldArea>
       <HeadsUp/>
@@ -24,5 +29,6 @@ view Page() {
       <SideList/>
       <Pedal/>
     </div>
+    <tooltips.Tooltips/>
   </main>
 }

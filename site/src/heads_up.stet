@@ -6,7 +6,11 @@ pub view HeadsUp() {
   <div class="heads-up">
     <hgroup>
       <h2>{play.delivery.name}</h2>
-      <p>{play.delivery.hint}</p>
+      if play.run.can_cast() and not play.delivery.is_chalked(play.run) {
+        <p><strong>"No chalk for this one. Go by the beat."</strong></p>
+      } else {
+        <p>{play.delivery.hint}</p>
+      }
     </hgroup>
     <div class="gauge">
       <p><strong>"{play.run.soup} ml"</strong> " " <span>"of {play.delivery.soup.label}"</span></p>

@@ -1,7 +1,8 @@
 // The delivery that's under way. Times are those of events and frames, in milliseconds, so a hold
 // is measured from the press to the release however slowly the page is drawn.
+import ./progress
 import ./rules/cart { Cart }
-import ./rules/delivery { Delivery, deliveries }
+import ./rules/delivery { Delivery }
 import ./rules/hump { Held, Hump, longest_hold }
 import ./rules/jolt { Jolt }
 import ./rules/road { Road, Slab }
@@ -19,8 +20,8 @@ data Pour { grip: Grip, started: F64, held: Held = 0 }
 // What came of the latest press.
 pub type News = nothing_yet | cast(Hump) | tapped | interrupted
 
-pub var delivery = deliveries[0]
-pub var run = deliveries[0].start()
+pub var delivery = progress.bests.next_to_play()
+pub var run = @delivery.start()
 pub var cart = starting_cart
 pub var jolts = List<Jolt>()
 pub var news = News.nothing_yet
@@ -124,4 +125,5 @@ fn ride_next_hump() {
   hump = @run.ride() else panic("there's a hump to ride")
   @jolts.push(Jolt { number: @run.ridden, hump, loss: soup_before - @run.soup, x: @cart.x })
   if @run.is_spilled() { @pour = none }
+  if @run.is_delivered() { progress.record(@delivery.name, @run.soup) }
 }

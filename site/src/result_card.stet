@@ -1,6 +1,7 @@
 // How the trip went, and where to go next.
 import icons { Icon }
 import ./play
+import ./progress
 import ./rules/score { soup_for_three_stars, soup_for_two_stars, stars_for, worst_habit }
 
 pub view ResultCard() {
@@ -13,10 +14,7 @@ pub view ResultCard() {
       {if play.run.is_delivered() { "{play.run.soup} ml delivered" } else { "The bowl is empty" }}
     </h2>
     <p class="advice">{advice()}</p>
-    if @stars is 1 | 2 {
-      needed = if @stars == 1 { soup_for_two_stars } else { soup_for_three_stars }
-      <p class="muted">"Deliver {needed} ml for another star."</p>
-    }
+    if play.run.is_delivered() { <Standing/> }
     <div class="row">
       if @next is some(next) {
         <button class="primary" autofocus on.click={play.start(next)}>"Next: {next.name}"</button>
@@ -26,6 +24,18 @@ pub view ResultCard() {
       }
     </div>
   </section>
+}
+
+view Standing() {
+  live best = progress.bests.on(play.delivery.name)
+  live goal = [soup_for_two_stars, soup_for_three_stars].first_where(needed => needed > @best)
+
+  <p class="muted">
+    <span>
+      if play.run.soup >= @best { "Your best with this wheel." } else { "Your best is {@best} ml." }
+    </span>
+    if @goal is some(goal) { " The next star is at {goal} ml." }
+  </p>
 }
 
 fn advice() -> Text {

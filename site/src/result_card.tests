@@ -10,7 +10,7 @@ test "a perfect road delivers a full bowl, and leads on to the next wheel" {
   hold(tab, 1000)
   wait(4s)
   expect tab.is_visible("12 of 12 humps")
-  expect tab.texts(css(".result h2, .result p")) == ["500 ml delivered", "Not a drop was spilled."]
+  expect tab.texts(css(".result h2, .advice")) == ["500 ml delivered", "Not a drop was spilled."]
   expect attribute(tab, ".result .rating", "aria-label") == "3 of 3 stars"
   expect news(tab) == "Delicious!: What a smooth ride"
 
@@ -27,7 +27,7 @@ test "a rough road earns fewer stars, and is told what went wrong" {
   expect tab.texts(css(".result h2, .result p")) == [
     "420 ml delivered",
     "Letting go early on side 2 cost the most: 40 ml.",
-    "Deliver 470 ml for another star.",
+    "Your best with this wheel. The next star is at 470 ml.",
   ]
   expect tab.count(css(".result .earned")) == 2
 }

@@ -44,7 +44,11 @@ view Roadworks() {
   live at_axle = "translate({paths.coordinates(@pose.axle)})"
   live road_end = play.wet_slab?.surface(1.0) else play.road.next_ideal().surface(0.0)
 
-  <g class="diner" class.settling={not play.run.humps.is_empty()} style.translate="{@diner_x}px {@ground}px">
+  <g
+    class="diner"
+    class.settling={not play.run.humps.is_empty()}
+    style.translate="{@diner_x}px {@ground}px"
+  >
     <Diner is_served={play.run.is_delivered()}/>
   </g>
   <line class="level" x1={play.road.slabs[0].start} x2={play.road.end() + horizon}/>

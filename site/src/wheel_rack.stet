@@ -1,0 +1,29 @@
+// A button for each delivery, which shows its wheel and the best that the player has done with it.
+import ./play
+import ./progress
+import ./result_card { Stars }
+import ./rules/delivery { deliveries }
+import ./rules/score { stars_for }
+import ./scene/wheel_picture { outline }
+
+pub view WheelRack() {
+  <nav class="rack" aria-label="Wheels">
+    for delivery in deliveries {
+      best = progress.bests.on(delivery.name)
+      label = if best > 0 { "{delivery.name}, best {best} ml" } else { "{delivery.name}" }
+      <button
+        class="plain"
+        aria-label={label}
+        aria-current={if delivery.name == play.delivery.name { "true" } else { "false" }}
+        data-tip={label}
+        on.click={play.start(delivery)}
+      >
+        <svg class="shape" viewBox="-125 -120 250 220" aria-hidden="true">
+          <path d={outline(delivery.wheel)}/>
+          <circle r="13"/>
+        </svg>
+        <Stars count={stars_for(best)}/>
+      </button>
+    }
+  </nav>
+}
