@@ -215,3 +215,10 @@
 .pedal.down { translate: 0 4px; box-shadow: 0 1px #b57e12 }
 .pedal:focus-visible { outline: 2px solid var(--cream); outline-offset: 3px }
 .pedal:disabled { opacity: 0.35 }
+
+/* The dialogs */
+
+dialog { background: var(--cream) }
+dialog h2 { font: 700 1.6rem/1.15 var(--font-heading) }
+dialog.hump-log { width: min(42rem, 100vw - 1rem); max-width: none }
+.side-dot { padding: 0.1rem 0.5rem; border-radius: 1rem; background: var(--side); font-weight: 700 }

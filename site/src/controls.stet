@@ -18,6 +18,7 @@ pub fn key_down(event: KeyEvent) {
 
 pub fn key_up(event: KeyEvent) {
   if @is_key_taken { event.prevent_default() }
+  @is_key_taken = false
   play.release(:key(event.key), event.time_stamp)
 }
 

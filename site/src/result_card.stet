@@ -1,10 +1,12 @@
 // How the trip went, and where to go next.
 import icons { Icon }
+import ./hump_log { HumpLog }
 import ./play
 import ./progress
 import ./rules/score { soup_for_three_stars, soup_for_two_stars, stars_for, worst_habit }
 
 pub view ResultCard() {
+  var shows_log = false
   live stars = stars_for(play.run.soup)
   live next = if play.run.is_delivered() { play.delivery.next() } else { none }
 
@@ -23,7 +25,9 @@ pub view ResultCard() {
         <button class="primary" autofocus on.click={play.restart()}>"Try again"</button>
       }
     </div>
+    <button class="link" on.click={@shows_log = true}>"Hump by hump"</button>
   </section>
+  if @shows_log { <HumpLog run={play.run} on.close={@shows_log = false}/> }
 }
 
 view Standing() {
