@@ -65,6 +65,9 @@
 .rack .shape circle { fill: var(--ink) }
 .rack .rating { font-size: 0.75rem }
 
+.tools { display: flex; gap: 0.2rem; align-items: center }
+.tools svg { width: 1.25rem; height: 1.25rem }
+
 .stage { position: relative; overflow: hidden }
 .scene { position: absolute; inset: 0; width: 100%; height: 100% }
 
@@ -220,5 +223,6 @@
 
 dialog { background: var(--cream) }
 dialog h2 { font: 700 1.6rem/1.15 var(--font-heading) }
+dialog.help { width: min(36rem, 100vw - 1rem); max-width: none }
 dialog.hump-log { width: min(42rem, 100vw - 1rem); max-width: none }
 .side-dot { padding: 0.1rem 0.5rem; border-radius: 1rem; background: var(--side); font-weight: 700 }

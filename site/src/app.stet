@@ -6,17 +6,19 @@ import ./play
 import ./result_card { ResultCard }
 import ./scene/scene { Scene }
 import ./strip { Strip }
+import ./toolbar { Toolbar }
 import ./wheel_rack { WheelRack }
 
 view Page() {
   <main
     class="game light"
-    on.keydown={if event.key == " " { controls.key_down(event) }}
+    on.keydown={if event.key == " " { controls.key_down(event) } else { toolbar.key_down(event) }}
     on.keyup={if event.key == " " { controls.key_up(event) }}
   >
     <header class="bar">
       <h1>"A Road for Square Wheels"</h1>
       <WheelRack/>
+      <Toolbar/>
     </header>
     <div class="stage sky-{play.delivery.sky.name}">
       <HoldArea class="hold-area"><Scene/></HoldArea>

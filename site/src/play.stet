@@ -6,6 +6,8 @@ import ./rules/delivery { Delivery }
 import ./rules/hump { Held, Hump, longest_hold }
 import ./rules/jolt { Jolt }
 import ./rules/road { Road, Slab }
+import ./rules/score { stars_for }
+import ./sound
 
 // The cart feels a hump when it's this far across it.
 const jolting_part = 0.15
@@ -46,14 +48,16 @@ pub fn start(take next: Delivery) {
   @cart = starting_cart
   @jolts = []
   @news = :nothing_yet
-  @pour = none
+  end_pour()
   Window.focus("pedal")
 }
 
 pub fn restart() { start(@delivery) }
 
 pub fn press(grip: Grip, time: F64) {
-  if @pour is none and @run.can_cast() { @pour = Pour { grip, started: time } }
+  if @is_pouring or not @run.can_cast() { return }
+  @pour = Pour { grip, started: time }
+  sound.start_hum(longest_hold(@run.next_hold()))
 }
 
 pub fn release(grip: Grip, time: F64) {
@@ -63,8 +67,13 @@ pub fn release(grip: Grip, time: F64) {
 // A hold that's cut off by the browser isn't the player's mistake, so it casts nothing.
 pub fn interrupt() {
   if @pour is none { return }
-  @pour = none
+  end_pour()
   @news = :interrupted
+}
+
+fn end_pour() {
+  @pour = none
+  sound.stop_hum()
 }
 
 fn held_at(pour: Pour, time: F64) -> Held {
@@ -72,8 +81,9 @@ fn held_at(pour: Pour, time: F64) -> Held {
 }
 
 fn finish_hump(held: Held) {
-  @pour = none
+  end_pour()
   @news = if @run.cast(held) { :cast(@run.humps[@run.humps.size - 1]) } else { :tapped }
+  if @news is :cast(hump) { sound.finish(hump) }
 }
 
 task extend_hump {
@@ -123,7 +133,12 @@ fn has_reached_next_hump() -> Bool {
 fn ride_next_hump() {
   soup_before = @run.soup
   hump = @run.ride() else panic("there's a hump to ride")
-  @jolts.push(Jolt { number: @run.ridden, hump, loss: soup_before - @run.soup, x: @cart.x })
-  if @run.is_spilled() { @pour = none }
-  if @run.is_delivered() { progress.record(@delivery.name, @run.soup) }
+  loss = soup_before - @run.soup
+  @jolts.push(Jolt { number: @run.ridden, hump, loss, x: @cart.x })
+  sound.splash(loss)
+  if @run.is_spilled() { end_pour() }
+  if @run.is_delivered() {
+    progress.record(@delivery.name, @run.soup)
+    sound.fanfare(stars_for(@run.soup))
+  }
 }

@@ -1,0 +1,75 @@
+// The buttons at the end of the top bar, and their keys.
+import icons { Icon }
+import widgets/dialog
+import widgets/shortcuts
+import ./play
+import ./rules/hump { forgiven_error }
+import ./rules/score { soup_for_three_stars, soup_for_two_stars }
+import ./sound
+
+type Command = restart | toggle_sound | help
+
+live commands = [
+  shortcuts.Command { id: Command.restart, label: "Start this delivery again", keys: "r" },
+  shortcuts.Command { id: Command.toggle_sound, label: "Turn the sound on or off", keys: "m" },
+  shortcuts.Command { id: Command.help, label: "How to play", keys: "?" },
+]
+
+var listener = shortcuts.Listener()
+var shows_help = false
+
+pub fn key_down(event: KeyEvent) {
+  if @listener.press(event, @commands) is some(command) { run(command) }
+}
+
+fn run(command: Command) {
+  match command {
+    :restart => play.restart()
+    :toggle_sound => sound.toggle()
+    :help => {
+      play.interrupt()
+      @shows_help = true
+    }
+  }
+}
+
+pub view Toolbar() {
+  <div class="tools">
+    <Tool label="Start again" on.click={run(:restart)}><Icon name={icons.rotate_ccw}/></Tool>
+    <Tool label={if sound.is_on { "Mute" } else { "Unmute" }} on.click={run(:toggle_sound)}>
+      <Icon name={if sound.is_on { icons.volume_2 } else { icons.volume_x }}/>
+    </Tool>
+    <Tool label="How to play" on.click={run(:help)}><Icon name={icons.circle_question_mark}/></Tool>
+  </div>
+  if @shows_help { <Help on.close={@shows_help = false}/> }
+}
+
+view Tool(label: Str, children: view(), ...button) {
+  <button class="ghost icon" aria-label={label} data-tip={label} ...>children()</button>
+}
+
+view Help(on.close) {
+  <dialog.Dialog class="help" aria-label="How to play" on.close={on.close()}>
+    <h2>"How to play"</h2>
+    <p>
+      "Any wheel rolls smoothly on the right road. You drive the paver: "
+      <strong>"hold to pour a hump, and let go to finish it."</strong>
+      " Use Space, the yellow pedal, or the picture itself. The cart waits for you between humps."
+    </p>
+    <ul>
+      <li>"Each hump is for the wheel's next side, which has the same color and number."</li>
+      <li>"A side's hold depends on its length, and on where it sits by the axle."</li>
+      <li>"Every error jolts the cart. One of more than {forgiven_error} ms spills soup."</li>
+      <li>
+        "On later roads the chalk outline runs out, and comes back only for a side that just spilled."
+        " The paver's hum climbs as you hold, so you can go by ear."
+      </li>
+      <li>
+        "Any soup delivered earns a star. {soup_for_two_stars} ml earns two, and"
+        " {soup_for_three_stars} ml earns three."
+      </li>
+    </ul>
+    <shortcuts.Sheet commands={@commands}/>
+    <footer><button class="primary" autofocus on.click={on.close()}>"Close"</button></footer>
+  </dialog.Dialog>
+}
