@@ -1,10 +1,10 @@
-import test_tabs { BrowserTab, becomes_true, css, open_tab, wait }
-import ./helpers { attribute, cast_sides, hold, numbers, pave, soup }
+import test_tabs { BrowserTab, becomes_true, css, wait }
+import ./helpers { attribute, cast_sides, hold, numbers, open_game, pave, soup }
 
 with test_tabs
 
 test "the cart rolls in on a perfect road, and waits on its last hump with a side lying flat" {
-  tab = open_tab("/")
+  tab = open_game()
   wait(5s)
   expect tab.attribute(css(".scene .axle"), "transform") == "translate(-62.58 0.00)"
   expect tab.attribute(css(".scene .wheel"), "transform") == "rotate(-90.00)"
@@ -16,7 +16,8 @@ fn is_level(tab: BrowserTab) -> Bool {
 }
 
 test "on a perfectly timed road the axle and the bowl stay level on every frame" {
-  tab = open_tab("/")
+  set_time_limit(120s)
+  tab = open_game()
   tab.set_frame_rate(20)
   always(
     () => is_level(tab) and soup(tab) == "500 ml" and tab.count(css(".drop")) == 0,
@@ -31,7 +32,7 @@ test "on a perfectly timed road the axle and the bowl stay level on every frame"
 }
 
 test "a small error jolts the cart and spills nothing" {
-  tab = open_tab("/")
+  tab = open_game()
   hold(tab, 1030)
   expect becomes_true(2s, () => numbers(tab, ".bowl", "transform")[2].abs() > 1.0)
   wait(4s)
@@ -39,7 +40,8 @@ test "a small error jolts the cart and spills nothing" {
 }
 
 test "a long hump lifts the axle and its trace, and spills when the cart gets there" {
-  tab = open_tab("/")
+  set_time_limit(120s)
+  tab = open_game()
   hold(tab, 1190)
   expect soup(tab) == "500 ml"
   expect becomes_true(2s, () => tab.count(css(".drop")) > 0)
@@ -54,7 +56,7 @@ test "a long hump lifts the axle and its trace, and spills when the cart gets th
 }
 
 test "the bowl can run dry in the middle of a hold, which then casts nothing" {
-  tab = open_tab("/")
+  tab = open_game()
   wait(4s)  // Until it has rolled in, the cart is too far behind to get there in time.
   pave(tab, [200, 200])
   hold(tab, 1450)

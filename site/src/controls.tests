@@ -1,10 +1,10 @@
-import test_tabs { css, open_blank_tab, open_tab, wait }
-import ./helpers { cast_sides, hold, news, numbers, pave }
+import test_tabs { css, wait }
+import ./helpers { cast_sides, hold, muted_tab, news, numbers, open_game, pave }
 
 with test_tabs
 
 test "each hold of Space casts one hump, for the next side" {
-  tab = open_tab("/")
+  tab = open_game()
   expect news(tab) == "Hold to pour: Let go at the flag"
   expect tab.texts(css(".sides [aria-current=step]")) == ["Side 1 1.00 s"]
   pave(tab, [1000, 1000])
@@ -14,7 +14,7 @@ test "each hold of Space casts one hump, for the next side" {
 }
 
 test "the verdict gives the error, whatever the frame rate" {
-  tab = open_tab("/")
+  tab = open_game()
   tab.set_frame_rate(each(4, 60))
   hold(tab, 1000)
   expect news(tab) == "Spot on: to the millisecond"
@@ -25,7 +25,7 @@ test "the verdict gives the error, whatever the frame rate" {
 }
 
 test "the hump grows while it's held, toward a flag at the ideal hump's end" {
-  tab = open_tab("/")
+  tab = open_game()
   tab.key_down("space")
   wait(500ms)
 
@@ -37,7 +37,8 @@ test "the hump grows while it's held, toward a flag at the ideal hump's end" {
 }
 
 test "the pedal and the picture can be held with the mouse, and let go anywhere" {
-  tab = open_tab("/")
+  set_time_limit(120s)
+  tab = open_game()
   tab.hover(css(each(".pedal", ".scene")))
   tab.pointer_down()
   wait(1100ms)
@@ -47,7 +48,7 @@ test "the pedal and the picture can be held with the mouse, and let go anywhere"
 }
 
 test "Enter holds the pedal when it has the focus" {
-  tab = open_tab("/")
+  tab = open_game()
   tab.focus(css(".pedal"))
   tab.key_down("enter")
   wait(990ms)
@@ -56,13 +57,13 @@ test "Enter holds the pedal when it has the focus" {
 }
 
 test "a tap casts nothing, and says so" {
-  tab = open_tab("/")
+  tab = open_game()
   tab.click(css(".pedal"))
   expect news(tab) == "Keep holding: A tap pours nothing" and cast_sides(tab).is_empty()
 }
 
 test "a key that's never let go casts one overlong hump, and no more" {
-  tab = open_tab("/")
+  tab = open_game()
   tab.key_down("space")
   for _ in 0..8 {
     wait(500ms)
@@ -74,7 +75,7 @@ test "a key that's never let go casts one overlong hump, and no more" {
 }
 
 test "a click during a key's hold neither restarts it nor ends it" {
-  tab = open_tab("/")
+  tab = open_game()
   tab.key_down("space")
   wait(400ms)
   tab.click(css(".pedal"))
@@ -84,7 +85,7 @@ test "a click during a key's hold neither restarts it nor ends it" {
 }
 
 test "leaving the tab in the middle of a hold casts nothing" {
-  tab = open_tab("/")
+  tab = open_game()
   tab.key_down("space")
   wait(500ms)
   tab.hide()
@@ -96,7 +97,8 @@ test "leaving the tab in the middle of a hold casts nothing" {
 }
 
 test "a second finger doesn't end the first one's hold, and a canceled touch casts nothing" {
-  tab = open_blank_tab()
+  set_time_limit(120s)
+  tab = muted_tab()
   tab.add_touch_screen()
   tab.visit("/")
   tab.finger_down(css(".pedal"), 20.0, 20.0)

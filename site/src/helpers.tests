@@ -1,4 +1,17 @@
-import test_tabs { BrowserTab, css, role, wait }
+import test_tabs { BrowserTab, css, open_blank_tab, wait }
+
+// The simulated browser has no audio, so a test with the sound on has to run in Chromium, slowly.
+pub fn muted_tab() -> BrowserTab {
+  tab = open_blank_tab()
+  tab.store(:local, "square-wheels.muted", "true")
+  tab
+}
+
+pub fn open_game() -> BrowserTab {
+  tab = muted_tab()
+  tab.visit("/")
+  tab
+}
 
 pub fn hold(tab: BrowserTab, milliseconds: Int) {
   tab.key_down("space")

@@ -1,10 +1,10 @@
-import test_tabs { css, open_tab, role, wait }
-import ./helpers { pave }
+import test_tabs { css, role, wait }
+import ./helpers { open_game, pave }
 
 with test_tabs
 
 test "the log lists each hump that was ridden, and its losses add up to the soup that's gone" {
-  tab = open_tab("/")
+  tab = open_game()
   tab.set_frame_rate(4)
   tab.click("Wedge")
   pave(tab, [1060, 990, 200, 200, 200])

@@ -1,10 +1,10 @@
-import test_tabs { css, open_tab, wait }
-import ./helpers { attribute, cast_sides, hold, news, numbers, pave, soup }
+import test_tabs { css, wait }
+import ./helpers { attribute, cast_sides, hold, news, numbers, open_game, pave, soup }
 
 with test_tabs
 
 test "a perfect road delivers a full bowl, and leads on to the next wheel" {
-  tab = open_tab("/")
+  tab = open_game()
   tab.set_frame_rate(4)
   pave(tab, List.filled(12, 1000))
   hold(tab, 1000)
@@ -20,7 +20,7 @@ test "a perfect road delivers a full bowl, and leads on to the next wheel" {
 }
 
 test "a rough road earns fewer stars, and is told what went wrong" {
-  tab = open_tab("/")
+  tab = open_game()
   tab.set_frame_rate(4)
   pave(tab, [1130, 900, 1000, 1000, 1000, 900, 1000, 1000, 1000, 1000, 1000, 1070])
   wait(4s)
@@ -33,7 +33,7 @@ test "a rough road earns fewer stars, and is told what went wrong" {
 }
 
 test "an empty bowl can only be tried again, which starts afresh" {
-  tab = open_tab("/")
+  tab = open_game()
   tab.set_frame_rate(4)
   pave(tab, [200, 200, 200])
   wait(6s)
@@ -51,7 +51,7 @@ test "an empty bowl can only be tried again, which starts afresh" {
 }
 
 test "a key that's still down when the result appears doesn't dismiss it" {
-  tab = open_tab("/")
+  tab = open_game()
   tab.set_frame_rate(4)
   pave(tab, [200, 200])
   tab.key_down("space")

@@ -1,16 +1,16 @@
-import test_tabs { css, open_tab, wait }
-import ./helpers { numbers, pave }
+import test_tabs { css, wait }
+import ./helpers { numbers, open_game, pave }
 
 with test_tabs
 
 test "the strip starts with an empty cell for each hump" {
-  tab = open_tab("/")
+  tab = open_game()
   expect tab.is_visible("0 of 12 humps") and tab.count(css(".strip li")) == 12
   expect tab.count(css(".strip .trace")) == 0
 }
 
 test "the trace rises over a long hump, dips over a short one, and stops where the cart is" {
-  tab = open_tab("/")
+  tab = open_game()
   pave(tab, [1100, 1000, 830, 1000])
   wait(4s)
   expect tab.is_visible("4 of 12 humps")

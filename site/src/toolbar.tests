@@ -1,10 +1,10 @@
 import test_tabs { css, open_tab, role, wait }
-import ./helpers { cast_sides, hold, news }
+import ./helpers { cast_sides, hold, news, open_game, pave }
 
 with test_tabs
 
 test "R and its button both start the delivery again" {
-  tab = open_tab("/")
+  tab = open_game()
   tab.click("Samosa")
   hold(tab, 1000)
   expect cast_sides(tab) == ["1"]
@@ -24,7 +24,7 @@ test "muting is remembered, and Space goes on pouring while its button has the f
 }
 
 test "asking for help in the middle of a hold casts nothing" {
-  tab = open_tab("/")
+  tab = open_game()
   tab.key_down("space")
   wait(400ms)
   tab.press("?")
@@ -33,4 +33,13 @@ test "asking for help in the middle of a hold casts nothing" {
   tab.press("escape")
   tab.key_up("space")
   expect news(tab) == "Interrupted: Pour that one again" and cast_sides(tab).is_empty()
+}
+
+test "the game plays the same with the sound on" {
+  set_time_limit(120s)
+  tab = open_tab("/")
+  tab.set_frame_rate(4)
+  pave(tab, [1000, 1030, 1400] + List.filled(9, 1000))
+  wait(4s)
+  expect tab.is_visible("380 ml delivered") and tab.is_visible("Mute")
 }

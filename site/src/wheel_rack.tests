@@ -1,5 +1,5 @@
-import test_tabs { BrowserTab, css, open_blank_tab, open_tab, wait }
-import ./helpers { cast_sides, news, numbers, pave, soup }
+import test_tabs { BrowserTab, css, wait }
+import ./helpers { cast_sides, muted_tab, news, numbers, open_game, pave, soup }
 
 with test_tabs
 
@@ -12,7 +12,7 @@ fn deliver_triangle(tab: BrowserTab, first_hold: Int) {
 }
 
 test "a wheel keeps its best delivery through a worse one and a reload" {
-  tab = open_tab("/")
+  tab = open_game()
   deliver_triangle(tab, 1340)
   expect tab.is_visible("Triangle, best 460 ml") and tab.is_visible("Your best with this wheel.")
   deliver_triangle(tab, 1400)
@@ -23,7 +23,7 @@ test "a wheel keeps its best delivery through a worse one and a reload" {
 }
 
 test "the page opens at the first delivery that hasn't been made" {
-  tab = open_blank_tab()
+  tab = muted_tab()
   tab.store(:local, "square-wheels.bests", `{"soup":{"Square":500,"Crouton":12,"Samosa":400}}`)
   tab.visit("/")
   expect tab.texts(css("h2")) == ["Triangle"]
@@ -31,14 +31,14 @@ test "the page opens at the first delivery that hasn't been made" {
 }
 
 test "saved text that can't be read counts as no deliveries" {
-  tab = open_blank_tab()
+  tab = muted_tab()
   tab.store(:local, "square-wheels.bests", "soup")
   tab.visit("/")
   expect tab.texts(css("h2")) == ["Square"]
 }
 
 test "a lopsided wheel asks for its own hold on each side, and the flag moves to match" {
-  tab = open_tab("/")
+  tab = open_game()
   tab.click("Wedge")
   expect tab.texts(css(".sides strong")) == ["1.06 s", "0.89 s", "0.71 s"]
   pave(tab, [1060, 1060])
@@ -49,7 +49,7 @@ test "a lopsided wheel asks for its own hold on each side, and the flag moves to
 }
 
 test "the chalk runs out after two turns of the crouton" {
-  tab = open_tab("/")
+  tab = open_game()
   tab.set_frame_rate(4)
   tab.click("Crouton")
   pave(tab, List.filled(7, 680))
@@ -59,7 +59,7 @@ test "the chalk runs out after two turns of the crouton" {
 }
 
 test "changing wheels in the middle of a hold and a spill leaves nothing behind" {
-  tab = open_tab("/")
+  tab = open_game()
   pave(tab, [1400])
   tab.key_down("space")
   wait(1200ms)
