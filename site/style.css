@@ -226,3 +226,21 @@ dialog h2 { font: 700 1.6rem/1.15 var(--font-heading) }
 dialog.help { width: min(36rem, 100vw - 1rem); max-width: none }
 dialog.hump-log { width: min(42rem, 100vw - 1rem); max-width: none }
 .side-dot { padding: 0.1rem 0.5rem; border-radius: 1rem; background: var(--side); font-weight: 700 }
+
+/* The workshop */
+
+dialog.workshop { width: min(58rem, 100vw - 1rem); max-width: none }
+.bench { display: grid; grid-template-columns: minmax(0, 5fr) minmax(0, 6fr); gap: 1.5rem }
+.bench .stack { grid-template-columns: minmax(0, 1fr); align-content: start }
+.board svg { display: block; width: 100%; touch-action: none; user-select: none; cursor: move }
+.board p { min-height: 1.5em; margin: 0; text-align: center }
+.board .ring { fill: #fff; stroke: #b5a590; stroke-width: 1.5; stroke-dasharray: 4 5 }
+.board .hub { fill: var(--ink) }
+.board .whole { fill: transparent }
+.board .corner { fill: #fff; stroke: var(--ink); stroke-width: 2.5; cursor: grab }
+.board .corner:hover { fill: var(--gold) }
+.board :focus { outline: none }
+.board :focus-visible { stroke: #2458c9; stroke-width: 5 }
+.preview { display: block; width: 100%; border-radius: 12px; background: #d5edf5 }
+.workshop .sides li { color: var(--ink); background: var(--side) }
+.workshop .sides strong { font-size: 0.95rem }

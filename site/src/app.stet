@@ -1,10 +1,11 @@
 import widgets/tooltips
 import ./callout { CalloutStatus }
-import ./controls { HoldArea, Pedal, SideList }
+import ./controls { HoldArea, Pedal }
 import ./heads_up { HeadsUp }
 import ./play
 import ./result_card { ResultCard }
 import ./scene/scene { Scene }
+import ./side_list { SideList }
 import ./strip { Strip }
 import ./toolbar { Toolbar }
 import ./wheel_rack { WheelRack }
@@ -28,7 +29,10 @@ view Page() {
     </div>
     <div class="dashboard">
       <Strip/>
-      <SideList/>
+      <SideList
+        holds={play.run.holds}
+        next={if play.run.can_cast() { play.run.next_side() } else { none }}
+      />
       <Pedal/>
     </div>
     <tooltips.Tooltips/>

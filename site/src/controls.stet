@@ -1,6 +1,5 @@
 // The ways to hold a pour open: the space bar, the pedal, and the picture itself.
 import ./play
-import ./words
 
 // Whether the key that's down was pressed during a trip. If so, it mustn't go on to click a button,
 // even one that has appeared since.
@@ -50,18 +49,4 @@ pub view Pedal() {
       <small>"here, on the picture, or with Space"</small>
     </button>
   </HoldArea>
-}
-
-// The wheel's sides in the order that they meet the road, with the hold that each one needs.
-pub view SideList() {
-  <ol class="sides" aria-label="The hold that each side needs">
-    for side, hold in play.run.holds key side {
-      is_next = play.run.can_cast() and side == play.run.next_side()
-      <li class="side-{side + 1}" aria-current={if is_next { "step" } else { "false" }}>
-        <small>"Side {side + 1}"</small>
-        " "
-        <strong>{words.seconds(hold)}</strong>
-      </li>
-    }
-  </ol>
 }

@@ -138,7 +138,7 @@ fn ride_next_hump() {
   sound.splash(loss)
   if @run.is_spilled() { end_pour() }
   if @run.is_delivered() {
-    progress.record(@delivery.name, @run.soup)
+    progress.record(@delivery.id(), @run.soup)
     sound.fanfare(stars_for(@run.soup))
   }
 }

@@ -5,4 +5,4 @@ import ./rules/bests { Bests }
 live saved = storage.slot("square-wheels.bests", Bests())
 pub live bests = @saved.value
 
-pub fn record(name: Str, soup: Int) { @saved.change(it => it.record(name, soup)) }
+pub fn record(id: Str, soup: Int) { @saved.change(it => it.record(id, soup)) }

@@ -31,7 +31,7 @@ pub view ResultCard() {
 }
 
 view Standing() {
-  live best = progress.bests.on(play.delivery.name)
+  live best = progress.bests.on(play.delivery.id())
   live goal = [soup_for_two_stars, soup_for_three_stars].first_where(needed => needed > @best)
 
   <p class="muted">

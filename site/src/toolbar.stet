@@ -6,17 +6,20 @@ import ./play
 import ./rules/hump { forgiven_error }
 import ./rules/score { soup_for_three_stars, soup_for_two_stars }
 import ./sound
+import ./workshop/workshop { Workshop }
 
-type Command = restart | toggle_sound | help
+type Command = restart | toggle_sound | show(Sheet)
+type Sheet = help | workshop
 
 live commands = [
   shortcuts.Command { id: Command.restart, label: "Start this delivery again", keys: "r" },
   shortcuts.Command { id: Command.toggle_sound, label: "Turn the sound on or off", keys: "m" },
-  shortcuts.Command { id: Command.help, label: "How to play", keys: "?" },
+  shortcuts.Command { id: Command.show(:workshop), label: "Open the workshop", keys: "w" },
+  shortcuts.Command { id: Command.show(:help), label: "How to play", keys: "?" },
 ]
 
 var listener = shortcuts.Listener()
-var shows_help = false
+var shown: Sheet? = none
 
 pub fn key_down(event: KeyEvent) {
   if @listener.press(event, @commands) is some(command) { run(command) }
@@ -26,22 +29,29 @@ fn run(command: Command) {
   match command {
     :restart => play.restart()
     :toggle_sound => sound.toggle()
-    :help => {
+    :show(sheet) => {
       play.interrupt()
-      @shows_help = true
+      @shown = sheet
     }
   }
 }
 
 pub view Toolbar() {
   <div class="tools">
+    <button class="ghost" aria-label="Workshop" on.click={run(:show(:workshop))}>
+      <Icon name={icons.hammer}/>
+      <span class="wide-only">"Workshop"</span>
+    </button>
     <Tool label="Start again" on.click={run(:restart)}><Icon name={icons.rotate_ccw}/></Tool>
     <Tool label={if sound.is_on { "Mute" } else { "Unmute" }} on.click={run(:toggle_sound)}>
       <Icon name={if sound.is_on { icons.volume_2 } else { icons.volume_x }}/>
     </Tool>
-    <Tool label="How to play" on.click={run(:help)}><Icon name={icons.circle_question_mark}/></Tool>
+    <Tool label="How to play" on.click={run(:show(:help))}>
+      <Icon name={icons.circle_question_mark}/>
+    </Tool>
   </div>
-  if @shows_help { <Help on.close={@shows_help = false}/> }
+  if @shown == :help { <Help on.close={@shown = none}/> }
+  if @shown == :workshop { <Workshop on.close={@shown = none}/> }
 }
 
 view Tool(label: Str, children: view(), ...button) {

@@ -9,7 +9,7 @@ import ./scene/wheel_picture { outline }
 pub view WheelRack() {
   <nav class="rack" aria-label="Wheels">
     for delivery in deliveries {
-      best = progress.bests.on(delivery.name)
+      best = progress.bests.on(delivery.id())
       label = if best > 0 { "{delivery.name}, best {best} ml" } else { "{delivery.name}" }
       <button
         class="plain"

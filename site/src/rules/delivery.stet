@@ -1,4 +1,5 @@
 // The deliveries that the player makes, from the easiest to the hardest.
+import ./design { code_of }
 import ./run { Run }
 import ./wheel { Coordinate, Corner, Wheel }
 
@@ -100,6 +101,27 @@ pub const deliveries: List<Delivery> = [
     chalked_turns: 2,
   },
 ]
+
+const homemade_name = "Homemade"
+
+// A delivery on a wheel from the workshop. It's about as long as the others, however many sides.
+pub fn homemade(take wheel: Wheel) -> Delivery {
+  turns = 15.ceil_div(wheel.holds.size)
+  Delivery {
+    name: homemade_name,
+    hint: "A wheel from the workshop. There's a road for this one too.",
+    wheel,
+    soup: :tomato,
+    sky: :noon,
+    turns,
+    chalked_turns: turns.ceil_div(2),
+  }
+}
+
+// What a delivery's best score is saved under. Each homemade wheel has its own.
+pub fn Delivery.id(self) -> Text {
+  if @name == homemade_name { code_of(@wheel) } else { @name }
+}
 
 // This runs at build time, so a wheel that can't roll stops the build.
 fn wheel_through(pairs: [(Coordinate, Coordinate)]) -> Wheel {

@@ -1,0 +1,86 @@
+import test_tabs { BrowserTab, css, role, wait }
+import ../helpers { numbers, open_game, pave }
+
+with test_tabs
+
+fn open_workshop() -> BrowserTab {
+  tab = open_game()
+  tab.set_frame_rate(4)
+  tab.click("Workshop")
+  tab.click("4 sides")
+  tab
+}
+
+fn corners(tab: BrowserTab) -> List<F64> { numbers(tab, ".board .rim", "d") }
+fn holds(tab: BrowserTab) -> List<Text> { tab.texts(css(".workshop .sides strong")) }
+
+fn drag(tab: BrowserTab, from: (F64, F64), to: (F64, F64)) {
+  tab.point_at(css(".board svg"), from.0, from.1)
+  tab.pointer_down()
+  tab.point_at(css(".board svg"), to.0, to.1)
+  tab.pointer_up()
+}
+
+test "a corner is dragged without jumping to the pointer, and stays where it's let go" {
+  set_time_limit(120s)
+  tab = open_workshop()
+  drag(tab, (76.0, -66.0), (36.0, -86.0))
+  tab.point_at(css(".board svg"), 0.0, 0.0)
+  expect corners(tab) == [-71.0, 71.0, 71.0, 71.0, 31.0, -91.0, -71.0, -71.0]
+
+  drag(tab, (31.0, -91.0), (31.0, -145.0))
+  expect tab.is_visible("The wheel has to fit inside the ring.")
+  tab.click("4 sides")
+  expect not tab.is_visible("The wheel has to fit inside the ring.")
+}
+
+test "sliding a square off its axle changes the holds, though not the sides" {
+  tab = open_workshop()
+  expect holds(tab) == ["1.00 s", "1.00 s", "1.00 s", "1.00 s"]
+  for _ in 0..5 { tab.press_in("Whole wheel", "up") }
+  expect corners(tab) == [-71.0, 51.0, 71.0, 51.0, 71.0, -91.0, -71.0, -91.0]
+
+  // These are 102 asinh(71/51), 71 (asinh(51/71) + asinh(91/71)) and 182 asinh(71/91), at 8 ms
+  // each.
+  expect holds(tab) == ["0.92 s", "0.99 s", "1.04 s", "0.99 s"]
+}
+
+test "the preview rolls along with its axle level" {
+  tab = open_workshop()
+  tab.press_in("Corner 1", "right")
+  for _ in 0..8 {
+    before = numbers(tab, ".preview .axle", "transform")
+    wait(750ms)
+    after = numbers(tab, ".preview .axle", "transform")
+    expect after[0] != before[0] and after[1] == 0.0
+  }
+}
+
+test "a wheel is kept through a reload, and can be paved for without earning the rack's stars" {
+  tab = open_workshop()
+  for _ in 0..5 { tab.press_in("Whole wheel", "up") }
+  tab.reload()
+  tab.click("Workshop")
+  tab.click("Pave its road")
+  expect tab.count(role(:dialog)) == 0 and tab.texts(css("h2")) == ["Homemade"]
+  for _ in 0..4 { pave(tab, [920, 990, 1040, 990]) }
+  wait(4s)
+  expect tab.is_visible("500 ml delivered") and tab.count(css(".rack .earned")) == 0
+  expect tab.texts(css(".result .row button")) == ["Try again"]
+}
+
+test "closing the workshop leaves the trip as it was" {
+  tab = open_game()
+  pave(tab, [1000])
+  tab.click("Workshop")
+  tab.click("8 sides")
+  tab.press("escape")
+  expect tab.is_visible("1 of 12 humps") and tab.texts(css("h2")) == ["Square"]
+}
+
+test "the workshop still works if the browser can't save" {
+  tab = open_workshop()
+  tab.set_storage_full(true)
+  tab.click("6 sides")
+  expect holds(tab).size == 6
+}
