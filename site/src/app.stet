@@ -1,3 +1,4 @@
+import widgets/toasts
 import widgets/tooltips
 import ./callout { CalloutStatus }
 import ./controls { HoldArea, Pedal }
@@ -35,6 +36,7 @@ view Page() {
       />
       <Pedal/>
     </div>
+    <toasts.ToastList/>
     <tooltips.Tooltips/>
   </main>
 }

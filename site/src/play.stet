@@ -2,12 +2,13 @@
 // is measured from the press to the release however slowly the page is drawn.
 import ./progress
 import ./rules/cart { Cart }
-import ./rules/delivery { Delivery }
+import ./rules/delivery { Delivery, homemade }
 import ./rules/hump { Held, Hump, longest_hold }
 import ./rules/jolt { Jolt }
 import ./rules/road { Road, Slab }
 import ./rules/score { stars_for }
 import ./sound
+import ./workshop/link { linked_wheel }
 
 // The cart feels a hump when it's this far across it.
 const jolting_part = 0.15
@@ -22,7 +23,7 @@ data Pour { grip: Grip, started: F64, held: Held = 0 }
 // What came of the latest press.
 pub type News = nothing_yet | cast(Hump) | tapped | interrupted
 
-pub var delivery = progress.bests.next_to_play()
+pub var delivery = linked_wheel().map(wheel => homemade(wheel)) else progress.bests.next_to_play()
 pub var run = @delivery.start()
 pub var cart = starting_cart
 pub var jolts = List<Jolt>()

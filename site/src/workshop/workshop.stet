@@ -2,6 +2,7 @@
 import storage
 import widgets/dialog
 import ./board { Board }
+import ./link
 import ./preview { Preview }
 import ../play
 import ../rules/delivery { homemade }
@@ -41,6 +42,7 @@ pub view Workshop(on.close) {
     </div>
     <footer>
       <button class="ghost" on.click={on.close()}>"Close"</button>
+      <button on.click={link.copy_link(@draft)}>"Copy link"</button>
       <button
         class="primary"
         autofocus

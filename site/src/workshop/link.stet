@@ -1,0 +1,25 @@
+// A link that opens the game with a homemade wheel.
+import browser
+import router
+import widgets/toasts
+import ../rules/design { code_of, from_code }
+import ../rules/wheel { Wheel }
+
+pub fn linked_wheel() -> Wheel? { from_code(try router.query("wheel")) }
+
+task report_bad_link {
+  if router.query("wheel") is not none and linked_wheel() is none {
+    toasts.show("That link's wheel can't roll, so here's one of ours.", kind: :warning)
+  }
+}
+
+pub action copy_link(wheel: Wheel) {
+  skip if running
+
+  link = "{window.location.origin}{window.location.pathname}?wheel={code_of(wheel)}"
+  if await Clipboard.write(link) {
+    toasts.show("Link copied. Whoever opens it gets this wheel.", kind: :success)
+  } else {
+    toasts.show("The browser wouldn't copy it. The link is {link}", kind: :error, duration: 0s)
+  }
+}
