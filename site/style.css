@@ -59,7 +59,7 @@
 }
 
 .rack button:hover { background: #0001 }
-.rack button[aria-current="true"] { background: var(--gold) }
+.rack button[aria-current="true"] { background: #ffe7a6; box-shadow: inset 0 0 0 2px var(--gold) }
 .rack .shape { width: 2.1rem; height: 1.9rem }
 .rack .shape path { fill: #fff; stroke: var(--ink); stroke-width: 13; stroke-linejoin: round }
 .rack .shape circle { fill: var(--ink) }
@@ -224,7 +224,8 @@
 dialog { background: var(--cream) }
 dialog h2 { font: 700 1.6rem/1.15 var(--font-heading) }
 dialog.help { width: min(36rem, 100vw - 1rem); max-width: none }
-dialog.hump-log { width: min(42rem, 100vw - 1rem); max-width: none }
+dialog.hump-log { width: min(25rem, 100vw - 1rem); max-width: none }
+.hump-log :is(th, td) { padding-inline: 0.2rem }
 .side-dot { padding: 0.1rem 0.5rem; border-radius: 1rem; background: var(--side); font-weight: 700 }
 
 /* The workshop */
@@ -244,3 +245,57 @@ dialog.workshop { width: min(58rem, 100vw - 1rem); max-width: none }
 .preview { display: block; width: 100%; border-radius: 12px; background: #d5edf5 }
 .workshop .sides li { color: var(--ink); background: var(--side) }
 .workshop .sides strong { font-size: 0.95rem }
+
+/* Narrower windows, and phones */
+
+@media (max-width: 78rem) {
+  .stage:has(.result) .callout { display: none }
+}
+
+@media (max-width: 62rem) {
+  .bar { flex-wrap: wrap; column-gap: 0.5rem; padding-inline: 0.75rem }
+  .tools { margin-inline-start: auto }
+  .rack { order: 1; justify-content: center; width: 100% }
+}
+
+@media (max-width: 44rem) {
+  .bar h1 { flex: 1; font-size: 1.05rem }
+  .tools { gap: 0 }
+  .heads-up { inset: 0.75rem 0.75rem auto }
+  .heads-up h2, .gauge strong { font-size: 1.5rem }
+  .gauge { min-width: 7rem }
+  .gauge span { display: block }
+  .result { inset: 50% 50% auto auto; translate: 50% -50%; padding: 0.9rem }
+  .dashboard { grid-template-columns: minmax(0, 1fr); padding-inline: 0.75rem }
+  .strip figcaption { font-size: 0.75rem }
+  .strip .loss { font-size: 0.6rem; letter-spacing: -0.03em }
+  .sides { gap: 0.25rem }
+  .sides li { flex-grow: 1 }
+  .sides strong, .workshop .sides strong { font-size: min(1rem, 3.1vw) }
+  .sides small { font-size: min(0.75rem, 2.8vw) }
+  .pedal { padding-block: 0.9rem }
+  dialog.hump-log, dialog.workshop { padding: 1rem }
+  .hump-log th svg { display: none }
+  .bench { grid-template-columns: minmax(0, 1fr); gap: 0.75rem }
+  .board svg { max-width: 16rem; margin-inline: auto }
+}
+
+/* A phone on its side has no height to spare. */
+@media (max-height: 32rem) and (min-width: 36rem) {
+  .game { grid-template-rows: auto minmax(11rem, 1fr) auto }
+  .bar { flex-wrap: nowrap; padding-block: 0.1rem }
+  .bar h1 { font-size: 0.95rem }
+  .rack { order: 0; width: auto; min-width: 0 }
+  .heads-up { top: 0.5rem }
+  .heads-up h2, .gauge strong { font-size: 1.3rem }
+  .heads-up hgroup { max-width: 13rem }
+  .result { gap: 0.15rem; width: 21rem; padding: 0.4rem; font-size: 0.8rem }
+  .result .rating { font-size: 1.4rem }
+  .result h2 { font-size: 1.15rem }
+  .dashboard { grid-template-columns: minmax(0, 1fr) 11rem; gap: 0.3rem 1rem; padding-block: 0.3rem 0.6rem }
+  .strip figcaption, .pedal small { display: none }
+  .strip svg { height: 2rem }
+  .sides li, .pedal { padding-block: 0.1rem }
+  .sides strong { font-size: 0.9rem }
+  .pedal { min-height: 2.4rem }
+}

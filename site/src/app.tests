@@ -63,3 +63,13 @@ test "the bowl can run dry in the middle of a hold, which then casts nothing" {
   wait(4s)
   expect soup(tab) == "0 ml" and cast_sides(tab) == ["1", "2"]
 }
+
+test "the game fits a phone either way up, with the pedal on the screen" {
+  set_time_limit(120s)
+  (width, height) = each((360, 640), (740, 360))
+  tab = open_game()
+  tab.resize(width, height)
+  tab.click("Potato")
+  pedal = tab.bounding_box(css(".pedal"))
+  expect not tab.overflows_horizontally(css("html")) and pedal.y + pedal.height <= F64(height)
+}

@@ -24,17 +24,18 @@ fn entries(run: Run) -> List<Entry> {
 
 pub view HumpLog(run: Run, on.close) {
   live columns = [
-    data_table.column("hump", "Hump"),
-    data_table.column("side", "Side"),
-    data_table.column("ideal", "Ideal ms", cell_class: "wide-only"),
-    data_table.column("held", "Held ms"),
-    data_table.column("error", "Error ms"),
-    data_table.column("spilled", "Spilled ml"),
+    data_table.column("hump", "Hump", width: 56),
+    data_table.column("side", "Side", width: 48),
+    data_table.column("ideal", "Ideal", width: 56),
+    data_table.column("held", "Held", width: 56),
+    data_table.column("error", "Error", width: 56),
+    data_table.column("spilled", "Spill", width: 52),
   ]
   live table = data_table.table(entries(run), entry => "{entry.hump}", @columns, is_paged: false)
 
   <dialog.Dialog class="hump-log" aria-label="Hump by hump" on.close={on.close()}>
     <h2>"Hump by hump"</h2>
+    <p class="muted">"Holds and errors are in milliseconds, and spills are in ml."</p>
     <data_table.Table table={@table} label="Humps" cards={false} style.max-height="60dvh">
       view cell(entry, field) {
         match field {

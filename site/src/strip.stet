@@ -46,6 +46,8 @@ view Cell(number: Int, loss: Int) {
         <path class="trace" d={line}/>
       }
     </svg>
-    if loss > 0 { <span class="loss">"−{loss}"</span> }
+    if loss > 0 {
+      <span class="loss"><span class="wide-only">"−"</span>"{loss}"</span>
+    }
   </li>
 }

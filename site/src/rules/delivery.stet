@@ -30,7 +30,7 @@ pub data Delivery {
 pub const deliveries: List<Delivery> = [
   Delivery {
     name: "Square",
-    hint: "Four equal sides, so every hump takes the same hold.",
+    hint: "A square wheel rolls smoothly on the right humps. Pour one for each side, and keep the soup in its bowl.",
     wheel: wheel_through([(-71, -71), (71, -71), (71, 71), (-71, 71)]),
     soup: :tomato,
     sky: :morning,

@@ -19,7 +19,11 @@ pub view Board(wheel: Wheel, on.reshape: Wheel) {
   var last_move: Moved? = none
 
   // A complaint goes once the wheel that it was about has been replaced.
-  live fault = if @last_move is some(moved) and moved.wheel.corners == wheel.corners { moved.fault } else { none }
+  live fault = if @last_move is some(moved) and moved.wheel.corners == wheel.corners {
+    moved.fault
+  } else {
+    none
+  }
 
   fn take_to(handle: Handle, target: Point) {
     moved = move(wheel, handle, target)
