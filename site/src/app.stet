@@ -14,8 +14,14 @@ import ./wheel_rack { WheelRack }
 view Page() {
   <main
     class="game light"
-    on.keydown={if event.key == " " { controls.key_down(event) } else { toolbar.key_down(event) }}
-    on.keyup={if event.key == " " { controls.key_up(event) }}
+    on.keydown={match event.key {
+      " " => controls.key_down(event)
+
+      // An Enter that was holding the pedal mustn't go on to press the result's first button.
+      "Enter" if event.repeat => event.prevent_default()
+      else => toolbar.key_down(event)
+    }}
+    on.keyup={if event.key is " " | "Enter" { controls.key_up(event) }}
   >
     <header class="bar">
       <h1>"A Road for Square Wheels"</h1>

@@ -73,3 +73,10 @@ test "the game fits a phone either way up, with the pedal on the screen" {
   pedal = tab.bounding_box(css(".pedal"))
   expect not tab.overflows_horizontally(css("html")) and pedal.y + pedal.height <= F64(height)
 }
+
+test "nothing that's pressed at random breaks the page" {
+  set_time_limit(240s)
+  tab = open_game()
+  tab.set_frame_rate(2)
+  tab.run_random_steps(60)
+}

@@ -27,7 +27,7 @@ pub view HoldArea(children: view(), ...div) {
     on.pointerdown={if event.button == 0 { play.press(:pointer(event.id), event.time_stamp) }}
     on.pointermove={}
     on.pointerup={play.release(:pointer(event.id), event.time_stamp)}
-    on.pointercancel={play.interrupt()}
+    on.pointercancel={play.lose_grip(:pointer(event.id))}
     on.contextmenu={event.prevent_default()}
     ...
   >
@@ -43,7 +43,6 @@ pub view Pedal() {
       class.down={play.is_pouring}
       disabled={not play.run.can_cast()}
       on.keydown={if event.key == "Enter" { key_down(event) }}
-      on.keyup={if event.key == "Enter" { key_up(event) }}
     >
       <strong>"Hold to pour"</strong>
       <small>"here, on the picture, or with Space"</small>

@@ -114,3 +114,13 @@ test "a second finger doesn't end the first one's hold, and a canceled touch cas
   tab.cancel_touch()
   expect news(tab) == "Interrupted: Pour that one again" and cast_sides(tab) == ["1"]
 }
+
+test "Enter's release is heard even if the focus has left the pedal" {
+  tab = open_game()
+  tab.focus(css(".pedal"))
+  tab.key_down("enter")
+  tab.focus("Workshop")
+  wait(1s)
+  tab.key_up("enter")
+  expect news(tab) == "Spot on: to the millisecond"
+}

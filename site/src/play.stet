@@ -65,6 +65,10 @@ pub fn release(grip: Grip, time: F64) {
   if @pour is some(pour) and pour.grip == grip { finish_hump(held_at(pour, time)) }
 }
 
+pub fn lose_grip(grip: Grip) {
+  if @pour?.grip == grip { interrupt() }
+}
+
 // A hold that's cut off by the browser isn't the player's mistake, so it casts nothing.
 pub fn interrupt() {
   if @pour is none { return }

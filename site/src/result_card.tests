@@ -60,3 +60,15 @@ test "a key that's still down when the result appears doesn't dismiss it" {
   tab.key_up("space")
   expect tab.is_visible("The bowl is empty")
 }
+
+test "nor does an Enter that was holding the pedal" {
+  tab = open_game()
+  tab.set_frame_rate(4)
+  pave(tab, [200, 200])
+  tab.focus(css(".pedal"))
+  tab.key_down("enter")
+  wait(6s)
+  tab.key_repeat("enter")
+  tab.key_up("enter")
+  expect tab.is_visible("The bowl is empty")
+}
