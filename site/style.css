@@ -224,8 +224,7 @@
 dialog { background: var(--cream) }
 dialog h2 { font: 700 1.6rem/1.15 var(--font-heading) }
 dialog.help { width: min(36rem, 100vw - 1rem); max-width: none }
-dialog.hump-log { width: min(25rem, 100vw - 1rem); max-width: none }
-.hump-log :is(th, td) { padding-inline: 0.2rem }
+dialog.hump-log { width: min(37rem, 100vw - 1rem); max-width: none }
 .side-dot { padding: 0.1rem 0.5rem; border-radius: 1rem; background: var(--side); font-weight: 700 }
 
 /* The workshop */
@@ -275,6 +274,7 @@ dialog.workshop { width: min(58rem, 100vw - 1rem); max-width: none }
   .sides small { font-size: min(0.75rem, 2.8vw) }
   .pedal { padding-block: 0.9rem }
   dialog.hump-log, dialog.workshop { padding: 1rem }
+  .hump-log :is(th, td) { padding-inline: 0.2rem }
   .hump-log th svg { display: none }
   .bench { grid-template-columns: minmax(0, 1fr); gap: 0.75rem }
   .board svg { max-width: 16rem; margin-inline: auto }

@@ -23,13 +23,15 @@ fn entries(run: Run) -> List<Entry> {
 }
 
 pub view HumpLog(run: Run, on.close) {
+  // All six columns have to fit across a phone.
+  var width: data_table.Width = if Window.matches_media("(max-width: 44rem)") { 52 } else { 86 }
   live columns = [
-    data_table.column("hump", "Hump", width: 56),
-    data_table.column("side", "Side", width: 48),
-    data_table.column("ideal", "Ideal", width: 56),
-    data_table.column("held", "Held", width: 56),
-    data_table.column("error", "Error", width: 56),
-    data_table.column("spilled", "Spill", width: 52),
+    data_table.column("hump", "Hump", width: @width),
+    data_table.column("side", "Side", width: @width),
+    data_table.column("ideal", "Ideal", width: @width),
+    data_table.column("held", "Held", width: @width),
+    data_table.column("error", "Error", width: @width),
+    data_table.column("spilled", "Spill", width: @width),
   ]
   live table = data_table.table(entries(run), entry => "{entry.hump}", @columns, is_paged: false)
 
