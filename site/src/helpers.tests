@@ -34,9 +34,9 @@ pub fn attribute(tab: BrowserTab, selector: Str, name: Str) -> Text {
   tab.attribute(css(selector), name) else panic("{selector} has no {name}")
 }
 
-// The numbers in a path or a transform.
+// The numbers in a path, a transform or a style.
 pub fn numbers(tab: BrowserTab, selector: Str, name: Str) -> List<F64> {
-  text = attribute(tab, selector, name).replace("(", " ").replace(")", " ")
+  text = attribute(tab, selector, name).replace("(", " ").replace(")", " ").replace("px", " ")
   text.words().list().filter_map(word => word.to_float())
 }
 

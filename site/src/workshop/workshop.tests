@@ -67,6 +67,7 @@ test "a wheel is kept through a reload, and can be paved for without earning the
   wait(4s)
   expect tab.is_visible("500 ml delivered") and tab.count(css(".rack .earned")) == 0
   expect tab.texts(css(".result .row button")) == ["Try again"]
+  expect tab.stored(:local, "square-wheels.bests") == `{"soup":{"-71.-51_71.-51_71.91_-71.91":500}}`
 }
 
 test "closing the workshop leaves the trip as it was" {

@@ -1,0 +1,60 @@
+import test_tabs { BrowserTab, css, wait }
+import ../helpers { numbers, open_game, pave }
+import ../rules/point { Point }
+
+with test_tabs
+
+// The points of a path, as the rules would have them, with y pointing up.
+fn points(tab: BrowserTab, selector: Str, count: Int) -> List<Point> {
+  all = numbers(tab, selector, "d")
+  List.filled_by(count, i => Point { x: all[2 * i], y: -all[2 * i + 1] })
+}
+
+fn on_the_wedge() -> BrowserTab {
+  tab = open_game()
+  tab.set_frame_rate(4)
+  tab.click("Wedge")
+  tab
+}
+
+test "the slice that's drawn in a side's color rests on the hump that's drawn in that color" {
+  tab = on_the_wedge()
+  for side, hold in [1060, 890, 710] {
+    pave(tab, [hold])
+    wait(4s)
+    axle = numbers(tab, ".scene .axle", "transform")
+    turn = numbers(tab, ".scene .wheel", "transform")[0].to_radians()
+    slice = points(tab, ".scene .slice.side-{side + 1}", 3)
+      .map(point => point.turned(turn) + Point { x: axle[0], y: -axle[1] })
+    along = (slice[2] - slice[1]) / (slice[2] - slice[1]).length()
+
+    // The hump touches the side at its middle, and is below the side everywhere else.
+    hump = points(tab, ".scene .slab.side-{side + 1}:not(.lead-in) path", 25)
+    heights = hump.map(point => along.cross(point - slice[1]))
+    expect heights[12].abs() < 0.05 and heights.all(height => height < 0.05)
+  }
+}
+
+test "a hump that's timed perfectly fills its chalk outline" {
+  tab = on_the_wedge()
+  pave(tab, [1200])
+  chalk = points(tab, ".chalk .outline", 25)
+  pave(tab, [890])
+  expect points(tab, ".scene .slab.side-2:not(.lead-in) path", 25) == chalk
+}
+
+test "a puddle lies under the hump that made it" {
+  tab = open_game()
+  tab.set_frame_rate(4)
+  pave(tab, [1000, 1200, 1000])
+  wait(4s)
+  expect numbers(tab, ".spills > g", "transform")[0].is_near(1.6 * 125.155, 0.01)
+}
+
+test "the customer sits just past the end of the road, wherever that turns out to be" {
+  set_time_limit(120s)
+  tab = open_game()
+  tab.set_frame_rate(4)
+  pave(tab, [1300, 1300])
+  expect numbers(tab, ".diner", "style")[0].is_near(12.6 * 125.155 + 140.0, 0.1)
+}
