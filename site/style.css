@@ -119,7 +119,9 @@
   gap: 0.5rem;
   justify-items: center;
   width: min(19rem, 100% - 2rem);
+  max-height: calc(100% - 0.75rem);
   padding: 1.25rem;
+  overflow-y: auto;
   translate: 0 -50%;
   border: 2.5px solid var(--ink);
   border-radius: 18px;
@@ -224,7 +226,7 @@
 dialog { background: var(--cream) }
 dialog h2 { font: 700 1.6rem/1.15 var(--font-heading) }
 dialog.help { width: min(36rem, 100vw - 1rem); max-width: none }
-dialog.hump-log { width: min(37rem, 100vw - 1rem); max-width: none }
+dialog.hump-log { width: min(37rem, 100vw - 1rem); max-width: none; background: var(--background) }
 .side-dot { padding: 0.1rem 0.5rem; border-radius: 1rem; background: var(--side); font-weight: 700 }
 
 /* The workshop */
@@ -258,14 +260,48 @@ dialog.workshop { width: min(58rem, 100vw - 1rem); max-width: none }
 }
 
 @media (max-width: 44rem) {
+  dialog.hump-log, dialog.workshop { padding: 1rem }
+  .hump-log :is(th, td) { padding-inline: 0.2rem }
+  .hump-log th svg { display: none }
+}
+
+/* A phone that's upright. */
+@media (max-width: 44rem) and (min-height: 32.01rem), (max-width: 35.99rem) {
   .bar h1 { flex: 1; font-size: 1.05rem }
   .tools { gap: 0 }
-  .heads-up { inset: 0.75rem 0.75rem auto }
+  .heads-up { inset: 0; padding: 0.75rem }
+
+  /* The sky is too small for the hint, so it goes under the picture. */
+  .scene { height: calc(100% - 1.4rem) }
+
+  .heads-up hgroup p {
+    position: absolute;
+    inset: auto 0 0;
+    display: grid;
+    place-items: center;
+    min-height: 2.4rem;
+    padding-inline: 0.75rem;
+    color: var(--cream);
+    background: var(--soil);
+    font-size: 0.8rem;
+    line-height: 1.25;
+    text-align: center;
+  }
+
   .heads-up h2, .gauge strong { font-size: 1.5rem }
   .gauge { min-width: 7rem }
   .gauge span { display: block }
-  .result { inset: 50% 50% auto auto; translate: 50% -50%; padding: 0.9rem }
-  .dashboard { grid-template-columns: minmax(0, 1fr); padding-inline: 0.75rem }
+
+  .result {
+    inset: 50% 50% auto auto;
+    gap: 0.25rem;
+    width: min(21rem, 100% - 1.5rem);
+    padding: 0.7rem;
+    translate: 50% -50%;
+  }
+
+  .result .rating { font-size: 1.75rem }
+  .dashboard { grid-template-columns: minmax(0, 1fr); padding: 0.25rem 0.75rem 1rem }
   .strip figcaption { font-size: 0.75rem }
   .strip .loss { font-size: 0.6rem; letter-spacing: -0.03em }
   .sides { gap: 0.25rem }
@@ -273,9 +309,6 @@ dialog.workshop { width: min(58rem, 100vw - 1rem); max-width: none }
   .sides strong, .workshop .sides strong { font-size: min(1rem, 3.1vw) }
   .sides small { font-size: min(0.75rem, 2.8vw) }
   .pedal { padding-block: 0.9rem }
-  dialog.hump-log, dialog.workshop { padding: 1rem }
-  .hump-log :is(th, td) { padding-inline: 0.2rem }
-  .hump-log th svg { display: none }
   .bench { grid-template-columns: minmax(0, 1fr); gap: 0.75rem }
   .board svg { max-width: 16rem; margin-inline: auto }
 }
@@ -289,7 +322,8 @@ dialog.workshop { width: min(58rem, 100vw - 1rem); max-width: none }
   .heads-up { top: 0.5rem }
   .heads-up h2, .gauge strong { font-size: 1.3rem }
   .heads-up hgroup { max-width: 13rem }
-  .result { gap: 0.15rem; width: 21rem; padding: 0.4rem; font-size: 0.8rem }
+  .stage:has(.result) .gauge { display: none }
+  .result { gap: 0.15rem; width: 24rem; padding: 0.4rem; font-size: 0.8rem }
   .result .rating { font-size: 1.4rem }
   .result h2 { font-size: 1.15rem }
   .dashboard { grid-template-columns: minmax(0, 1fr) 11rem; gap: 0.3rem 1rem; padding-block: 0.3rem 0.6rem }

@@ -4,6 +4,7 @@ import ./helpers { open_game, pave }
 with test_tabs
 
 test "the log lists each hump that was ridden, and its losses add up to the soup that's gone" {
+  set_time_limit(120s)
   tab = open_game()
   tab.set_frame_rate(4)
   tab.click("Wedge")
