@@ -13,6 +13,17 @@ pub fn open_game() -> BrowserTab {
   tab
 }
 
+// A wheel whose first side is so short that the paver would give up on it before any other side is
+// done. Its holds were worked out apart from this code.
+pub const keystone_link = "/?wheel=-25.-100_25.-100_90.80_-60.70"
+pub const keystone_holds: List<Int> = [400, 1180, 1040, 1010]
+
+pub fn open_keystone() -> BrowserTab {
+  tab = muted_tab()
+  tab.visit(keystone_link)
+  tab
+}
+
 pub fn hold(tab: BrowserTab, milliseconds: Int) {
   tab.key_down("space")
   wait(Duration.from_ms(milliseconds))
