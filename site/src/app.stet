@@ -7,9 +7,12 @@ import ./play
 import ./result_card { ResultCard }
 import ./scene/scene { Scene }
 import ./side_list { SideList }
+import ./speaker { Speaker, WebAudio }
 import ./strip { Strip }
 import ./toolbar { Toolbar }
 import ./wheel_rack { WheelRack }
+
+with Speaker = WebAudio {}
 
 view Page() {
   <main

@@ -1,6 +1,20 @@
 import test_tabs { BrowserTab, css, open_blank_tab, wait }
+import ./speaker { Note, Speaker }
 
-// The simulated browser has no audio, so a test with the sound on has to run in Chromium, slowly.
+// What a player would hear: the hums that are sounding now, and every ring so far.
+pub data Ear { hums: List<Note> = [], rings: List<Note> = [] }
+
+pub Ear is Speaker {
+  fn start_hum(edit self, note: Note) { @hums.push(note) }
+
+  // Like the real speaker, this can only stop the latest hum.
+  fn stop_hum(edit self) { _ = @hums.pop() }
+
+  fn ring(edit self, note: Note) { @rings.push(note) }
+}
+
+// The simulated browser has no audio, so a test with the real speaker on has to run in Chromium,
+// slowly.
 pub fn muted_tab() -> BrowserTab {
   tab = open_blank_tab()
   tab.store(:local, "square-wheels.muted", "true")
