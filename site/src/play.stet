@@ -105,6 +105,9 @@ task extend_hump {
 
 // A key that's let go in another window is never reported.
 task watch_for_leaving {
+  // A page test can only hide the tab, which sends both events, so it wouldn't miss either one.
+  claim before Window.wait_for(events) { events.has("blur") and events.has("visibilitychange") }
+
   loop {
     await Window.wait_for(["blur", "visibilitychange"])
     interrupt()
