@@ -1,12 +1,13 @@
-// The delivery that's under way. Times are those of events and frames, in milliseconds, so a hold
-// is measured from the press to the release however slowly the page is drawn.
+// Plays the trip that's under way: passes presses and frames on to its rules, moves the cart, and
+// makes the sounds. Times are those of events and frames, in milliseconds.
 import ./progress
 import ./rules/cart { Cart }
 import ./rules/delivery { Delivery, homemade }
-import ./rules/hump { Held, Hump, longest_hold }
+import ./rules/hump { Held, Hump }
 import ./rules/jolt { Jolt }
 import ./rules/road { Road, Slab }
 import ./rules/score { stars_for }
+import ./rules/trip { Grip, Trip }
 import ./sound
 import ./workshop/link { linked_wheel }
 
@@ -15,79 +16,68 @@ const jolting_part = 0.15
 
 const starting_cart = Cart { x: -330.0 }
 
-// What's holding the pour open. Only the same key or finger can end it.
-pub type Grip = key(Text) | pointer(Int)
-
-data Pour { grip: Grip, started: F64, held: Held = 0 }
-
 // What came of the latest press.
 pub type News = nothing_yet | cast(Hump) | tapped | interrupted
 
-pub var delivery = linked_wheel().map(wheel => homemade(wheel)) else progress.bests.next_to_play()
-pub var run = @delivery.start()
+var trip = Trip(linked_wheel().map(wheel => homemade(wheel)) else progress.bests.next_to_play())
 pub var cart = starting_cart
 pub var jolts = List<Jolt>()
 pub var news = News.nothing_yet
-var pour: Pour? = none
 
-pub live road = Road(@delivery.wheel, @run.humps)
-pub live is_pouring = @pour is not none
+// How far the pour had got by the latest frame. It's only for drawing.
+var poured: Held = 0
+
+pub live delivery = @trip.delivery
+pub live run = @trip.run
+pub live road = Road(@trip.delivery.wheel, @trip.run)
+pub live is_pouring = @trip.pour is not none
 
 // A trip isn't over until its last jolt has died away.
 pub live is_over = (@run.is_delivered() or @run.is_spilled()) and @jolts.is_empty()
 
 // The hump that's being cast, as far as it has got.
-pub live wet_slab: Slab? = @pour.map(pour => @road.next_held_for(pour.held))
+pub live wet_slab: Slab? = if @is_pouring { @road.next_held_for(@poured) } else { none }
 
 // The cart waits on top of the newest hump, so it never runs out of road. With no soup left, it
 // goes no further.
 live stop = @road.slab((if @run.is_spilled() { @run.ridden } else { @run.humps.size }) - 1).middle()
 
 pub fn start(take next: Delivery) {
-  @run = next.start()
-  @delivery = next
+  @trip = Trip(next)
   @cart = starting_cart
   @jolts = []
   @news = :nothing_yet
-  end_pour()
+  sound.stop_hum()
   Window.focus("pedal")
 }
 
 pub fn restart() { start(@delivery) }
 
 pub fn press(grip: Grip, time: F64) {
-  if @is_pouring or not @run.can_cast() { return }
-  @pour = Pour { grip, started: time }
-  sound.start_hum(longest_hold(@run.next_hold()))
+  if not @trip.press(grip, time) { return }
+  @poured = 0
+  sound.start_hum(@trip.longest_pour())
 }
 
 pub fn release(grip: Grip, time: F64) {
-  if @pour is some(pour) and pour.grip == grip { finish_hump(held_at(pour, time)) }
+  if @trip.is_held_by(grip) { finish_hump(time) }
 }
 
 pub fn lose_grip(grip: Grip) {
-  if @pour?.grip == grip { interrupt() }
+  if @trip.is_held_by(grip) { interrupt() }
 }
 
 // A hold that's cut off by the browser isn't the player's mistake, so it casts nothing.
 pub fn interrupt() {
-  if @pour is none { return }
-  end_pour()
+  if not @is_pouring { return }
+  @trip.interrupt()
+  sound.stop_hum()
   @news = :interrupted
 }
 
-fn end_pour() {
-  @pour = none
+fn finish_hump(time: F64) {
   sound.stop_hum()
-}
-
-fn held_at(pour: Pour, time: F64) -> Held {
-  Held((time - pour.started).round().to_int_clamped(0, longest_hold(@run.next_hold())))
-}
-
-fn finish_hump(held: Held) {
-  end_pour()
-  @news = if @run.cast(held) { :cast(@run.humps[@run.humps.size - 1]) } else { :tapped }
+  @news = if @trip.release(time) is some(hump) { :cast(hump) } else { :tapped }
   if @news is :cast(hump) { sound.finish(hump) }
 }
 
@@ -96,10 +86,8 @@ task extend_hump {
 
   loop {
     now = await Window.next_frame()
-    current = @pour else continue
-    held = held_at(current, now)
-    @pour = Pour { ..current, held }
-    if held == longest_hold(@run.next_hold()) { finish_hump(held) }
+    @poured = @trip.held_at(now) else continue
+    if @poured == @trip.longest_pour() { finish_hump(now) }
   }
 }
 
@@ -140,11 +128,11 @@ fn has_reached_next_hump() -> Bool {
 
 fn ride_next_hump() {
   soup_before = @run.soup
-  hump = @run.ride() else panic("there's a hump to ride")
+  hump = @trip.ride() else panic("there's a hump to ride")
   loss = soup_before - @run.soup
   @jolts.push(Jolt { number: @run.ridden, hump, loss, x: @cart.x })
   sound.splash(loss)
-  if @run.is_spilled() { end_pour() }
+  if @run.is_spilled() { sound.stop_hum() }
   if @run.is_delivered() {
     progress.record(@delivery.id(), @run.soup)
     sound.fanfare(stars_for(@run.soup))

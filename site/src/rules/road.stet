@@ -2,6 +2,7 @@
 // player's first hump, and its y is 0 at the height where the axle ought to stay.
 import ./hump { Held, Hump }
 import ./point { Point }
+import ./run { Run }
 import ./side { Side }
 import ./wheel { Wheel }
 
@@ -35,13 +36,31 @@ pub fn Slab.axle(self, part: F64) -> Point {
 pub data Pose { axle: Point, turn: F64 }
 
 pub type Road { pub readonly wheel: Wheel, pub readonly slabs: List<Slab> }
+  // From the first of the lead-in to the last that was cast, the slabs go round the wheel's sides
+  // in order, and each is shaped from its own side.
+  claim every i, slab in @slabs { slab.number == i - lead_in and is_for_its_side(slab, @wheel) }
 
-pub fn Road.new(take wheel: Wheel, humps: [Hump]) -> Road {
+spec fn is_for_its_side(slab: Slab, wheel: Wheel) -> Bool {
+  slab.hump.side == slab.number.floor_mod(wheel.corners.size)
+    and slab.hump.ideal == wheel.holds[slab.hump.side]
+    and identical(slab.side, wheel.sides[slab.hump.side])
+}
+
+// The road of a run that was made for this wheel.
+pub fn Road.new(take wheel: Wheel, run: Run) -> Road {
+  proved require run.holds == wheel.holds
+
+  claim identical(result.wheel, wheel) and result.slabs.size == lead_in + run.humps.size
+
+  // Each slab has the side, the ideal hold and the actual hold of the hump that was judged.
+  claim every i, hump in run.humps { result.slabs[lead_in + i].hump == hump }
+  claim every i in 0..lead_in { result.slabs[i].hump.held == result.slabs[i].hump.ideal }
+
   var road = Road { wheel, slabs: [] }
   for _ in 0..lead_in { road.slabs.push(road.next_ideal()) }
   lead_in_width = road.end()
   for edit slab in road.slabs { slab.start -= lead_in_width }
-  for hump in humps { road.slabs.push(road.next_held_for(hump.held)) }
+  for hump in run.humps { road.slabs.push(road.next_held_for(hump.held)) }
   road
 }
 
@@ -49,6 +68,9 @@ pub fn Road.end(self) -> F64 { @slabs.last()?.end() else 0.0 }
 
 // The hump that ought to be cast next.
 pub fn Road.next_ideal(self) -> Slab {
+  claim result.number == @slabs.size - lead_in and is_for_its_side(result, @wheel)
+  claim result.hump.held == result.hump.ideal
+
   number = @slabs.size - lead_in
   side = number.floor_mod(@wheel.sides.size)
   ideal = @wheel.holds[side]
@@ -57,11 +79,18 @@ pub fn Road.next_ideal(self) -> Slab {
 
 // The next hump as it would be after a hold of this length.
 pub fn Road.next_held_for(self, held: Held) -> Slab {
+  claim result.number == @slabs.size - lead_in and is_for_its_side(result, @wheel)
+  claim result.hump.held == held
+
   ideal = @next_ideal()
   Slab { ..ideal, hump: Hump { ..ideal.hump, held } }
 }
 
-pub fn Road.slab(self, number: Int) -> Slab { @slabs[number + lead_in] }
+pub fn Road.slab(self, number: Int) -> Slab {
+  claim result.number == number and identical(result, @slabs[lead_in + number])
+
+  @slabs[number + lead_in]
+}
 
 // Where the wheel is when its axle has come this far along the road.
 pub fn Road.pose(self, x: F64) -> Pose {

@@ -1,13 +1,12 @@
 import math
 import random
 import ./delivery { deliveries }
-import ./run { Run }
 import ./wheel { Corner }
 
 fn road_for(wheel: Wheel, presses: [Int]) -> Road {
   var run = Run(wheel.holds, presses.size)
   for press in presses { _ = run.cast(press) }
-  Road(wheel, run.humps)
+  Road(wheel, run)
 }
 
 // This knows nothing of catenaries. It puts the wheel's corners where the pose says, and checks

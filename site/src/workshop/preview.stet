@@ -1,6 +1,6 @@
 // A wheel that rolls forever on its ideal road.
-import ../rules/hump { Hump }
 import ../rules/road { Road }
+import ../rules/run { Run }
 import ../rules/wheel { Wheel }
 import ../scene/paths
 import ../scene/road_picture { SlabPicture }
@@ -44,10 +44,7 @@ pub view Preview(wheel: Wheel) {
 }
 
 fn ideal_road(wheel: Wheel) -> Road {
-  humps = List.filled_by(wheel.holds.size + extra_humps, i => {
-    side = i % wheel.holds.size
-    Hump { side, ideal: wheel.holds[side], held: wheel.holds[side] }
-  })
-
-  Road(wheel, humps)
+  var run = Run(wheel.holds, wheel.holds.size + extra_humps)
+  while run.cast(run.next_hold()) {}
+  Road(wheel, run)
 }
