@@ -4,6 +4,8 @@ import ./hump { Hold }
 import ./point { Point }
 import ./side { Side }
 
+part wheel_proofs
+
 pub const fewest_corners = 3
 pub const most_corners = 8
 pub const largest_radius = 130
@@ -35,21 +37,70 @@ pub type Wheel {
   pub readonly holds: List<Hold>,
 }
   claim 3 <= @corners.size <= 8 and @sides.size == @corners.size and @holds.size == @corners.size
-  // Every wheel is convex, and has its axle inside it.
-  claim every i in 0..@corners.size { is_outer_side(@corners, i) and clears_hub(@corners, i) }
+  // Every wheel is convex, has its axle well inside it, and fits in the workshop's ring.
+  claim is_convex(@corners) and surrounds_hub(@corners) and fits_ring(@corners)
   // Each side's hold is worked out from that side's two corners.
   claim every i in 0..@corners.size {
     identical(@sides[i], side_at(@corners, i)) and @holds[i] == @sides[i].milliseconds()
   }
 
+// These say what a wheel's shape has to be. They share no code with the check in Wheel.new, so that
+// a slip in one can't hide in the other.
+
+// Any three corners, taken in their order, turn left.
+spec fn is_convex(corners: [Corner]) -> Bool {
+  every k in 0..corners.size {
+    every j in 0..k {
+      every i in 0..j { left_turn(corners[i], corners[j], corners[k]) > 0 }
+    }
+  }
+}
+
+// The axle is on the inner side of each side's line, and at least 20 from it. That distance is the
+// sweep over the side's length.
+spec fn surrounds_hub(corners: [Corner]) -> Bool {
+  every i, a in corners {
+    is_clear_of_axle(a, corners[if i == corners.size - 1 { 0 } else { i + 1 }])
+  }
+}
+
+spec fn is_clear_of_axle(a: Corner, b: Corner) -> Bool {
+  (dx, dy) = (a.x - b.x, a.y - b.y)
+  sweep(a, b) > 0 and sweep(a, b) * sweep(a, b) >= 400 * (dx * dx + dy * dy)
+}
+
+spec fn fits_ring(corners: [Corner]) -> Bool {
+  every a in corners { a.x * a.x + a.y * a.y <= 130 * 130 }
+}
+
+// This is the shoelace formula, which is positive for a counterclockwise triangle.
+spec fn left_turn(a: Corner, b: Corner, c: Corner) -> Int {
+  sweep(a, b) + sweep(b, c) + sweep(c, a)
+}
+
+// This is positive if the way from a to b goes counterclockwise about the axle.
+spec fn sweep(a: Corner, b: Corner) -> Int { a.x * b.y - a.y * b.x }
+
 pub fn Wheel.new(take corners: List<Corner>) -> Wheel fails Fault {
   claim if succeeds { result.corners == corners }
+
+  // A shape is refused only for a fault that it has.
+  claim if fails Fault.corner_count { not (3 <= corners.size <= 8) }
+  claim if fails Fault.too_large { not fits_ring(corners) }
+  claim if fails Fault.dented { not is_convex(corners) }
+  claim if fails Fault.off_the_axle { not surrounds_hub(corners) }
+  claim if fails Fault.short_side {
+    any i in 0..corners.size { not (300 <= side_at(corners, i).milliseconds() <= 2400) }
+  }
 
   if not (fewest_corners <= corners.size <= most_corners) { fail Fault.corner_count }
   if corners.any(is_too_far) { fail Fault.too_large }
 
   var sides = List<Side>(), holds = List<Hold>()
   for i in 0..corners.size {
+    invariant every done in 0..i { has_on_its_left(corners, done, corners.size) }
+
+    proof convex_has_outer_sides(corners, i)
     if not is_outer_side(corners, i) { fail Fault.dented }
     if not clears_hub(corners, i) { fail Fault.off_the_axle }
     side = side_at(corners, i)
@@ -57,6 +108,7 @@ pub fn Wheel.new(take corners: List<Corner>) -> Wheel fails Fault {
     sides.push(side)
   }
 
+  proof outer_sides_are_convex(corners)
   Wheel { corners, sides, holds }
 }
 
@@ -83,6 +135,11 @@ fn is_too_far(corner: Corner) -> Bool {
 // Whether all the other corners are on the inner side of this one. That rules out stars as well as
 // dents.
 fn is_outer_side(corners: [Corner], i: Size) -> Bool {
+  proved require 3 <= corners.size and i < corners.size
+
+  claim result == has_on_its_left(corners, i, corners.size)
+
+  proof counts_every_other_corner(corners, i, corners.size)
   (from, to) = (corners[i], after(corners, i))
   corners.count(corner => twice_area(from, to, corner) > 0) == corners.size - 2
 }

@@ -29,3 +29,13 @@ test "a star, a clockwise wheel and a corner that's given twice all count as den
   expect wheel_of([(-70, -70), (0, 100), (70, -70)]) fails Fault.dented
   expect wheel_of([(-70, -70), (70, -70), (70, -70), (0, 100)]) fails Fault.dented
 }
+
+test "a wheel may touch the ring and the hub, but not cross either" {
+  expect wheel_of([(-70, -20), (70, -20), (0, 130)]).corners.size == 3
+  expect wheel_of([(-70, -20), (70, -20), (1, 130)]) fails Fault.too_large
+
+  // The second side is on the line 3x + 4y = 100, which is 20 from the axle, and then on one that's
+  // 19.8 from it.
+  expect wheel_of([(-60, -35), (80, -35), (-60, 70)]).corners.size == 3
+  expect wheel_of([(-60, -36), (81, -36), (-59, 69)]) fails Fault.off_the_axle
+}
