@@ -39,6 +39,9 @@ pub fn Hump.spill(self) -> Int {
   claim (result == 0) == (@ideal - 40 <= @held <= @ideal + 40)
   claim 0 <= result <= 1100
 
+  // Each 3 ms past the 40, or part of 3, spills a milliliter.
+  claim if result > 0 { 3 * result - 3 < (@held - @ideal).abs() - 40 <= 3 * result }
+
   max(@jolt() - forgiven_error, 0).ceil_div(error_per_milliliter)
 }
 

@@ -23,9 +23,9 @@ pub type Run {
   }
   // Soup is lost to the humps that were ridden, and to nothing else.
   claim @soup == max(full_bowl - @humps[..@ridden].sum(hump => hump.spill()), 0)
-  claim 0 <= @soup <= full_bowl
+  claim 0 <= @soup <= 500
   // A perfectly timed road never spills soup.
-  claim if @humps.all(hump => hump.held == hump.ideal) { @soup == full_bowl }
+  claim if @humps.all(hump => hump.held == hump.ideal) { @soup == 500 }
 
 pub fn Run.new(take holds: List<Hold>, length: Size) -> Run {
   require holds.size > 0
@@ -45,11 +45,20 @@ pub fn Run.can_cast(self) -> Bool {
 }
 
 pub fn Run.is_spilled(self) -> Bool { @soup == 0 }
-pub fn Run.is_delivered(self) -> Bool { @ridden == @length and @soup > 0 }
+
+pub fn Run.is_delivered(self) -> Bool {
+  // Nobody is served before the whole road has been laid and ridden, or from an empty bowl.
+  claim result
+    == (@humps.size == @length
+      and @ridden == @humps.size
+      and @humps.sum(hump => hump.spill()) < 500)
+
+  @ridden == @length and @soup > 0
+}
 
 // Adds a hump for a press of this many milliseconds, and returns whether it did.
 pub fn Run.cast(edit self, press: Int) -> Bool {
-  claim result == (old @can_cast() and press >= shortest_press)
+  claim result == (old @can_cast() and press >= 150)
   claim if not result { identical(self, old self) }
   claim if result {
     @humps.size == old @humps.size + 1
@@ -87,6 +96,11 @@ pub fn Run.ride(edit self) -> Hump? {
 // The soup that each ridden hump cost. The one that empties the bowl costs only what was left.
 pub fn Run.losses(self) -> List<Int> {
   claim result.size == @ridden and result.sum() == full_bowl - @soup
+
+  // No hump is blamed for another's spill.
+  claim every i, loss in result {
+    0 <= loss <= @humps[i].spill() and (loss == @humps[i].spill() or result[..i + 1].sum() == 500)
+  }
 
   var losses = List<Int>(), left = full_bowl
   for i, hump in @humps[..@ridden] {

@@ -6,6 +6,7 @@ pub const soup_for_three_stars = 470
 
 pub fn stars_for(soup: Int) -> Int {
   claim 0 <= result <= 3 and (result == 0) == (soup <= 0)
+  claim (result >= 2) == (soup >= 350) and (result == 3) == (soup >= 470)
 
   [1, soup_for_two_stars, soup_for_three_stars].count(needed => soup >= needed)
 }
