@@ -124,3 +124,20 @@ test "Enter's release is heard even if the focus has left the pedal" {
   tab.key_up("enter")
   expect news(tab) == "Spot on: to the millisecond"
 }
+
+test "neither a shortcut with Space nor the right button pours" {
+  set_time_limit(120s)
+  tab = open_game()
+  for shortcut in ["ctrl+space", "alt+space", "meta+space"] { tab.press(shortcut) }
+  tab.right_click(css(".scene"))
+  expect news(tab) == "Hold to pour: Let go at the flag"
+  tab.press("space")
+  expect news(tab) == "Keep holding: A tap pours nothing"
+}
+
+test "a new hump starts from nothing, even before the next frame" {
+  tab = open_game()
+  hold(tab, 1000)
+  tab.key_down("space")
+  expect numbers(tab, ".paver-place", "transform")[0].is_near(125.15, 0.01)
+}

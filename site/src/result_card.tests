@@ -72,3 +72,18 @@ test "nor does an Enter that was holding the pedal" {
   tab.key_up("enter")
   expect tab.is_visible("The bowl is empty")
 }
+
+test "a drop of soup is still a delivery, and earns a star" {
+  tab = open_game()
+  tab.set_frame_rate(2)
+
+  // These spill 254 ml and 245 ml.
+  pave(tab, List.filled(10, 1000) + [200, 225])
+  wait(6s)
+  expect tab.texts(css(".result h2")) == ["1 ml delivered"]
+    and tab.count(css(".result .earned")) == 1
+  expect news(tab) == "Is that all?: I'll have the bread"
+  expect tab.is_visible("Square, best 1 ml")
+  tab.click("Next: Crouton")
+  expect tab.texts(css("h2")) == ["Crouton"]
+}

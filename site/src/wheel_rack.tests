@@ -1,5 +1,5 @@
 import test_tabs { BrowserTab, css, wait }
-import ./helpers { cast_sides, muted_tab, news, numbers, open_game, pave, soup }
+import ./helpers { cast_sides, hold, muted_tab, news, numbers, open_game, pave, soup }
 
 with test_tabs
 
@@ -67,4 +67,36 @@ test "changing wheels in the middle of a hold and a spill leaves nothing behind"
   tab.key_up("space")
   expect soup(tab) == "500 ml" and cast_sides(tab).is_empty() and tab.count(css(".wet, .drop")) == 0
   expect news(tab) == "Hold to pour: Let go at the flag"
+}
+
+test "two tabs that are played at once keep each other's bests" {
+  set_time_limit(120s)
+  (first, second) = (open_game(), open_game())
+  first.set_frame_rate(2)
+  second.set_frame_rate(2)
+  second.click("Triangle")
+  for hump in 0..12 {
+    first.key_down("space")
+    second.key_down("space")
+    wait(1s)
+    first.key_up("space")
+    wait(if hump == 0 { 280ms } else { 180ms })
+    second.key_up("space")
+  }
+
+  wait(4s)
+  for tab in [first, second] {
+    expect tab.is_visible("Square, best 500 ml") and tab.is_visible("Triangle, best 480 ml")
+  }
+}
+
+test "a trip that's abandoned on its last hump records nothing" {
+  tab = open_game()
+  tab.set_frame_rate(2)
+  pave(tab, List.filled(11, 1000))
+  wait(4s)
+  hold(tab, 1000)
+  tab.press("r")
+  wait(4s)
+  expect tab.stored(:local, "square-wheels.bests") is none
 }

@@ -1,5 +1,5 @@
 import test_tabs { BrowserTab, css, wait }
-import ../helpers { numbers, open_game, pave }
+import ../helpers { keystone_holds, numbers, open_game, open_keystone, pave }
 import ../rules/point { Point }
 
 with test_tabs
@@ -57,4 +57,15 @@ test "the customer sits just past the end of the road, wherever that turns out t
   tab.set_frame_rate(4)
   pave(tab, [1300, 1300])
   expect numbers(tab, ".diner", "style")[0].is_near(12.6 * 125.155 + 140.0, 0.1)
+}
+
+test "the wheel and the holds that are shown are the ones that the trip is judged by" {
+  tab = open_keystone()
+  tab.set_frame_rate(4)
+  expect numbers(tab, ".scene .rim", "d") == [-25.0, 100.0, 25.0, 100.0, 90.0, -80.0, -60.0, -70.0]
+  expect tab.texts(css(".sides strong")) == ["0.40 s", "1.18 s", "1.04 s", "1.01 s"]
+  pave(tab, keystone_holds[..2])
+  tab.click("Wedge")
+  expect numbers(tab, ".scene .rim", "d") == [-62.0, 52.0, 114.0, 52.0, -2.0, -60.0]
+  expect tab.texts(css(".sides strong")) == ["1.06 s", "0.89 s", "0.71 s"]
 }

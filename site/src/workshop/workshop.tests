@@ -85,3 +85,16 @@ test "the workshop still works if the browser can't save" {
   tab.click("6 sides")
   expect holds(tab).size == 6
 }
+
+test "each arrow key moves a corner its own way, and other keys leave it" {
+  (key, x, y) = each(
+    ("left", 67.0, -71.0),
+    ("right", 75.0, -71.0),
+    ("up", 71.0, -75.0),
+    ("down", 71.0, -67.0),
+    ("x", 71.0, -71.0),
+  )
+  tab = open_workshop()
+  tab.press_in("Corner 3", key)
+  expect corners(tab) == [-71.0, 71.0, 71.0, 71.0, x, y, -71.0, -71.0]
+}
