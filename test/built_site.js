@@ -1,0 +1,67 @@
+// The player for built_site.py. It runs before the page does, and puts events, frames and sound on
+// a clock of its own, so that nothing depends on how fast the machine is.
+const rate = 44100;
+let clock = 0;
+let audio;
+
+const realFrame = window.requestAnimationFrame.bind(window);
+window.requestAnimationFrame = (draw) => realFrame(() => draw(clock));
+
+window.AudioContext = class extends OfflineAudioContext {
+  constructor() {
+    super(1, 4 * rate, rate);
+    audio = this;
+  }
+  get currentTime() { return clock / 1000; }
+  get state() { return "running"; }
+};
+
+const text = (selector) => document.querySelector(selector)?.textContent;
+const space = (type) => new KeyboardEvent(type, { key: " ", bubbles: true, cancelable: true });
+
+async function send(time, target, event) {
+  clock = time;
+  target.dispatchEvent(Object.defineProperty(event, "timeStamp", { value: time }));
+  for (let frame = 0; frame < 3; frame++) await new Promise(realFrame);
+}
+
+const between = (samples, from, to) => samples.subarray((from * rate) / 1000, (to * rate) / 1000);
+const loudness = (samples) => samples.reduce((most, sample) => Math.max(most, Math.abs(sample)), 0);
+
+// In hertz, from how often the wave rises through zero.
+function pitch(samples) {
+  const rises = [...samples.keys()].filter((i) => samples[i - 1] < 0 && samples[i] >= 0);
+  return ((rises.length - 1) * rate) / (rises.at(-1) - rises[0]);
+}
+
+async function play() {
+  while (!document.querySelector("main")) await new Promise(realFrame);
+  const game = document.querySelector("main");
+
+  await send(0, game, space("keydown"));
+  await send(400, game, space("keyup"));
+  const after_release = text(".stage [role=status]");
+
+  // The second hold is let go in another window, so no keyup ever comes.
+  await send(1000, game, space("keydown"));
+  await send(2100, window, new FocusEvent("blur"));
+  await send(3900, window, new FocusEvent("focus"));
+  const after_blur = text(".stage [role=status]");
+
+  const sound = (await audio.startRendering()).getChannelData(0);
+  return {
+    after_release,
+    after_blur,
+    humps: text(".strip .count"),
+    first_hum_at_300_ms: pitch(between(sound, 275, 325)),
+    ring: pitch(between(sound, 440, 470)),
+    second_hum_at_1000_ms: pitch(between(sound, 1975, 2025)),
+    loudness_before_blur: loudness(between(sound, 2050, 2100)),
+    loudness_after_blur: loudness(between(sound, 2200, 4000)),
+  };
+}
+
+// The page's content policy allows pictures from its own site, and no other request.
+play()
+  .catch((error) => ({ error: String(error) }))
+  .then((report) => (new Image().src = `/report?${encodeURIComponent(JSON.stringify(report))}`));

@@ -1,0 +1,92 @@
+#!/usr/bin/env python3
+"""Plays the built site in Chromium, for the two things that a page test can't reach: the sound that
+Web Audio really makes, and a window that loses the focus without being hidden. built_site.js is
+the player, and this file judges what it saw and heard."""
+import http.server
+import json
+import os
+import queue
+import shutil
+import signal
+import subprocess
+import sys
+import tempfile
+import threading
+import urllib.parse
+from pathlib import Path
+
+# The same wheel as in site/src/helpers.tests. Its sides need 400, 1180, 1040 and 1010 ms.
+KEYSTONE = "/?wheel=-25.-100_25.-100_90.80_-60.70"
+
+site = Path(os.environ["SITE"])
+reports = queue.Queue()
+
+
+class SiteWithPlayer(http.server.SimpleHTTPRequestHandler):
+    def __init__(self, *args):
+        super().__init__(*args, directory=site)
+
+    def do_GET(self):
+        path, _, query = self.path.partition("?")
+        if path == "/":
+            page = (site / "index.html").read_text()
+            self.reply("text/html", page.replace("<title>", '<script src="/player.js"></script><title>', 1))
+        elif path == "/player.js":
+            self.reply("text/javascript", Path(__file__).with_suffix(".js").read_text())
+        elif path == "/report":
+            self.reply("text/plain", "")
+            reports.put(json.loads(urllib.parse.unquote(query)))
+        else:
+            super().do_GET()
+
+    def reply(self, content_type, text):
+        self.send_response(200)
+        self.send_header("Content-Type", f"{content_type}; charset=utf-8")
+        self.end_headers()
+        self.wfile.write(text.encode())
+
+    def log_message(self, *args):
+        pass
+
+
+def play():
+    chromium = os.environ.get("CHROME_PATH") or shutil.which("chromium") or shutil.which("google-chrome")
+    if not chromium:
+        Path(os.environ["SKIP_FILE"]).write_text("Chromium isn't installed")
+        sys.exit(0)
+
+    server = http.server.ThreadingHTTPServer(("127.0.0.1", 0), SiteWithPlayer)
+    threading.Thread(target=server.serve_forever, daemon=True).start()
+    with tempfile.TemporaryDirectory(ignore_cleanup_errors=True) as profile:
+        flags = ["--headless", "--disable-gpu", "--disable-background-networking", f"--user-data-dir={profile}"]
+        if os.geteuid() == 0:
+            flags.append("--no-sandbox")  # Chromium won't start as root with its sandbox.
+        browser = subprocess.Popen(
+            [chromium, *flags, f"http://127.0.0.1:{server.server_port}{KEYSTONE}"],
+            stderr=subprocess.DEVNULL,
+            start_new_session=True,
+        )
+        try:
+            return reports.get(timeout=180)
+        finally:
+            os.killpg(browser.pid, signal.SIGKILL)
+            browser.wait()
+
+
+def is_pitch(heard, expected):
+    return abs(heard / expected - 1) < 0.01
+
+
+report = play()
+print(json.dumps(report, indent=2))
+assert "error" not in report
+assert report["after_release"] == "Spot on: to the millisecond"
+assert report["after_blur"] == "Interrupted: Pour that one again"
+assert report["humps"] == "1 of 16 humps"
+
+# The hum starts at 165 Hz and climbs an octave a second. A good hump rings an octave above it.
+assert is_pitch(report["first_hum_at_300_ms"], 165 * 2**0.3)
+assert is_pitch(report["ring"], 2 * 165 * 2**0.4)
+assert is_pitch(report["second_hum_at_1000_ms"], 330)
+assert report["loudness_before_blur"] > 0.1
+assert report["loudness_after_blur"] < 0.001
