@@ -39,6 +39,13 @@ test "a small error jolts the cart and spills nothing" {
   expect soup(tab) == "500 ml" and tab.count(css(".puddle")) == 0
 }
 
+test "even a millisecond's error rocks the bowl, whichever way it's out" {
+  tab = open_game()
+  tab.set_frame_rate(20)
+  hold(tab, each(999, 1001))
+  expect becomes_true(2s, () => numbers(tab, ".bowl", "transform")[2] != 0.0)
+}
+
 test "a long hump lifts the axle and its trace, and spills when the cart gets there" {
   set_time_limit(120s)
   tab = open_game()

@@ -135,9 +135,19 @@ test "neither a shortcut with Space nor the right button pours" {
   expect news(tab) == "Keep holding: A tap pours nothing"
 }
 
-test "a new hump starts from nothing, even before the next frame" {
+test "a new hump starts from nothing, at the end of the last one" {
   tab = open_game()
   hold(tab, 1000)
   tab.key_down("space")
   expect numbers(tab, ".paver-place", "transform")[0].is_near(125.15, 0.01)
+}
+
+test "a canceled touch doesn't interrupt a key's hold" {
+  tab = open_game()
+  tab.key_down("space")
+  wait(400ms)
+  tab.fire_event(css(".stage .hold-area"), "pointercancel")
+  wait(600ms)
+  tab.key_up("space")
+  expect news(tab) == "Spot on: to the millisecond"
 }

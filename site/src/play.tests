@@ -1,5 +1,7 @@
 import test_tabs { css, wait }
-import ./helpers { cast_sides, hold, keystone_holds, news, open_game, open_keystone, pave, soup }
+import ./helpers {
+  cast_sides, hold, keystone_holds, news, numbers, open_game, open_keystone, pave, soup,
+}
 
 with test_tabs
 
@@ -65,4 +67,12 @@ test "the paver stops as soon as the bowl is empty, though the key is still down
   // Letting go isn't taken for a tap, so the driver's last word is still on the hump that did it.
   tab.key_up("space")
   expect news(tab) == "Too short: 800 ms early"
+}
+
+test "a new trip's cart rolls in from the start, and so meets its first hump on the way" {
+  tab = open_game()
+  tab.set_frame_rate(4)
+  pave(tab, [1000, 1000, 1000])
+  tab.press("r")
+  expect numbers(tab, ".scene .axle", "transform")[0] == -330.0
 }

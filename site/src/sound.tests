@@ -95,3 +95,17 @@ test "a muted game makes no sound" {
   wait(4s)
   expect tab.is_visible("413 ml delivered") and Speaker.rings.is_empty()
 }
+
+test "a spill splashes, and the fanfare has a note for each star and one more" {
+  tab = open_tab("/")
+  tab.set_frame_rate(4)
+  pave(tab, List.filled(11, 1000))
+  wait(4s)
+  hold(tab, 1160)
+  Speaker.rings = []
+  wait(4s)
+
+  // That's a rising drip for each 10 ml, and then two stars.
+  expect soup(tab) == "460 ml" and Speaker.rings.count(note => note.to > note.from) == 4
+  expect Speaker.rings[4..].map(note => note.from) == [523.25, 659.26, 783.99]
+}

@@ -69,3 +69,17 @@ test "the wheel and the holds that are shown are the ones that the trip is judge
   expect numbers(tab, ".scene .rim", "d") == [-62.0, 52.0, 114.0, 52.0, -2.0, -60.0]
   expect tab.texts(css(".sides strong")) == ["1.06 s", "0.89 s", "0.71 s"]
 }
+
+test "a side has the same color and number on the wheel, the chalk, the paver, its hump and the strip" {
+  tab = on_the_wedge()
+  for hump, hold in [1060, 890, 710, 1060] {
+    side = hump % 3 + 1
+    expect tab.texts(css(".scene .slice.side-{side} + text")) == ["{side}"]
+    expect tab.count(css(".chalk.side-{side}, .paver-place.side-{side}")) == 2
+    expect tab.count(css(".strip li.side-{side}:nth-child({hump + 1})")) == 1
+    tab.key_down("space")
+    wait(Duration.from_ms(hold))
+    expect tab.texts(css(".scene .wet.side-{side} text")) == ["{side}"]
+    tab.key_up("space")
+  }
+}
