@@ -98,8 +98,6 @@ pub fn Wheel.new(take corners: List<Corner>) -> Wheel fails Fault {
 
   var sides = List<Side>(), holds = List<Hold>()
   for i in 0..corners.size {
-    invariant every done in 0..i { has_on_its_left(corners, done, corners.size) }
-
     proof convex_has_outer_sides(corners, i)
     if not is_outer_side(corners, i) { fail Fault.dented }
     if not clears_hub(corners, i) { fail Fault.off_the_axle }

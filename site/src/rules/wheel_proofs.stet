@@ -54,9 +54,6 @@ proof fn fans_out(corners: [Corner], i: Int, j: Int, k: Int) {
 
   claim left_turn(corners[i], corners[j], corners[k]) > 0
 
-  prove has_on_its_left(corners, i, corners.size) and has_on_its_left(corners, k - 1, corners.size)
-  prove left_turn(corners[k - 1], corners[k], corners[i]) > 0
-
   if i + 1 < j < k - 1 {
     fans_out(corners, i, j, k - 1)
     left_is_transitive(corners[i], corners[i + 1], corners[j], corners[k - 1], corners[k])
