@@ -9,39 +9,69 @@ There are eight deliveries, from squares through triangles to lopsided wheels wh
 different holds. On later roads the chalk outline runs out, and you go by the beat or by the paver's
 rising hum. In the workshop you can shape a wheel of your own, pave for it, and send it as a link.
 
-    stet run --watch    # serves it at http://127.0.0.1:8080
-    stet test           # runs the tests, some of them in Chromium
-    stet prove          # proves the claims
-    stet release        # writes the site to site/dist
+    stet run --watch      # serves it at http://127.0.0.1:8080
+    stet test --scripts   # runs the tests, some of them in Chromium
+    stet prove            # proves the claims
+    stet release          # writes the site to site/dist
 
 It's written in Stet, whose pages are experimental. It has been tried only in Chromium.
 
 ## The rules
 
-These are proved, for every wheel and every series of holds.
+### Proved
+
+These hold for every wheel and every series of presses. Each proof stops at the values in
+site/src/rules, and says nothing of a call that panics. No proof says what the page draws.
 
 - **Humps meet the wheel's sides in strict order, one to a side,** and each is judged against its own
-  side's hold.
+  side's hold, on the wheel that the delivery is for. Working that hold out from the side is only
+  tested.
 - **A perfectly timed road never spills soup.** Soup is lost only to humps that the cart has reached.
-  A hump spills if its hold is more than 40 ms out, and not otherwise, and a closer hold never spills
-  more.
-- The soup stays between 0 and 500 ml and never goes up, and the losses that are listed for the humps
-  add up to what's gone.
-- Every wheel, even one from a link, is convex and has its axle inside it. That's checked each time
-  one is made, and the proof is that no wheel gets past the check. The check itself is only tested.
-- Recording a delivery never lowers a best score, or changes another wheel's.
+  A hump spills if its hold is more than 40 ms out, and not otherwise. It spills 1 ml for each 3 ms
+  past that, rounded up, so a closer hold never spills more.
+- **A hold is the time from the press to the release,** to the nearest millisecond, up to one and a
+  half times the next side's hold. Letting go within 40 ms of that side's hold always casts a hump
+  that spills nothing. A hold of under 150 ms, or an interrupted one, casts nothing. No pour is open
+  once the bowl is empty or the road is finished. Which events count as a press, a release or an
+  interruption is only tested, as is the paver's letting go by itself.
+- **The road is made of the humps that were judged.** Each of its slabs has the same side, ideal hold
+  and actual hold as its hump, and takes its curve from that side of the trip's wheel. Where the slab
+  then lies, and its shape, are only tested.
+- The soup stays between 0 and 500 ml and never goes up. The loss that's listed for a hump is its own
+  spill, or what was left in the bowl, and the losses add up to what's gone.
+- Soup is delivered only when the whole road has been laid and ridden. Any soup earns a star, 350 ml
+  two, and 470 ml three.
+- **Every wheel, even one from a link, is convex and has its axle inside it.** Any three of its
+  corners, taken in order, turn left. The axle is at least 20 units inside each side, and no corner is
+  more than 130 from it. A check refuses other shapes as each is made, and it's proved against that
+  description, with which it shares no code. It refuses a shape only for a fault that the shape has.
+  For a side that's too short to time, that rests on the tested geometry.
+- Recording a delivery never lowers a best score, or changes another wheel's. Saving it, and under
+  which wheel's name, is only tested.
 
-These are only tested.
+One claim is about the page itself: the task that watches for the player leaving waits both for the
+window to lose the focus and for the tab to be hidden. That it then interrupts the hold is tested.
+
+### Only tested
 
 - **The ideal hump comes from the side's length and its place by the axle.** For a side whose line is
   *d* from the axle, it's a piece of the catenary *y = −d cosh(x / d)*. A test that knows nothing of
   catenaries rolls the eight wheels, and generated ones, along their ideal roads. It checks that the
   side meets the road without slipping, and that the axle stays level.
 - **Every error jolts the cart.** Even a millisecond moves the axle and tilts the bowl.
-- How much a hump spills, which is 1 ml for every 3 ms past the 40.
-- All that the page does: timing a hold, keys, mouse and touch, interrupted holds, saving, links, and
-  the figures and drawings that it shows. A trip is played with the sound on, but nothing checks how
-  it sounds.
+- **The hum climbs an octave a second for as long as the next side can be held,** and stops however
+  the pour ends. Page tests listen in the speaker's place. test/built_site.py plays the built site in
+  Chromium, and measures the real hum's pitch and its silence after the window loses the focus.
+  Nothing checks that the sounds are pleasant.
+- When the chalk runs out, and the advice after a trip.
+- All else that the page does: keys, mouse and touch, saving, links, and the figures and drawings that
+  it shows. Perfect trips are played on every lopsided wheel, and on one whose first side is very
+  short. On that one, random keys, clicks and interruptions are also compared with a plain model.
+
+### Checked as it runs
+
+Indexes and sums that the compiler hasn't proved safe keep their guards, and a few places panic if
+the code is wrong, such as a cart with no hump to ride. No claim rules those panics out.
 
 ## What was decided where the brief is silent
 
@@ -60,9 +90,10 @@ These are only tested.
 
 ## The code
 
-site/src/rules has the rules and the geometry, with no vars or views. play.stet is the trip that's
-under way, scene/ draws it, and workshop/ is the wheel editor. The other files are the panels round
-the picture.
+site/src/rules has the rules and the geometry, with no vars or views, and its trip.stet leads from a
+press to a hump. play.stet plays the trip that's under way, scene/ draws it, and workshop/ is the
+wheel editor. sound.stet chooses the notes, and speaker.stet plays them. The other files are the
+panels round the picture.
 
 It uses Stet's look, icons, dialog, toasts, tooltips, shortcuts and data_table. It leaves
 extra/gestures, which pans and zooms a whole picture where the workshop drags one corner, and
