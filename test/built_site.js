@@ -19,10 +19,15 @@ window.AudioContext = class extends OfflineAudioContext {
 const text = (selector) => document.querySelector(selector)?.textContent;
 const space = (type) => new KeyboardEvent(type, { key: " ", bubbles: true, cancelable: true });
 
-async function send(time, target, event) {
+async function drawAt(time) {
   clock = time;
-  target.dispatchEvent(Object.defineProperty(event, "timeStamp", { value: time }));
   for (let frame = 0; frame < 3; frame++) await new Promise(realFrame);
+}
+
+async function send(time, target, event) {
+  clock = Math.max(clock, time);
+  target.dispatchEvent(Object.defineProperty(event, "timeStamp", { value: time }));
+  await drawAt(clock);
 }
 
 const between = (samples, from, to) => samples.subarray((from * rate) / 1000, (to * rate) / 1000);
@@ -47,12 +52,20 @@ async function play() {
   await send(2100, window, new FocusEvent("blur"));
   await send(3900, window, new FocusEvent("focus"));
   const after_blur = text(".stage [role=status]");
+  const humps = text(".strip .count");
+
+  // The page stalls, and hears of a perfect release only after it has drawn some later frames.
+  await send(5000, game, space("keydown"));
+  await drawAt(7000);
+  await send(6180, game, space("keyup"));
+  const after_stall = text(".stage [role=status]");
 
   const sound = (await audio.startRendering()).getChannelData(0);
   return {
     after_release,
     after_blur,
-    humps: text(".strip .count"),
+    humps,
+    after_stall,
     first_hum_at_300_ms: pitch(between(sound, 275, 325)),
     ring: pitch(between(sound, 440, 470)),
     second_hum_at_1000_ms: pitch(between(sound, 1975, 2025)),

@@ -1,7 +1,7 @@
 #!/usr/bin/env python3
-"""Plays the built site in Chromium, for the two things that a page test can't reach: the sound that
-Web Audio really makes, and a window that loses the focus without being hidden. built_site.js is
-the player, and this file judges what it saw and heard."""
+"""Plays the built site in Chromium, for things that a page test can't reach: the sound that Web
+Audio really makes, a window that loses the focus without being hidden, and a release that's heard
+after later frames. built_site.js is the player, and this file judges what it saw and heard."""
 import http.server
 import json
 import os
@@ -83,6 +83,7 @@ assert "error" not in report
 assert report["after_release"] == "Spot on: to the millisecond"
 assert report["after_blur"] == "Interrupted: Pour that one again"
 assert report["humps"] == "1 of 16 humps"
+assert report["after_stall"] == "Spot on: to the millisecond"
 
 # The hum starts at 165 Hz and climbs an octave a second. A good hump rings an octave above it.
 assert is_pitch(report["first_hum_at_300_ms"], 165 * 2**0.3)
