@@ -5,6 +5,7 @@ import ./controls { HoldArea, Pedal }
 import ./heads_up { HeadsUp }
 import ./play
 import ./result_card { ResultCard }
+import ./rules/trip { Trip }
 import ./scene/scene { Scene }
 import ./side_list { SideList }
 import ./speaker { Speaker, WebAudio }
@@ -13,6 +14,11 @@ import ./toolbar { Toolbar }
 import ./wheel_rack { WheelRack }
 
 with Speaker = WebAudio {}
+
+// Only the player's own presses and releases time a hump. A frame or a timer can't, since a busy
+// browser may run those before it reports a release that came earlier.
+claim never uses Trip.press except [controls.key_down, controls.pointer_down]
+claim never uses Trip.release except [controls.key_up, controls.pointer_up]
 
 view Page() {
   <main

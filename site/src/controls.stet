@@ -1,11 +1,14 @@
 // The ways to hold a pour open: the space bar, the pedal, and the picture itself.
 import ./play
+import ./rules/trip { Trip }
 
 // Whether the key that's down was pressed during a trip. If so, it mustn't go on to click a button,
 // even one that has appeared since.
 var is_key_taken = false
 
 pub fn key_down(event: KeyEvent) {
+  claim before Trip.press(_, _, time) { identical(time, event.time_stamp) }
+
   if event.ctrl or event.alt or event.meta { return }
   if not event.repeat {
     @is_key_taken = not play.is_over
@@ -16,17 +19,31 @@ pub fn key_down(event: KeyEvent) {
 }
 
 pub fn key_up(event: KeyEvent) {
+  claim before Trip.release(_, time) { identical(time, event.time_stamp) }
+
   if @is_key_taken { event.prevent_default() }
   @is_key_taken = false
   play.release(:key(event.key), event.time_stamp)
 }
 
+pub fn pointer_down(event: PointerEvent) {
+  claim before Trip.press(_, _, time) { identical(time, event.time_stamp) }
+
+  if event.button == 0 { play.press(:pointer(event.id), event.time_stamp) }
+}
+
+pub fn pointer_up(event: PointerEvent) {
+  claim before Trip.release(_, time) { identical(time, event.time_stamp) }
+
+  play.release(:pointer(event.id), event.time_stamp)
+}
+
 // Pressing anywhere on this pours. The empty pointermove makes it hear a release outside its edges.
 pub view HoldArea(children: view(), ...div) {
   <div
-    on.pointerdown={if event.button == 0 { play.press(:pointer(event.id), event.time_stamp) }}
+    on.pointerdown={pointer_down(event)}
     on.pointermove={}
-    on.pointerup={play.release(:pointer(event.id), event.time_stamp)}
+    on.pointerup={pointer_up(event)}
     on.pointercancel={play.lose_grip(:pointer(event.id))}
     on.contextmenu={event.prevent_default()}
     ...
