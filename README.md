@@ -33,7 +33,7 @@ site/src/rules, and says nothing of a call that panics. No proof says what the p
   half times the next side's hold. Letting go within 40 ms of that side's hold always casts a hump
   that spills nothing. A hold of under 150 ms, or an interrupted one, casts nothing. No pour is open
   once the bowl is empty or the road is finished. Which events count as a press, a release or an
-  interruption is only tested, as is the paver's letting go by itself.
+  interruption is only tested.
 - **The road is made of the humps that were judged.** Each of its slabs has the same side, ideal hold
   and actual hold as its hump, and takes its curve from that side of the trip's wheel. Where the slab
   then lies, and its shape, are only tested.
@@ -49,8 +49,12 @@ site/src/rules, and says nothing of a call that panics. No proof says what the p
 - Recording a delivery never lowers a best score, or changes another wheel's. Saving it, and under
   which wheel's name, is only tested.
 
-One claim is about the page itself: the task that watches for the player leaving waits both for the
-window to lose the focus and for the tab to be hidden. That it then interrupts the hold is tested.
+Two things are proved about the page itself:
+
+- **Only the key and pointer handlers open or finish a pour,** and each passes on its event's own
+  time. No frame or timer can finish a hump.
+- The task that watches for the player leaving waits both for the window to lose the focus and for
+  the tab to be hidden. That it then interrupts the hold is tested.
 
 ### Only tested
 
@@ -80,7 +84,7 @@ the code is wrong, such as a cart with no hump to ride. No claim rules those pan
 - The cart waits between humps, so only the length of a hold counts. A trip ends early if the bowl
   empties.
 - A press of under 150 ms pours nothing, and nor does one that's interrupted, as by leaving the tab.
-  The paver ends a hump by itself at one and a half times its hold.
+  A hump stops growing at one and a half times its hold, and is finished when it's let go.
 - A mistimed hump is too wide and steep, or too narrow and flat. The side skids across it, so that the
   next side still starts on the next hump.
 - A side touches only its own hump. A real triangle's corner would clip the next hump even on the

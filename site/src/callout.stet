@@ -17,6 +17,7 @@ live callout = if play.is_over { review(stars_for(play.run.soup)) } else { @late
 
 live latest_press = match play.news {
   :nothing_yet => Callout { title: "Hold to pour", detail: "Let go at the flag" }
+  :overran => Callout { title: "That's plenty", detail: "Let go to finish it" }
   :tapped => Callout { title: "Keep holding", detail: "A tap pours nothing" }
   :interrupted => Callout { title: "Interrupted", detail: "Pour that one again" }
   :cast(hump) => Callout {

@@ -62,7 +62,7 @@ test "a tap casts nothing, and says so" {
   expect news(tab) == "Keep holding: A tap pours nothing" and cast_sides(tab).is_empty()
 }
 
-test "a key that's never let go casts one overlong hump, and no more" {
+test "a key that's held on and on casts one overlong hump, and no more" {
   tab = open_game()
   tab.key_down("space")
   for _ in 0..8 {

@@ -3,7 +3,7 @@
 import ./progress
 import ./rules/cart { Cart }
 import ./rules/delivery { Delivery, homemade }
-import ./rules/hump { Held, Hump }
+import ./rules/hump { Hump }
 import ./rules/jolt { Jolt }
 import ./rules/road { Road, Slab }
 import ./rules/score { stars_for }
@@ -17,15 +17,15 @@ const jolting_part = 0.15
 const starting_cart = Cart { x: -330.0 }
 
 // What came of the latest press.
-pub type News = nothing_yet | cast(Hump) | tapped | interrupted
+pub type News = nothing_yet | overran | cast(Hump) | tapped | interrupted
 
 var trip = Trip(linked_wheel().map(wheel => homemade(wheel)) else progress.bests.next_to_play())
 pub var cart = starting_cart
 pub var jolts = List<Jolt>()
 pub var news = News.nothing_yet
 
-// How far the pour had got by the latest frame. It's only for drawing.
-var poured: Held = 0
+// When the pour was last drawn. No hump is judged by this.
+var latest_frame = 0.0
 
 pub live delivery = @trip.delivery
 pub live run = @trip.run
@@ -36,7 +36,7 @@ pub live is_pouring = @trip.pour is not none
 pub live is_over = (@run.is_delivered() or @run.is_spilled()) and @jolts.is_empty()
 
 // The hump that's being cast, as far as it has got.
-pub live wet_slab: Slab? = if @is_pouring { @road.next_held_for(@poured) } else { none }
+pub live wet_slab: Slab? = @trip.held_at(@latest_frame).map(held => @road.next_held_for(held))
 
 // The cart waits on top of the newest hump, so it never runs out of road. With no soup left, it
 // goes no further.
@@ -54,13 +54,14 @@ pub fn start(take next: Delivery) {
 pub fn restart() { start(@delivery) }
 
 pub fn press(grip: Grip, time: F64) {
-  if not @trip.press(grip, time) { return }
-  @poured = 0
-  sound.start_hum(@trip.longest_pour())
+  if @trip.press(grip, time) { sound.start_hum(@trip.longest_pour()) }
 }
 
 pub fn release(grip: Grip, time: F64) {
-  if @trip.is_held_by(grip) { finish_hump(time) }
+  if not @trip.is_held_by(grip) { return }
+  sound.stop_hum()
+  @news = if @trip.release(time) is some(hump) { :cast(hump) } else { :tapped }
+  if @news is :cast(hump) { sound.finish(hump) }
 }
 
 pub fn lose_grip(grip: Grip) {
@@ -75,19 +76,16 @@ pub fn interrupt() {
   @news = :interrupted
 }
 
-fn finish_hump(time: F64) {
-  sound.stop_hum()
-  @news = if @trip.release(time) is some(hump) { :cast(hump) } else { :tapped }
-  if @news is :cast(hump) { sound.finish(hump) }
-}
-
+// At its limit a hump stops growing, but stays wet. Its release may be on the way, and on time.
 task extend_hump {
   run while @is_pouring
 
   loop {
-    now = await Window.next_frame()
-    @poured = @trip.held_at(now) else continue
-    if @poured == @trip.longest_pour() { finish_hump(now) }
+    @latest_frame = await Window.next_frame()
+    if @trip.held_at(@latest_frame) == @trip.longest_pour() {
+      sound.stop_hum()
+      @news = :overran
+    }
   }
 }
 

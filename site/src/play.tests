@@ -38,7 +38,7 @@ test "nor on any of the rack's lopsided wheels" {
   expect tab.is_visible("500 ml delivered") and tab.is_visible("{name}, best 500 ml")
 }
 
-test "the paver ends a hump by itself at one and a half times that side's own hold" {
+test "a hump stops growing at one and a half times that side's own hold, and waits to be let go" {
   side = each(0..4)
   tab = open_keystone()
   tab.set_frame_rate(20)
@@ -46,7 +46,13 @@ test "the paver ends a hump by itself at one and a half times that side's own ho
   tab.key_down("space")
   wait(Duration.from_ms(keystone_holds[side] * 3 / 2 - 10))
   expect tab.count(css(".wet")) == 1 and cast_sides(tab).size == side
+  expect news(tab) != "That's plenty: Let go to finish it"
   wait(70ms)
+  expect news(tab) == "That's plenty: Let go to finish it"
+  outline = numbers(tab, ".wet path", "d")
+  wait(2s)
+  expect numbers(tab, ".wet path", "d") == outline and cast_sides(tab).size == side
+  tab.key_up("space")
   expect tab.count(css(".wet")) == 0 and cast_sides(tab).size == side + 1
   expect news(tab) == "Too long: {keystone_holds[side] / 2} ms late"
 }

@@ -84,7 +84,9 @@ fn pause(edit model: Model, milliseconds: Int) {
   longest = model.ideal() * 3 / 2
   if model.pouring_with is not none and model.poured >= longest {
     wait(Duration.from_ms(frame))  // The paver stops at the next frame.
-    model.finish(longest)
+    model.poured = longest
+    model.is_humming = false
+    model.news = "That's plenty: Let go to finish it"
   }
 }
 

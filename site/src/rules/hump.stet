@@ -22,7 +22,7 @@ pub table Verdict | label: Str {
   long            | "Too long"
 }
 
-// The paver ends a hump by itself when it's half as long again as it should be.
+// A hump stops growing when it's half as long again as it should be.
 pub fn longest_hold(ideal: Hold) -> Held { ideal * 3 / 2 }
 
 // This is negative for a hump that was let go too soon.

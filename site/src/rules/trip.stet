@@ -29,7 +29,7 @@ pub fn Trip.new(take delivery: Delivery) -> Trip {
   Trip { delivery, run, pour: none }
 }
 
-// How long the paver will go on with the next hump before it stops by itself.
+// How long the next hump can go on growing.
 pub fn Trip.longest_pour(self) -> Held {
   claim result == @ideal() * 3 / 2
 
