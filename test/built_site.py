@@ -6,14 +6,11 @@ import http.server
 import json
 import os
 import queue
-import shutil
-import signal
-import subprocess
-import sys
-import tempfile
 import threading
 import urllib.parse
 from pathlib import Path
+
+import chromium
 
 # The same wheel as in site/src/helpers.tests. Its sides need 400, 1180, 1040 and 1010 ms.
 KEYSTONE = "/?wheel=-25.-100_25.-100_90.80_-60.70"
@@ -50,27 +47,10 @@ class SiteWithPlayer(http.server.SimpleHTTPRequestHandler):
 
 
 def play():
-    chromium = os.environ.get("CHROME_PATH") or shutil.which("chromium") or shutil.which("google-chrome")
-    if not chromium:
-        Path(os.environ["SKIP_FILE"]).write_text("Chromium isn't installed")
-        sys.exit(0)
-
     server = http.server.ThreadingHTTPServer(("127.0.0.1", 0), SiteWithPlayer)
     threading.Thread(target=server.serve_forever, daemon=True).start()
-    with tempfile.TemporaryDirectory(ignore_cleanup_errors=True) as profile:
-        flags = ["--headless", "--disable-gpu", "--disable-background-networking", f"--user-data-dir={profile}"]
-        if os.geteuid() == 0:
-            flags.append("--no-sandbox")  # Chromium won't start as root with its sandbox.
-        browser = subprocess.Popen(
-            [chromium, *flags, f"http://127.0.0.1:{server.server_port}{KEYSTONE}"],
-            stderr=subprocess.DEVNULL,
-            start_new_session=True,
-        )
-        try:
-            return reports.get(timeout=180)
-        finally:
-            os.killpg(browser.pid, signal.SIGKILL)
-            browser.wait()
+    with chromium.running(f"http://127.0.0.1:{server.server_port}{KEYSTONE}"):
+        return reports.get(timeout=180)
 
 
 def is_pitch(heard, expected):

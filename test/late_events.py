@@ -1,0 +1,103 @@
+#!/usr/bin/env python3
+"""Checks that a perfect hold is still perfect if the page hears of it late, as a busy page does. A
+page test's events are never late, and one that a script makes takes another path than a person's.
+So this sends real input through Chromium's DevTools, stamped with times that have already gone by."""
+import functools
+import http.server
+import json
+import os
+import signal
+import subprocess
+import threading
+import time
+
+import chromium
+
+# The same wheel as in site/src/helpers.tests. Its first side needs 400 ms.
+KEYSTONE = "/?wheel=-25.-100_25.-100_90.80_-60.70"
+
+
+class Site(http.server.SimpleHTTPRequestHandler):
+    def log_message(self, *args):
+        pass
+
+
+class Tab:
+    def __init__(self, browser):
+        self.browser, self.calls, self.session = browser, 0, {}
+        target = self.call("Target.createTarget", url="about:blank")
+        self.session = self.call("Target.attachToTarget", flatten=True, **target)
+        self.call("Emulation.setFocusEmulationEnabled", enabled=True)
+        self.call("Emulation.setDeviceMetricsOverride", width=1280, height=800, deviceScaleFactor=1, mobile=False)
+
+    def call(self, method, **params):
+        self.calls += 1
+        message = {"id": self.calls, "method": method, "params": params, **self.session}
+        self.browser.stdin.write(json.dumps(message).encode() + b"\0")
+        self.browser.stdin.flush()
+        while True:
+            reply = json.loads(b"".join(iter(lambda: self.browser.stdout.read(1) or b"\0", b"\0")))
+            if reply.get("id") == self.calls:
+                assert "error" not in reply, reply
+                return reply["result"]
+
+    def evaluate(self, code):
+        return self.call("Runtime.evaluate", expression=code, awaitPromise=True, returnByValue=True)["result"].get("value")
+
+    def draw(self):
+        self.evaluate("new Promise(done => requestAnimationFrame(() => requestAnimationFrame(done)))")
+
+    def visit(self, address):
+        self.evaluate("window.is_old = true")
+        self.call("Page.navigate", url=address)
+
+        # No event can be stamped earlier than the page's start.
+        while not self.evaluate("!window.is_old && !!document.querySelector('main') && performance.now() > 1000"):
+            time.sleep(0.05)
+
+    def middle(self, selector):
+        box = self.evaluate(f"document.querySelector({json.dumps(selector)}).getBoundingClientRect().toJSON()")
+        return {"x": box["x"] + box["width"] / 2, "y": box["y"] + box["height"] / 2}
+
+
+# Each of these presses something or lets it go, at a time in seconds.
+def key(name, code, tab, is_down, at):
+    kind = "keyDown" if is_down else "keyUp"
+    tab.call("Input.dispatchKeyEvent", type=kind, key=name, windowsVirtualKeyCode=code, timestamp=at)
+
+
+def mouse(selector, tab, is_down, at):
+    kind = "mousePressed" if is_down else "mouseReleased"
+    tab.call("Input.dispatchMouseEvent", type=kind, button="left", clickCount=1, timestamp=at, **tab.middle(selector))
+
+
+space = functools.partial(key, " ", 32)
+
+HOLDS = {
+    "Space, on a page that has just opened": space,
+    "the mouse, on the pedal's words": functools.partial(mouse, ".pedal strong"),
+}
+
+
+def verdict(tab, hold):
+    now = time.time()
+    hold(tab, True, now - 0.7)
+    tab.draw()
+    hold(tab, False, now - 0.3)
+    tab.draw()
+    return tab.evaluate("document.querySelector('.stage [role=status]').textContent")
+
+
+signal.signal(signal.SIGALRM, signal.default_int_handler)
+signal.alarm(240)
+server = http.server.ThreadingHTTPServer(("127.0.0.1", 0), functools.partial(Site, directory=os.environ["SITE"]))
+threading.Thread(target=server.serve_forever, daemon=True).start()
+verdicts = {}
+with chromium.running("--remote-debugging-pipe", stdin=subprocess.PIPE, stdout=subprocess.PIPE) as browser:
+    tab = Tab(browser)
+    for name, hold in HOLDS.items():
+        tab.visit(f"http://127.0.0.1:{server.server_port}{KEYSTONE}")
+        verdicts[name] = verdict(tab, hold)
+
+print(json.dumps(verdicts, indent=2))
+assert all(text.startswith("Spot on") for text in verdicts.values())
