@@ -71,12 +71,46 @@ def mouse(selector, tab, is_down, at):
     tab.call("Input.dispatchMouseEvent", type=kind, button="left", clickCount=1, timestamp=at, **tab.middle(selector))
 
 
-space = functools.partial(key, " ", 32)
+def finger(selector, tab, is_down, at):
+    points = [tab.middle(selector)] if is_down else []
+    tab.call("Input.dispatchTouchEvent", type="touchStart" if is_down else "touchEnd", touchPoints=points, timestamp=at)
 
+
+def on(pointer, selector):
+    return functools.partial(pointer, selector)
+
+
+space = functools.partial(key, " ", 32)
+enter = functools.partial(key, "Enter", 13)
+escape = functools.partial(key, "Escape", 27)
+restart = functools.partial(key, "r", 82)
+workshop = functools.partial(key, "w", 87)
+
+# Each way to hold, after the taps that lead up to it. The way that a key takes to the page depends
+# on where those have left the focus, and a pointer's depends on what it lands on.
 HOLDS = {
-    "Space, on a page that has just opened": space,
-    "the mouse, on the pedal's words": functools.partial(mouse, ".pedal strong"),
+    "Space, on a page that has just opened": [space],
+    "Space, after a click on the title": [on(mouse, "h1"), space],
+    "Space, after a click on the picture": [on(mouse, ".scene"), space],
+    "Space, after a finger on the picture": [on(finger, ".scene"), space],
+    "Space, after a click on the pedal": [on(mouse, ".pedal"), space],
+    "Space, after a click on another button": [on(mouse, "[aria-label=Mute]"), space],
+    "Space, after a dialog": [workshop, escape, space],
+    "Space, after starting again": [restart, space],
+    "Enter, after starting again": [restart, enter],
+    **{
+        f"a {pointer.__name__}, on {selector}": [on(pointer, selector)]
+        for pointer in [mouse, finger]
+        for selector in [".pedal strong", ".pedal small", ".scene", ".scene .bowl"]
+    },
 }
+
+
+def tap(tab, press):
+    now = time.time()
+    press(tab, True, now)
+    press(tab, False, now)
+    tab.draw()
 
 
 def verdict(tab, hold):
@@ -95,8 +129,10 @@ threading.Thread(target=server.serve_forever, daemon=True).start()
 verdicts = {}
 with chromium.running("--remote-debugging-pipe", stdin=subprocess.PIPE, stdout=subprocess.PIPE) as browser:
     tab = Tab(browser)
-    for name, hold in HOLDS.items():
+    for name, (*taps, hold) in HOLDS.items():
         tab.visit(f"http://127.0.0.1:{server.server_port}{KEYSTONE}")
+        for press in taps:
+            tap(tab, press)
         verdicts[name] = verdict(tab, hold)
 
 print(json.dumps(verdicts, indent=2))
