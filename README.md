@@ -67,6 +67,9 @@ Two things are proved about the page itself:
   the pour ends. Page tests listen in the speaker's place. test/built_site.py plays the built site in
   Chromium, and measures the real hum's pitch and its silence after the window loses the focus.
   Nothing checks that the sounds are pleasant.
+- **A busy page doesn't lengthen a hold.** test/late_events.py gives Chromium keys, clicks and touches
+  that are already old, and test/built_site.py sends a release after later frames. A key needs the
+  focus to be in the game for that, and the game takes it when it opens or is clicked.
 - When the chalk runs out, and the advice after a trip.
 - All else that the page does: keys, mouse and touch, saving, links, and the figures and drawings that
   it shows. Perfect trips are played on every lopsided wheel, and on one whose first side is very

@@ -32,6 +32,7 @@
   min-height: 100dvh;
   color: var(--ink);
   background: var(--soil);
+  outline: none;
 }
 
 .bar {

@@ -21,8 +21,12 @@ claim never uses Trip.press except [controls.key_down, controls.pointer_down]
 claim never uses Trip.release except [controls.key_up, controls.pointer_up]
 
 view Page() {
+  // The focus is kept in here. A key that's pressed while nothing has it comes only as a copy,
+  // which is stamped with the time that it was copied.
   <main
     class="game light"
+    tabindex="-1"
+    autofocus
     on.keydown={match event.key {
       " " => controls.key_down(event)
 

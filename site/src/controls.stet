@@ -52,17 +52,22 @@ pub view HoldArea(children: view(), ...div) {
   </div>
 }
 
+// The button has handlers of its own. Inside a HoldArea, that would hear only a copy of its
+// release, which is stamped with the time that it was copied.
 pub view Pedal() {
-  <HoldArea class="hold-area">
-    <button
-      id="pedal"
-      class="pedal plain"
-      class.down={play.is_pouring}
-      disabled={not play.run.can_cast()}
-      on.keydown={if event.key == "Enter" { key_down(event) }}
-    >
-      <strong>"Hold to pour"</strong>
-      <small>"here, on the picture, or with Space"</small>
-    </button>
-  </HoldArea>
+  <button
+    id="pedal"
+    class="pedal plain hold-area"
+    class.down={play.is_pouring}
+    disabled={not play.run.can_cast()}
+    on.keydown={if event.key == "Enter" { key_down(event) }}
+    on.pointerdown={pointer_down(event)}
+    on.pointermove={}
+    on.pointerup={pointer_up(event)}
+    on.pointercancel={play.lose_grip(:pointer(event.id))}
+    on.contextmenu={event.prevent_default()}
+  >
+    <strong>"Hold to pour"</strong>
+    <small>"here, on the picture, or with Space"</small>
+  </button>
 }
