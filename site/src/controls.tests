@@ -151,3 +151,25 @@ test "a canceled touch doesn't interrupt a key's hold" {
   tab.key_up("space")
   expect news(tab) == "Spot on: to the millisecond"
 }
+
+test "a Space that's pressed before Enter is let go doesn't press the button again" {
+  tab = open_game()
+  tab.focus("Unmute")
+  tab.key_down("enter")
+  tab.key_down("space")
+  tab.key_up("enter")
+  wait(1s)
+  tab.key_repeat("space")
+  tab.key_up("space")
+  expect cast_sides(tab) == ["1"] and tab.is_visible("Mute")
+}
+
+test "Space still presses a dialog's button after a hold that was let go in another window" {
+  tab = open_game()
+  tab.key_down("space")
+  tab.hide()
+  tab.show()
+  tab.click("How to play")
+  tab.press("space")
+  expect tab.count(css("dialog")) == 0
+}
