@@ -1,5 +1,6 @@
 import test_tabs { css, wait }
-import ./helpers { cast_sides, hold, muted_tab, news, numbers, open_game, pave }
+import ./helpers { Ear, cast_sides, hold, muted_tab, news, numbers, open_game, pave }
+import ./speaker { Speaker }
 
 with test_tabs
 
@@ -152,7 +153,8 @@ test "a canceled touch doesn't interrupt a key's hold" {
   expect news(tab) == "Spot on: to the millisecond"
 }
 
-test "a Space that's pressed before Enter is let go doesn't press the button again" {
+test "a Space that's pressed before Enter is let go doesn't press the button again"
+    with Speaker = Ear {} {
   tab = open_game()
   tab.focus("Unmute")
   tab.key_down("enter")
@@ -167,6 +169,48 @@ test "a Space that's pressed before Enter is let go doesn't press the button aga
 test "Space still presses a dialog's button after a hold that was let go in another window" {
   tab = open_game()
   tab.key_down("space")
+  tab.hide()
+  tab.show()
+  tab.click("How to play")
+  tab.press("space")
+  expect tab.count(css("dialog")) == 0
+}
+
+type KeyStep = flip_space | flip_enter | repeat | leave
+
+test "during a trip, a button is pressed by each new Enter and by nothing else" (
+  steps: List<KeyStep>,
+) with Speaker = Ear {} {
+  set_time_limit(240s)
+  tab = open_game()
+  tab.set_frame_rate(1)
+  tab.focus("Unmute")
+  var keys_down = List<Text>(), is_muted = true
+  for step in steps[..min(steps.size, 12)] {
+    match step {
+      :flip_space | :flip_enter => {
+        key = if step == :flip_space { "space" } else { "enter" }
+        if keys_down.has(key) {
+          tab.key_up(key)
+          keys_down.retain(other => other != key)
+        } else {
+          tab.key_down(key)
+          keys_down.push(key)
+          if key == "enter" { is_muted = not is_muted }
+        }
+      }
+      :repeat => for key in keys_down { tab.key_repeat(key) }
+      :leave => {
+        tab.hide()
+        tab.show()
+      }
+    }
+
+    expect tab.is_visible(if is_muted { "Unmute" } else { "Mute" })
+  }
+
+  // Nothing that went before keeps Space from a dialog's button, even keys that are let go
+  // elsewhere.
   tab.hide()
   tab.show()
   tab.click("How to play")
