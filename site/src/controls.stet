@@ -2,27 +2,37 @@
 import ./play
 import ./rules/trip { Trip }
 
-// Whether the key that's down was pressed during a trip. If so, it mustn't go on to click a button,
-// even one that has appeared since.
-var is_key_taken = false
+// Whether Space is down, and was pressed during a trip. If so, letting it go mustn't click a
+// button, even one that has appeared since.
+var is_space_taken = false
+
+// A key that's let go in another window is never reported.
+task forget_space {
+  loop {
+    await Window.wait_for(["blur", "visibilitychange"])
+    @is_space_taken = false
+  }
+}
 
 pub fn key_down(event: KeyEvent) {
   claim before Trip.press(_, _, time) { identical(time, event.time_stamp) }
 
-  if event.ctrl or event.alt or event.meta { return }
-  if not event.repeat {
-    @is_key_taken = not play.is_over
-    play.press(:key(event.key), event.time_stamp)
-  }
-
-  if @is_key_taken { event.prevent_default() }
+  if event.repeat { return event.prevent_default() }
+  is_taken = not (event.ctrl or event.alt or event.meta or play.is_over)
+  if event.key == " " { @is_space_taken = is_taken }
+  if not is_taken { return }
+  event.prevent_default()
+  play.press(:key(event.key), event.time_stamp)
 }
 
 pub fn key_up(event: KeyEvent) {
   claim before Trip.release(_, time) { identical(time, event.time_stamp) }
 
-  if @is_key_taken { event.prevent_default() }
-  @is_key_taken = false
+  if event.key == " " and @is_space_taken {
+    event.prevent_default()
+    @is_space_taken = false
+  }
+
   play.release(:key(event.key), event.time_stamp)
 }
 

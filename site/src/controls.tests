@@ -1,3 +1,4 @@
+import random
 import test_tabs { css, wait }
 import ./helpers { Ear, cast_sides, hold, muted_tab, news, numbers, open_game, pave }
 import ./speaker { Speaker }
@@ -178,15 +179,16 @@ test "Space still presses a dialog's button after a hold that was let go in anot
 
 type KeyStep = flip_space | flip_enter | repeat | leave
 
-test "during a trip, a button is pressed by each new Enter and by nothing else" (
-  steps: List<KeyStep>,
-) with Speaker = Ear {} {
-  set_time_limit(240s)
+test "during a trip, a button is pressed by each new Enter and by nothing else"
+    with Speaker = Ear {} {
+  set_time_limit(120s)
+  var rng = random.new(each(0..6))
   tab = open_game()
   tab.set_frame_rate(1)
   tab.focus("Unmute")
   var keys_down = List<Text>(), is_muted = true
-  for step in steps[..min(steps.size, 12)] {
+  for _ in 0..80 {
+    step = KeyStep.all[rng.below(KeyStep.all.size)]
     match step {
       :flip_space | :flip_enter => {
         key = if step == :flip_space { "space" } else { "enter" }
@@ -216,4 +218,14 @@ test "during a trip, a button is pressed by each new Enter and by nothing else" 
   tab.click("How to play")
   tab.press("space")
   expect tab.count(css("dialog")) == 0
+}
+
+test "a Space that's still down when a dialog opens doesn't press its button" {
+  tab = open_game()
+  hold(tab, 1000)
+  tab.key_down("space")
+  tab.click("Workshop")
+  tab.key_repeat("space")
+  tab.key_up("space")
+  expect tab.count(css("dialog")) == 1 and cast_sides(tab) == ["1"]
 }
