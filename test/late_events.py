@@ -71,6 +71,17 @@ def mouse(selector, tab, is_down, at):
     tab.call("Input.dispatchMouseEvent", type=kind, button="left", clickCount=1, timestamp=at, **tab.middle(selector))
 
 
+def mouse_with(other, bit, selector, tab, is_down, at):
+    """Another button goes down during the hold, and comes up a while after it."""
+    send = functools.partial(tab.call, "Input.dispatchMouseEvent", clickCount=1, **tab.middle(selector))
+    if is_down:
+        send(type="mousePressed", button="left", buttons=1, timestamp=at)
+        send(type="mousePressed", button=other, buttons=1 + bit, timestamp=at + 0.1)
+    else:
+        send(type="mouseReleased", button="left", buttons=bit, timestamp=at)
+        send(type="mouseReleased", button=other, buttons=0, timestamp=at + 0.1)
+
+
 def finger(selector, tab, is_down, at):
     points = [tab.middle(selector)] if is_down else []
     tab.call("Input.dispatchTouchEvent", type="touchStart" if is_down else "touchEnd", touchPoints=points, timestamp=at)
@@ -98,6 +109,7 @@ HOLDS = {
     "Space, after a dialog": [workshop, escape, space],
     "Space, after starting again": [restart, space],
     "Enter, after starting again": [restart, enter],
+    "a mouse, with its right button down": [functools.partial(mouse_with, "right", 2, ".pedal")],
     **{
         f"a {pointer.__name__}, on {selector}": [on(pointer, selector)]
         for pointer in [mouse, finger]
