@@ -71,15 +71,20 @@ def mouse(selector, tab, is_down, at):
     tab.call("Input.dispatchMouseEvent", type=kind, button="left", clickCount=1, timestamp=at, **tab.middle(selector))
 
 
-def mouse_with(other, bit, selector, tab, is_down, at):
-    """Another button goes down during the hold, and comes up a while after it."""
-    send = functools.partial(tab.call, "Input.dispatchMouseEvent", clickCount=1, **tab.middle(selector))
+def mouse_with(other, bit, gap, selector, tab, is_down, at):
+    """The mouse moves during the hold, and another button goes down. That comes up `gap` after the hold's end."""
+    place = tab.middle(selector)
+    send = functools.partial(tab.call, "Input.dispatchMouseEvent", clickCount=1, **place)
     if is_down:
         send(type="mousePressed", button="left", buttons=1, timestamp=at)
-        send(type="mousePressed", button=other, buttons=1 + bit, timestamp=at + 0.1)
-    else:
+        send(type="mouseMoved", button="left", buttons=1, x=place["x"] + 9, timestamp=at + 0.1)
+        send(type="mousePressed", button=other, buttons=1 + bit, timestamp=at + 0.2)
+    elif gap > 0:
         send(type="mouseReleased", button="left", buttons=bit, timestamp=at)
-        send(type="mouseReleased", button=other, buttons=0, timestamp=at + 0.1)
+        send(type="mouseReleased", button=other, buttons=0, timestamp=at + gap)
+    else:
+        send(type="mouseReleased", button=other, buttons=1, timestamp=at + gap)
+        send(type="mouseReleased", button="left", buttons=0, timestamp=at)
 
 
 def finger(selector, tab, is_down, at):
@@ -109,7 +114,12 @@ HOLDS = {
     "Space, after a dialog": [workshop, escape, space],
     "Space, after starting again": [restart, space],
     "Enter, after starting again": [restart, enter],
-    "a mouse, with its right button down": [functools.partial(mouse_with, "right", 2, ".pedal")],
+    **{
+        f"a mouse, on {selector}, with its {other} button {change}": [functools.partial(mouse_with, other, bit, gap, selector)]
+        for other, bit in [("right", 2), ("middle", 4)]
+        for change, gap in [("let go first", -0.1), ("still down", 0.1)]
+        for selector in [".pedal", ".scene"]
+    },
     **{
         f"a {pointer.__name__}, on {selector}": [on(pointer, selector)]
         for pointer in [mouse, finger]
