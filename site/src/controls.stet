@@ -48,11 +48,17 @@ pub fn pointer_up(event: PointerEvent) {
   play.release(:pointer(event.id), event.time_stamp)
 }
 
-// Pressing anywhere on this pours. The empty pointermove makes it hear a release outside its edges.
+// If a mouse has another button down, its main one's release comes as a move. Other moves have no
+// button.
+fn pointer_move(event: PointerEvent) {
+  if event.button == 0 and not event.touch and not event.pen { pointer_up(event) }
+}
+
+// Pressing anywhere on this pours. Having a pointermove makes it hear a release outside its edges.
 pub view HoldArea(children: view(), ...div) {
   <div
     on.pointerdown={pointer_down(event)}
-    on.pointermove={}
+    on.pointermove={pointer_move(event)}
     on.pointerup={pointer_up(event)}
     on.pointercancel={play.lose_grip(:pointer(event.id))}
     on.contextmenu={event.prevent_default()}
@@ -72,7 +78,7 @@ pub view Pedal() {
     disabled={not play.run.can_cast()}
     on.keydown={if event.key == "Enter" { key_down(event) }}
     on.pointerdown={pointer_down(event)}
-    on.pointermove={}
+    on.pointermove={pointer_move(event)}
     on.pointerup={pointer_up(event)}
     on.pointercancel={play.lose_grip(:pointer(event.id))}
     on.contextmenu={event.prevent_default()}
