@@ -98,3 +98,10 @@ test "each arrow key moves a corner its own way, and other keys leave it" {
   tab.press_in("Corner 3", key)
   expect corners(tab) == [-71.0, 71.0, 71.0, 71.0, x, y, -71.0, -71.0]
 }
+
+test "a wheel that was shaped by hand isn't lost to one click on a number of sides" {
+  tab = open_workshop()
+  tab.press_in("Corner 3", "up")
+  tab.click("4 sides")
+  expect corners(tab) == [-71.0, 71.0, 71.0, 71.0, 71.0, -75.0, -71.0, -71.0]
+}
