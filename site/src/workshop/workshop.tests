@@ -105,3 +105,16 @@ test "a wheel that was shaped by hand isn't lost to one click on a number of sid
   tab.click("4 sides")
   expect corners(tab) == [-71.0, 71.0, 71.0, 71.0, 71.0, -75.0, -71.0, -71.0]
 }
+
+test "no one of the workshop's buttons loses a wheel that was shaped by hand" {
+  set_time_limit(120s)
+  tab = open_workshop()
+  tab.press_in(each("Corner 3", "Whole wheel"), "up")
+  shaped = corners(tab)
+  for label in tab.texts(css(".workshop button")) {
+    tab.click(css(".workshop button", text: label))
+    tab.reload()
+    tab.click("Workshop")
+    expect corners(tab) == shaped
+  }
+}
