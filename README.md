@@ -92,6 +92,7 @@ the code is wrong, such as a cart with no hump to ride. No claim rules those pan
   next side still starts on the next hump.
 - A side touches only its own hump. A real triangle's corner would clip the next hump even on the
   ideal road, so here it passes behind it, as any wheel does after a very short hump.
+- The workshop keeps one wheel, and asks before it replaces one that was shaped by hand.
 - Any soup delivered earns a star, 350 ml two, and 470 ml three. Every wheel is open from the start,
   and the page opens at the first that hasn't been delivered.
 

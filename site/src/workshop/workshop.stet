@@ -15,6 +15,24 @@ live draft = from_code(@saved_code.value) else regular(5)
 
 fn keep(wheel: Wheel) { @saved_code.set(code_of(wheel)) }
 
+// The draft is the only copy of a wheel that the player has shaped.
+action start_from(sides: Int) {
+  skip if running
+
+  if @draft.corners != regular(@draft.corners.size).corners {
+    is_sure = await dialog.confirm(
+      "Start again from {sides} sides?",
+      detail: "The wheel that you shaped will be lost.",
+      accept: "Discard my wheel",
+      decline: "Keep it",
+      is_destructive: true,
+    )
+    if not is_sure { return }
+  }
+
+  keep(regular(sides))
+}
+
 pub view Workshop(on.close) {
   <dialog.Dialog class="workshop" aria-label="Wheel workshop" on.close={on.close()}>
     <h2>"Wheel workshop"</h2>
@@ -28,7 +46,7 @@ pub view Workshop(on.close) {
               <button
                 aria-label="{sides} sides"
                 aria-pressed={sides == @draft.corners.size}
-                on.click={keep(regular(sides))}
+                on.click={start_from(sides)}
               >
                 "{sides}"
               </button>

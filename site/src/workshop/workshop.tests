@@ -31,6 +31,7 @@ test "a corner is dragged without jumping to the pointer, and stays where it's l
   drag(tab, (31.0, -91.0), (31.0, -145.0))
   expect tab.is_visible("The wheel has to fit inside the ring.")
   tab.click("4 sides")
+  tab.click("Discard my wheel")
   expect not tab.is_visible("The wheel has to fit inside the ring.")
 }
 
@@ -103,7 +104,15 @@ test "a wheel that was shaped by hand isn't lost to one click on a number of sid
   tab = open_workshop()
   tab.press_in("Corner 3", "up")
   tab.click("4 sides")
+  if each(true, false) { tab.click("Keep it") } else { tab.press("escape") }
   expect corners(tab) == [-71.0, 71.0, 71.0, 71.0, 71.0, -75.0, -71.0, -71.0]
+
+  // Once it has been given up, the regular shapes can be tried with no more questions.
+  tab.click("6 sides")
+  tab.click("Discard my wheel")
+  expect holds(tab).size == 6
+  tab.click("3 sides")
+  expect holds(tab).size == 3
 }
 
 test "no one of the workshop's buttons loses a wheel that was shaped by hand" {
