@@ -127,3 +127,9 @@ test "no one of the workshop's buttons loses a wheel that was shaped by hand" {
     expect corners(tab) == shaped
   }
 }
+
+test "a corner can be moved by a single unit without a mouse" {
+  tab = open_workshop()
+  tab.press_in("Corner 3", "shift+right")
+  expect corners(tab) == [-71.0, 71.0, 71.0, 71.0, 72.0, -71.0, -71.0, -71.0]
+}
