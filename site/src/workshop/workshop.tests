@@ -133,3 +133,23 @@ test "a corner can be moved by a single unit without a mouse" {
   tab.press_in("Corner 3", "shift+right")
   expect corners(tab) == [-71.0, 71.0, 71.0, 71.0, 72.0, -71.0, -71.0, -71.0]
 }
+
+fn walk(tab: BrowserTab, handle: Str, distance: Int, back: Str, forward: Str) {
+  key = if distance < 0 { back } else { forward }
+  for _ in 0..distance.abs() / 4 { tab.press_in(handle, key) }
+  for _ in 0..distance.abs() % 4 { tab.press_in(handle, "shift+{key}") }
+}
+
+test "the keys can make the same wheel as a drag" {
+  set_time_limit(120s)
+  (handle, x, y) = each(("Corner 3", 71.0, -71.0), ("Whole wheel", 20.0, 20.0))
+  (across, down) = each((5, -6), (-7, 9))
+  tab = open_workshop()
+  drag(tab, (x, y), (x + F64(across), y + F64(down)))
+  dragged = corners(tab)
+  tab.click("4 sides")
+  tab.click("Discard my wheel")
+  walk(tab, handle, across, "left", "right")
+  walk(tab, handle, down, "up", "down")
+  expect corners(tab) == dragged
+}
