@@ -51,7 +51,7 @@ pub view Board(wheel: Wheel, on.reshape: Wheel) {
   fn nudge(handle: Handle, event: KeyEvent) {
     direction = arrow(event.key) else return
     event.prevent_default()
-    take_to(handle, place_of(wheel, handle) + direction * key_step)
+    take_to(handle, place_of(wheel, handle) + direction * (if event.shift { 1.0 } else { key_step }))
   }
 
   <div class="board">
@@ -91,6 +91,7 @@ pub view Board(wheel: Wheel, on.reshape: Wheel) {
     <p role="status" class.danger={@fault is not none}>
       {@fault?.advice else "Drag a corner, or slide the wheel off its axle."}
     </p>
+    <p class="key-hint muted">"Arrow keys move it. Hold Shift for small steps."</p>
   </div>
 }
 

@@ -132,6 +132,7 @@ test "a corner can be moved by a single unit without a mouse" {
   tab = open_workshop()
   tab.press_in("Corner 3", "shift+right")
   expect corners(tab) == [-71.0, 71.0, 71.0, 71.0, 72.0, -71.0, -71.0, -71.0]
+  expect tab.is_visible("Arrow keys move it. Hold Shift for small steps.")
 }
 
 fn walk(tab: BrowserTab, handle: Str, distance: Int, back: Str, forward: Str) {
