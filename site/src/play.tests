@@ -82,3 +82,20 @@ test "a new trip's cart rolls in from the start, and so meets its first hump on 
   tab.press("r")
   expect numbers(tab, ".scene .axle", "transform")[0] == -330.0
 }
+
+test "a cart that catches up after a hidden tab isn't drawn past the hump that emptied its bowl" {
+  tab = open_game()
+  pave(tab, [200, 200, 200])
+  tab.hide()
+  wait(5s)
+
+  // That's the middle of the second hump, and each of them is 25.03 wide.
+  always(
+    () => numbers(tab, ".scene .axle", "transform")[0] <= 37.55,
+    () => {
+      tab.show()
+      wait(3s)
+    },
+  )
+  expect soup(tab) == "0 ml"
+}
