@@ -42,6 +42,9 @@ pub live wet_slab: Slab? = @trip.held_at(@latest_frame).map(held => @road.next_h
 // goes no further.
 live stop = @road.slab((if @run.is_spilled() { @run.ridden } else { @run.humps.size }) - 1).middle()
 
+// Otherwise it would be drawn on road that it never rode, and then jump back.
+tested claim @cart.x <= @stop
+
 pub fn start(take next: Delivery) {
   @trip = Trip(next)
   @cart = starting_cart
