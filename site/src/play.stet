@@ -42,7 +42,7 @@ pub live wet_slab: Slab? = @trip.held_at(@latest_frame).map(held => @road.next_h
 // goes no further.
 live stop = @road.slab((if @run.is_spilled() { @run.ridden } else { @run.humps.size }) - 1).middle()
 
-// Otherwise it would be drawn on road that it never rode, and then jump back.
+// A cart that passed its stop would be drawn on road that it never rode, and then jump back.
 tested claim @cart.x <= @stop
 
 pub fn start(take next: Delivery) {
@@ -131,6 +131,9 @@ fn ride_next_hump() {
   soup_before = @run.soup
   hump = @trip.ride() else panic("there's a hump to ride")
   loss = soup_before - @run.soup
+
+  // An empty bowl brings the stop back to this hump, which a long frame may have overshot.
+  if @cart.x > @stop { @cart = Cart { x: @stop } }
   @jolts.push(Jolt { number: @run.ridden, hump, loss, x: @cart.x })
   sound.splash(loss)
   if @run.is_spilled() { sound.stop_hum() }
