@@ -94,7 +94,7 @@ pub fn Road.slab(self, number: Int) -> Slab {
 
 // Where the wheel is when its axle has come this far along the road.
 pub fn Road.pose(self, x: F64) -> Pose {
-  slab = @slabs.last_where(it => it.start <= x) else @slabs[0]
+  slab = @slabs.last_where(it => it.start <= x) else panic("the wheel is on the road")
   part = slab.part_at(x)
   Pose { axle: slab.axle(part), turn: slab.side.turn(part) }
 }

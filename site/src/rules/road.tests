@@ -87,3 +87,11 @@ test "a square's hump that's a tenth too long lifts the axle by 21% of the hump'
   expect road.end().is_near(2.1 * 125.155, 0.01)
   expect road.expected_end(12).is_near(12.1 * 125.155, 0.01)
 }
+
+test "even the narrowest humps make a lead-in that's long enough to start on" {
+  wheel = Wheel([(-21, -21), (21, -21), (21, 22), (-21, 22)].map(((x, y)) => Corner { x, y }))
+  expect wheel.holds == [300, 300, 300, 300]
+
+  // The cart starts 330 before the player's first hump.
+  expect road_for(wheel, []).pose(-330.0).axle.y.is_near(0.0, 1e-9)
+}

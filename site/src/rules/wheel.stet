@@ -112,7 +112,7 @@ pub fn Wheel.new(take corners: List<Corner>) -> Wheel fails Fault {
 
 // How far the furthest corner is from the axle.
 pub fn Wheel.radius(self) -> F64 {
-  @corners.map(corner => corner.point().length()).max() else 0.0
+  @corners.map(corner => corner.point().length()).max() else panic("a wheel has corners")
 }
 
 // The two corners that a side joins.

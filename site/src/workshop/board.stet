@@ -51,7 +51,10 @@ pub view Board(wheel: Wheel, on.reshape: Wheel) {
   fn nudge(handle: Handle, event: KeyEvent) {
     direction = arrow(event.key) else return
     event.prevent_default()
-    take_to(handle, place_of(wheel, handle) + direction * (if event.shift { 1.0 } else { key_step }))
+    take_to(
+      handle,
+      place_of(wheel, handle) + direction * (if event.shift { 1.0 } else { key_step }),
+    )
   }
 
   <div class="board">
