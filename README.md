@@ -16,6 +16,19 @@ rising hum. In the workshop you can shape a wheel of your own, pave for it, and 
 
 It's written in Stet, whose pages are experimental. It has been tried only in Chromium.
 
+## Open questions for the owner
+
+- **May a sharp corner pass through the road?** A side touches only its own hump, and its corner goes
+  behind a neighbor that it would hit. Even on the ideal road that's 3 units deep on the Triangle and
+  the Shard, 9 on the Samosa, 13 on the Wedge, and over 60 on a flat triangle from the workshop.
+  A hump is about 100 wide. The alternative is blunter wheels, which would rule out triangles.
+- **Should an interrupted hold always be free?** It casts nothing, so a player who has held too long
+  can press W or leave the tab, and pour that hump again. The alternative is to cast a hump that was
+  already too long, which would also charge for a real interruption.
+- **Should a link's wheel be checked, and kept?** A link that's cut short may still be a wheel, and
+  then opens a different one without a word. The wheel isn't copied to the workshop, and it stays in
+  the address, so a reload goes back to it whichever wheel was being played.
+
 ## The rules
 
 ### Proved
@@ -51,8 +64,9 @@ site/src/rules, and says nothing of a call that panics. No proof says what the p
 
 Two things are proved about the page itself:
 
-- **Only the key and pointer handlers open or finish a pour,** and each passes on its event's own
-  time. No frame or timer can finish a hump.
+- **Only the key and pointer handlers open a pour or cast its hump,** and each passes on the time of
+  the event that it's given. That those are the player's own events, with their true times, is only
+  tested.
 - The task that watches for the player leaving waits both for the window to lose the focus and for
   the tab to be hidden. That it then interrupts the hold is tested.
 
@@ -70,6 +84,7 @@ Two things are proved about the page itself:
 - **A busy page doesn't lengthen a hold.** test/late_events.py gives Chromium keys, clicks and touches
   that are already old, and test/built_site.py sends a release after later frames. A key needs the
   focus to be in the game for that, and the game takes it when it opens or is clicked.
+- The cart is never past the hump that it has to stop on. Every page test checks that at each frame.
 - When the chalk runs out, and the advice after a trip.
 - All else that the page does: keys, mouse and touch, saving, links, and the figures and drawings that
   it shows. Perfect trips are played on every lopsided wheel, and on one whose first side is very
@@ -90,9 +105,9 @@ the code is wrong, such as a cart with no hump to ride. No claim rules those pan
   A hump stops growing at one and a half times its hold, and is finished when it's let go.
 - A mistimed hump is too wide and steep, or too narrow and flat. The side skids across it, so that the
   next side still starts on the next hump.
-- A side touches only its own hump. A real triangle's corner would clip the next hump even on the
-  ideal road, so here it passes behind it, as any wheel does after a very short hump.
-- The workshop keeps one wheel, and asks before it replaces one that was shaped by hand.
+- A side touches only its own hump, so any wheel passes behind the hump next to a very short one.
+- The workshop keeps one wheel, and asks before it replaces one that was shaped by hand. The arrow
+  keys move a corner by four units, or by one with Shift.
 - Any soup delivered earns a star, 350 ml two, and 470 ml three. Every wheel is open from the start,
   and the page opens at the first that hasn't been delivered.
 
