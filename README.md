@@ -16,19 +16,6 @@ rising hum. In the workshop you can shape a wheel of your own, pave for it, and 
 
 It's written in Stet, whose pages are experimental. It has been tried only in Chromium.
 
-## Open questions for the owner
-
-- **May a sharp corner pass through the road?** A side touches only its own hump, and its corner goes
-  behind a neighbor that it would hit. Even on the ideal road that's 3 units deep on the Triangle and
-  the Shard, 9 on the Samosa, 13 on the Wedge, and over 60 on a flat triangle from the workshop.
-  A hump is about 100 wide. The alternative is blunter wheels, which would rule out triangles.
-- **Should an interrupted hold always be free?** It casts nothing, so a player who has held too long
-  can press W or leave the tab, and pour that hump again. The alternative is to cast a hump that was
-  already too long, which would also charge for a real interruption.
-- **Should a link's wheel be checked, and kept?** A link that's cut short may still be a wheel, and
-  then opens a different one without a word. The wheel isn't copied to the workshop, and it stays in
-  the address, so a reload goes back to it whichever wheel was being played.
-
 ## The rules
 
 ### Proved
@@ -101,11 +88,16 @@ the code is wrong, such as a cart with no hump to ride. No claim rules those pan
   rounded to the 10 ms that the page shows.
 - The cart waits between humps, so only the length of a hold counts. A trip ends early if the bowl
   empties.
-- A press of under 150 ms pours nothing, and nor does one that's interrupted, as by leaving the tab.
-  A hump stops growing at one and a half times its hold, and is finished when it's let go.
+- An error of up to 40 ms is forgiven, and a press of under 150 ms pours nothing. A hump stops growing
+  at one and a half times its hold, and is finished when it's let go.
+- Leaving the tab or the window, or a touch that the browser cancels, pours nothing however long the
+  hold was. A real interruption never costs soup.
 - A mistimed hump is too wide and steep, or too narrow and flat. The side skids across it, so that the
   next side still starts on the next hump.
-- A side touches only its own hump, so any wheel passes behind the hump next to a very short one.
+- A side touches only its own hump, so a sharp corner may pass behind a neighboring one. The triangles
+  and the Shard do that even on the ideal road, and any wheel does next to a very short hump.
+- A link is just its wheel's corners, with nothing to check them by. So one that's cut short and is
+  still a wheel opens that wheel, without a warning. A link never replaces the workshop's wheel.
 - The workshop keeps one wheel, and asks before it replaces one that was shaped by hand. The arrow
   keys move a corner by four units, or by one with Shift.
 - Any soup delivered earns a star, 350 ml two, and 470 ml three. Every wheel is open from the start,
