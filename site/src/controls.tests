@@ -1,6 +1,6 @@
 import random
 import test_tabs { css, wait }
-import ./helpers { Ear, cast_sides, hold, muted_tab, news, numbers, open_game, pave }
+import ./helpers { Ear, cast_sides, hold, muted_tab, news, numbers, open_game, pave, soup }
 import ./speaker { Speaker }
 
 with test_tabs
@@ -96,6 +96,19 @@ test "leaving the tab in the middle of a hold casts nothing" {
   wait(100ms)
   tab.key_up("space")
   expect news(tab) == "Interrupted: Pour that one again" and cast_sides(tab).is_empty()
+}
+
+test "leaving the tab is free even when the hold was already too long" {
+  tab = open_game()
+  tab.set_frame_rate(4)
+  tab.key_down("space")
+  wait(3s)
+  tab.hide()
+  tab.show()
+  tab.key_up("space")
+  wait(4s)
+  expect news(tab) == "Interrupted: Pour that one again"
+  expect tab.is_visible("0 of 12 humps") and soup(tab) == "500 ml"
 }
 
 test "a second finger doesn't end the first one's hold, and a canceled touch casts nothing" {

@@ -1,5 +1,5 @@
 import test_tabs { css, open_tab, role, wait }
-import ./helpers { cast_sides, hold, news, open_game, pave }
+import ./helpers { cast_sides, hold, news, open_game, pave, soup }
 
 with test_tabs
 
@@ -23,16 +23,33 @@ test "muting is remembered, and Space goes on pouring while its button has the f
   expect tab.is_visible("Mute")
 }
 
-test "asking for help in the middle of a hold casts nothing" {
+test "W and ? don't take back a hump that was held too long" {
   tab = open_game()
+  tab.set_frame_rate(4)
+  tab.key_down("space")
+  wait(3s)
+  tab.press("w")
+  tab.press("?")
+  wait(500ms)
+  tab.key_up("space")
+  expect news(tab) == "Too long: 500 ms late"
+  wait(4s)
+  expect soup(tab) == "346 ml" and tab.count(role(:dialog)) == 0
+  tab.press("w")
+  expect tab.is_visible(role(:dialog, "Wheel workshop"))
+}
+
+test "a hold goes on through a click on Workshop" {
+  tab = open_game()
+  tab.set_frame_rate(4)
   tab.key_down("space")
   wait(400ms)
-  tab.press("?")
-  wait(2s)
-  expect tab.count(role(:dialog)) == 1
-  tab.press("escape")
+  tab.click("Workshop")
+  wait(600ms)
   tab.key_up("space")
-  expect news(tab) == "Interrupted: Pour that one again" and cast_sides(tab).is_empty()
+  wait(4s)
+  expect tab.count(role(:dialog)) == 0 and news(tab) == "Spot on: to the millisecond"
+  expect tab.is_visible("1 of 12 humps") and soup(tab) == "500 ml"
 }
 
 test "the game plays the same with the sound on" {
