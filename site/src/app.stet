@@ -21,6 +21,9 @@ with Speaker = WebAudio {}
 claim never uses Trip.press except [controls.key_down, controls.pointer_down]
 claim never uses Trip.release except [controls.key_up, controls.pointer_up]
 
+// Nothing in the game takes back a hump that's being poured. Only the browser can cut a hold off.
+claim never uses Trip.interrupt except [play.watch_for_leaving, play.lose_grip]
+
 view Page() {
   // The focus is kept in here. A key that's pressed while nothing has it comes only as a copy,
   // which is stamped with the time that it was copied.

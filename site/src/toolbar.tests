@@ -1,5 +1,6 @@
 import test_tabs { css, open_tab, role, wait }
-import ./helpers { cast_sides, hold, news, open_game, pave, soup }
+import ./helpers { cast_sides, hold, news, open_game, pave, soup, Ear }
+import ./speaker { Speaker }
 
 with test_tabs
 
@@ -50,6 +51,38 @@ test "a hold goes on through a click on Workshop" {
   wait(4s)
   expect tab.count(role(:dialog)) == 0 and news(tab) == "Spot on: to the millisecond"
   expect tab.is_visible("1 of 12 humps") and soup(tab) == "500 ml"
+}
+
+test "no key but R takes back a hump or opens a dialog, even if it's still down after the hold" {
+  set_time_limit(120s)
+  tab = open_game()
+  tab.set_frame_rate(1)
+  for key in "a b c d e f g h i j k l n o p q s t u v w x y z ? / 1 escape tab".words() {
+    tab.press("r")
+    tab.key_down("space")
+    wait(1200ms)
+    tab.key_down(key)
+    tab.key_up("space")
+    tab.key_repeat(key)
+    tab.key_up(key)
+    expect (key, news(tab), tab.count(role(:dialog))) == (key, "Too long: 200 ms late", 0)
+  }
+}
+
+test "nor does any button of the toolbar but Start again" with Speaker = Ear {} {
+  is_clicked = each(true, false)
+  tab = open_game()
+  tab.set_frame_rate(1)
+  for place in 1..=tab.count(css(".tools button")) {
+    button = css(".tools button:nth-child({place})")
+    if tab.name_of(button) == "Start again" { continue }
+    tab.press("r")
+    tab.key_down("space")
+    wait(1200ms)
+    if is_clicked { tab.click(button) } else { tab.press_in(button, "enter") }
+    tab.key_up("space")
+    expect news(tab) == "Too long: 200 ms late" and tab.count(role(:dialog)) == 0
+  }
 }
 
 test "the game plays the same with the sound on" {
