@@ -49,11 +49,14 @@ site/src/rules, and says nothing of a call that panics. No proof says what the p
 - Recording a delivery never lowers a best score, or changes another wheel's. Saving it, and under
   which wheel's name, is only tested.
 
-Two things are proved about the page itself:
+Three things are proved about the page itself:
 
 - **Only the key and pointer handlers open a pour or cast its hump,** and each passes on the time of
   the event that it's given. That those are the player's own events, with their true times, is only
   tested.
+- **Nothing in the game interrupts a hold.** Only the task that watches for the player leaving, and
+  the function for a canceled touch, can do that. That nothing else calls that function, and that only
+  starting again or picking a wheel gives up the trip, is only tested.
 - The task that watches for the player leaving waits both for the window to lose the focus and for
   the tab to be hidden. That it then interrupts the hold is tested.
 
@@ -91,7 +94,9 @@ the code is wrong, such as a cart with no hump to ride. No claim rules those pan
 - An error of up to 40 ms is forgiven, and a press of under 150 ms pours nothing. A hump stops growing
   at one and a half times its hold, and is finished when it's let go.
 - Leaving the tab or the window, or a touch that the browser cancels, pours nothing however long the
-  hold was. A real interruption never costs soup.
+  hold was. A real interruption never costs soup. Tabbing out to the browser's own bar is leaving.
+- While a hold is open, W, ? and the Workshop and How to play buttons do nothing, then or later.
+  Muting, starting again and picking another wheel still work.
 - A mistimed hump is too wide and steep, or too narrow and flat. The side skids across it, so that the
   next side still starts on the next hump.
 - A side touches only its own hump, so a sharp corner may pass behind a neighboring one. The triangles

@@ -235,8 +235,13 @@ test "during a trip, a button is pressed by each new Enter and by nothing else"
 
 test "a Space that's still down when a dialog opens doesn't press its button" {
   tab = open_game()
-  hold(tab, 1000)
+
+  // Enter has the pour, so Space is left down with no hold open.
+  tab.focus(css(".pedal"))
+  tab.key_down("enter")
   tab.key_down("space")
+  wait(1s)
+  tab.key_up("enter")
   tab.click("Workshop")
   tab.key_repeat("space")
   tab.key_up("space")

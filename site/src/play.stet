@@ -72,7 +72,7 @@ pub fn lose_grip(grip: Grip) {
 }
 
 // A hold that's cut off by the browser isn't the player's mistake, so it casts nothing.
-pub fn interrupt() {
+fn interrupt() {
   if not @is_pouring { return }
   @trip.interrupt()
   sound.stop_hum()

@@ -28,7 +28,7 @@ test "on every side the hum climbs an octave a second, for as long as that side 
   }
 }
 
-type Ending = tap | release | overrun | leave | restart | other_wheel | help | workshop | mute
+type Ending = tap | release | overrun | leave | restart | other_wheel | mute
 
 test "the hum stops, however the pour ends" {
   ending = each(Ending.all)
@@ -43,12 +43,18 @@ test "the hum stops, however the pour ends" {
     :leave => tab.hide()
     :restart => tab.press("r")
     :other_wheel => tab.click("Wedge")
-    :help => tab.press("?")
-    :workshop => tab.press("w")
     :mute => tab.press("m")
   }
 
   expect Speaker.hums.is_empty()
+}
+
+test "the hum goes on when a dialog is asked for" {
+  tab = open_tab("/")
+  tab.key_down("space")
+  wait(600ms)
+  tab.press(each("?", "w"))
+  expect Speaker.hums.size == 1
 }
 
 test "the hum goes on through a spill, but stops when the bowl is empty" {

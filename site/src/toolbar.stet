@@ -22,17 +22,19 @@ var listener = shortcuts.Listener()
 var shown: Sheet? = none
 
 pub fn key_down(event: KeyEvent) {
-  if @listener.press(event, @commands) is some(command) { run(command) }
+  command = @listener.press(event, @commands) else return
+
+  // A key that was pressed during a hold may still be down when that ends.
+  if not (event.repeat and command is :show(_)) { run(command) }
 }
 
 fn run(command: Command) {
   match command {
     :restart => play.restart()
     :toggle_sound => sound.toggle()
-    :show(sheet) => {
-      play.interrupt()
-      @shown = sheet
-    }
+
+    // A dialog would come between the player and the hump that they have to finish.
+    :show(sheet) => if not play.is_pouring { @shown = sheet }
   }
 }
 

@@ -57,7 +57,7 @@ test "no key but R takes back a hump or opens a dialog, even if it's still down 
   set_time_limit(120s)
   tab = open_game()
   tab.set_frame_rate(1)
-  for key in "a b c d e f g h i j k l n o p q s t u v w x y z ? / 1 escape tab".words() {
+  for key in "a b c d e f g h i j k l n o p q s t u v w x y z ? / 1 escape".words() {
     tab.press("r")
     tab.key_down("space")
     wait(1200ms)
@@ -83,6 +83,21 @@ test "nor does any button of the toolbar but Start again" with Speaker = Ear {} 
     tab.key_up("space")
     expect news(tab) == "Too long: 200 ms late" and tab.count(role(:dialog)) == 0
   }
+}
+
+test "a hold goes on while Tab stays in the game, and is interrupted if Tab leaves the window" {
+  (from, expected): (Str, Str) = each(
+    (".tools button:last-child", "Too long: 200 ms late"),
+    (".pedal", "Interrupted: Pour that one again"),
+  )
+  tab = open_game()
+  tab.set_frame_rate(1)
+  tab.key_down("space")
+  wait(1200ms)
+  tab.press_in(css(from), "tab")
+  expect tab.is_focused(css(".pedal")) == (from != ".pedal")
+  tab.key_up("space")
+  expect news(tab) == expected
 }
 
 test "the game plays the same with the sound on" {
