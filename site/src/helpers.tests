@@ -27,6 +27,15 @@ pub fn open_game() -> BrowserTab {
   tab
 }
 
+// For tests of the layout. A style's transitions keep real time and not the test's, so they're off.
+pub fn open_at_size(size: (Int, Int)) -> BrowserTab {
+  tab = open_game()
+  tab.set_frame_rate(2)
+  tab.set_reduced_motion(true)
+  tab.resize(size.0, size.1)
+  tab
+}
+
 // A wheel whose first side is so short that the paver would give up on it before any other side is
 // done. Its holds were worked out apart from this code.
 pub const keystone_link = "/?wheel=-25.-100_25.-100_90.80_-60.70"
