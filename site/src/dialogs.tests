@@ -1,5 +1,5 @@
-import test_tabs { BoundingBox, BrowserTab, css }
-import ./helpers { open_at_size }
+import test_tabs { BoundingBox, BrowserTab, css, wait }
+import ./helpers { open_at_size, pave }
 
 with test_tabs
 
@@ -19,4 +19,36 @@ test "on a phone, the workshop opens on its whole wheel, and the help on how to 
   tab.click("How to play")
   expect tab.texts(css(".help strong")) == ["hold to pour a hump, and let go to finish it."]
   expect is_in_view(tab, ".help", ":is(h2, strong)")
+}
+
+// The heading is where it is before any scrolling, and the button that Enter would press shows.
+fn expect_open_at_top(tab: BrowserTab, dialog: Str) {
+  frame = tab.bounding_box(css(dialog))
+  heading = tab.bounding_box(css("{dialog} h2"))
+  focused = tab.bounding_box(css("{dialog} button:focus"))
+  expect 0.0 <= frame.y <= heading.y - 16.0
+  expect frame.y <= focused.y <= frame.y + frame.height - focused.height
+}
+
+test "every dialog opens at its top, with its focused button in view, whatever the window's size" {
+  set_time_limit(120s)
+  tab = open_at_size(each((320, 480), (360, 640), (844, 390), (1280, 480), (1280, 800), (320, 180)))
+  tab.press("?")
+  expect_open_at_top(tab, ".help")
+  tab.press("enter")
+
+  tab.press("w")
+  expect_open_at_top(tab, ".workshop")
+  tab.press_in("Corner 1", "up")
+  tab.press_in("3 sides", "enter")
+  expect_open_at_top(tab, "dialog:not(.workshop)")
+  tab.press("enter")
+  tab.press("escape")
+
+  pave(tab, List.filled(6, 700))
+  wait(4s)
+  tab.press_in("Hump by hump", "enter")
+  expect_open_at_top(tab, ".hump-log")
+  tab.press("enter")
+  expect tab.count(css("dialog")) == 0
 }
