@@ -105,6 +105,7 @@ the code is wrong, such as a cart with no hump to ride. No claim rules those pan
   still a wheel opens that wheel, without a warning. A link never replaces the workshop's wheel.
 - The workshop keeps one wheel, and asks before it replaces one that was shaped by hand. The arrow
   keys move a corner by four units, or by one with Shift.
+- Every dialog opens at its top. Its buttons stay in view at its foot, and one of them has the focus.
 - Any soup delivered earns a star, 350 ml two, and 470 ml three. Every wheel is open from the start,
   and the page opens at the first that hasn't been delivered.
 

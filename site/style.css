@@ -224,11 +224,24 @@
 
 /* The dialogs */
 
-dialog { background: var(--cream) }
+dialog { padding-bottom: 0; background: var(--cream) }
 dialog h2 { font: 700 1.6rem/1.15 var(--font-heading) }
 dialog.help { width: min(36rem, 100vw - 1rem); max-width: none }
 dialog.hump-log { width: min(37rem, 100vw - 1rem); max-width: none; background: var(--background) }
 .side-dot { padding: 0.1rem 0.5rem; border-radius: 1rem; background: var(--side); font-weight: 700 }
+
+/* The browser scrolls a dialog to its focused button, so the row of buttons always stays in view. */
+dialog > :is(footer, .confirm-buttons) {
+  position: sticky;
+  bottom: 0;
+  z-index: 5;
+  padding-block: 0.75rem;
+  border-top: 1px solid #0002;
+  background: inherit;
+}
+
+/* Anything else that takes the focus is scrolled clear of that row. */
+dialog:has(> :not(footer, .confirm-buttons):focus-within) { scroll-padding-bottom: 7rem }
 
 /* The workshop */
 
@@ -263,7 +276,7 @@ dialog.workshop { width: min(58rem, 100vw - 1rem); max-width: none }
 }
 
 @media (max-width: 44rem) {
-  dialog.hump-log, dialog.workshop { padding: 1rem }
+  dialog.hump-log, dialog.workshop { padding: 1rem 1rem 0 }
   .hump-log :is(th, td) { padding-inline: 0.2rem }
   .hump-log th svg { display: none }
 }
@@ -335,4 +348,6 @@ dialog.workshop { width: min(58rem, 100vw - 1rem); max-width: none }
   .sides li, .pedal { padding-block: 0.1rem }
   .sides strong { font-size: 0.9rem }
   .pedal { min-height: 2.4rem }
+  .board svg { max-width: max(100dvh - 11.5rem, 10rem); margin-inline: auto }
+  .preview { max-width: max(177dvh - 24.5rem, 12rem); margin-inline: auto }
 }

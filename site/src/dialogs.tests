@@ -52,3 +52,16 @@ test "every dialog opens at its top, with its focused button in view, whatever t
   tab.press("enter")
   expect tab.count(css("dialog")) == 0
 }
+
+test "Tab brings each of the workshop's controls into view" {
+  set_time_limit(120s)
+  tab = open_at_size(each((320, 480), (568, 320), (844, 390)))
+  tab.press("w")
+  tab.focus("Whole wheel")
+  for _ in 0..11 {
+    tab.press("tab")
+    expect is_in_view(tab, ".workshop", ":focus")
+  }
+
+  expect tab.is_focused("8 sides")
+}
