@@ -24,3 +24,17 @@ test "a link that was cut short says so, and opens the usual game" {
   expect tab.is_visible("That link's wheel can't roll, so here's one of ours.")
   expect tab.texts(css("h2")) == ["Square"]
 }
+
+test "a link's wheel lasts through starting again, but not through picking another" {
+  tab = muted_tab()
+  tab.visit("/?wheel=-71.-51_71.-51_71.91_-71.91")
+  tab.press("r")
+  tab.reload()
+  expect tab.texts(css(".sides strong")) == ["0.92 s", "0.99 s", "1.04 s", "0.99 s"]
+  tab.click("Triangle")
+  expect tab.address() == "/"
+  tab.reload()
+  expect tab.texts(css("h2")) == ["Square"]
+  tab.click("Workshop")
+  expect tab.count(css(".corner")) == 5
+}
