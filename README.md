@@ -103,6 +103,9 @@ the code is wrong, such as a cart with no hump to ride. No claim rules those pan
   and the Shard do that even on the ideal road, and any wheel does next to a very short hump.
 - A link is just its wheel's corners, with nothing to check them by. So one that's cut short and is
   still a wheel opens that wheel, without a warning. A link never replaces the workshop's wheel.
+- A link's wheel leaves the address, even if it can't roll, once the player starts a trip from the
+  rack, the workshop or the result's Next button. The rest of the address stays, and the history gains
+  no step. Starting the same trip again keeps the link.
 - The workshop keeps one wheel, and asks before it replaces one that was shaped by hand. The arrow
   keys move a corner by four units, or by one with Shift.
 - Every dialog opens at its top. Its buttons stay in view at its foot, and one of them has the focus.

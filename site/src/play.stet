@@ -9,7 +9,7 @@ import ./rules/road { Road, Slab }
 import ./rules/score { stars_for }
 import ./rules/trip { Grip, Trip }
 import ./sound
-import ./workshop/link { linked_wheel }
+import ./workshop/link { forget_linked_wheel, linked_wheel }
 
 // The cart feels a hump when it's this far across it.
 const jolting_part = 0.15
@@ -46,6 +46,13 @@ live stop = @road.slab((if @run.is_spilled() { @run.ridden } else { @run.humps.s
 tested claim @cart.x <= @stop
 
 pub fn start(take next: Delivery) {
+  forget_linked_wheel()
+  set_out(next)
+}
+
+pub fn restart() { set_out(@delivery) }
+
+fn set_out(take next: Delivery) {
   @trip = Trip(next)
   @cart = starting_cart
   @jolts = []
@@ -53,8 +60,6 @@ pub fn start(take next: Delivery) {
   sound.stop_hum()
   Window.focus("pedal")
 }
-
-pub fn restart() { start(@delivery) }
 
 pub fn press(grip: Grip, time: F64) {
   if @trip.press(grip, time) { sound.start_hum(@trip.longest_pour()) }

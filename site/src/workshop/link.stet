@@ -1,11 +1,24 @@
 // A link that opens the game with a homemade wheel.
 import browser
 import router
+import web
 import widgets/toasts
 import ../rules/design { code_of, from_code }
 import ../rules/wheel { Wheel }
 
 pub fn linked_wheel() -> Wheel? { from_code(try router.query("wheel")) }
+
+// Takes the wheel out of the address, so that a reload doesn't bring it back. The rest stays as it
+// was spelled, even where router.replace would refuse that.
+pub fn forget_linked_wheel() {
+  address = window.location.href
+  (before_fragment, _) = address.cut('#')
+  (page, some(query)) = before_fragment.cut('?') else return
+  others = query.split('&').list().filter(pair => web.form_decode(pair.cut('=').0) != "wheel")
+  rest = if others.is_empty() { "" } else { "?{others.join("&")}" }
+  fragment = address[before_fragment.size..]
+  window.history.replace_state(window.history.state, "", "{page}{rest}{fragment}")
+}
 
 task report_bad_link {
   if router.query("wheel") is not none and linked_wheel() is none {
