@@ -91,6 +91,11 @@ the code is wrong, such as a cart with no hump to ride. No claim rules those pan
   rounded to the 10 ms that the page shows.
 - The cart waits between humps, so only the length of a hold counts. A trip ends early if the bowl
   empties.
+- A delivered trip's cart rides the whole of its last hump. Then the bowl goes onto the diner's table,
+  and then the result appears. A cart whose bowl has emptied stops on the middle of that hump, even if
+  it's the last, and serves nothing.
+- The axle's trace is drawn over the cart and the cook, so it shows all the way to the axle.
+- The speech bubble is whole or isn't shown.
 - An error of up to 40 ms is forgiven, and a press of under 150 ms pours nothing. A hump stops growing
   at one and a half times its hold, and is finished when it's let go.
 - Leaving the tab or the window, or a touch that the browser cancels, pours nothing however long the
