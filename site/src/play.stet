@@ -39,8 +39,12 @@ pub live is_over = (@run.is_delivered() or @run.is_spilled()) and @jolts.is_empt
 pub live wet_slab: Slab? = @trip.held_at(@latest_frame).map(held => @road.next_held_for(held))
 
 // The cart waits on top of the newest hump, so it never runs out of road. With no soup left, it
-// goes no further.
-live stop = @road.slab((if @run.is_spilled() { @run.ridden } else { @run.humps.size }) - 1).middle()
+// goes no further, and with soup to deliver it goes on to the road's end.
+live stop = if @run.is_delivered() {
+  @road.end()
+} else {
+  @road.slab((if @run.is_spilled() { @run.ridden } else { @run.humps.size }) - 1).middle()
+}
 
 // A cart that passed its stop would be drawn on road that it never rode, and then jump back.
 tested claim @cart.x <= @stop
@@ -122,7 +126,7 @@ task animate {
 fn advance(seconds: F64) {
   for edit jolt in @jolts { jolt.age += seconds }
   @jolts.retain(jolt => not jolt.is_over())
-  @cart.roll(@stop, seconds)
+  if @run.is_delivered() { @cart.pull_up(@stop, seconds) } else { @cart.roll(@stop, seconds) }
   while has_reached_next_hump() { ride_next_hump() }
 }
 

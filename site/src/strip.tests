@@ -22,3 +22,13 @@ test "the trace rises over a long hump, dips over a short one, and stops where t
   expect middle == [-20.6, 0.0, 22.96]
   expect numbers(tab, ".strip li:nth-child(4) .trace", "d")[48..] == [50.0, 0.0]
 }
+
+test "a delivered trip's last cell is traced from edge to edge" {
+  tab = open_game()
+  tab.set_frame_rate(4)
+  pave(tab, List.filled(11, 1000) + [1200])
+  wait(4s)
+  trace = numbers(tab, ".strip li:nth-child(12) .trace", "d")
+  expect trace[..2] == [0.0, 0.0] and trace[48..] == [100.0, 0.0]
+  expect tab.texts(css(".strip li:nth-child(12) .loss")) == ["−54"]
+}

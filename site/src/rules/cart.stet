@@ -17,3 +17,12 @@ pub fn Cart.roll(edit self, stop: F64, seconds: F64) {
   @speed = (@speed - stiffness * drift * seconds) * decay
   if @x > stop - 0.2 { self = Cart { x: stop } }
 }
+
+// The spring takes seconds over its last few units, which would keep the diner waiting. So at the
+// end of the road it pulls from a little further on.
+pub fn Cart.pull_up(edit self, stop: F64, seconds: F64) {
+  claim not (@x > stop)
+
+  @roll(stop + 20.0, seconds)
+  if @x > stop { self = Cart { x: stop } }
+}

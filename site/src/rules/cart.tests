@@ -19,3 +19,16 @@ test "the cart only goes forward, and comes to rest at its stop" {
 
   expect cart == Cart { x: 125.0 }
 }
+
+test "the cart pulls up within 1.5 s, even from a standstill on the widest hump" {
+  // A hold of 3.6 s makes a hump 450 wide, and 85% of that is left when the cart feels it.
+  (stop, frames) = (each(15.0, 106.0, 383.0), each(1, 6, 90))
+  var cart = Cart { x: 0.0 }
+  for _ in 0..frames {
+    before = cart.x
+    cart.pull_up(stop, 1.5 / F64(frames))
+    expect before <= cart.x
+  }
+
+  expect cart == Cart { x: stop }
+}
