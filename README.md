@@ -75,6 +75,9 @@ Three things are proved about the page itself:
   that are already old, and test/built_site.py sends a release after later frames. A key needs the
   focus to be in the game for that, and the game takes it when it opens or is clicked.
 - The cart is never past the hump that it has to stop on. Every page test checks that at each frame.
+- **The soup on the table is the soup that the result says was delivered.** Both show the same figure
+  from the rules. Every page test checks that the bowl leaves only a cart that has delivered, and that
+  it has landed before the result appears.
 - When the chalk runs out, and the advice after a trip.
 - All else that the page does: keys, mouse and touch, saving, links, and the figures and drawings that
   it shows. Perfect trips are played on every lopsided wheel, and on one whose first side is very

@@ -7,6 +7,7 @@ import ./rules/hump { Hump }
 import ./rules/jolt { Jolt }
 import ./rules/road { Road, Slab }
 import ./rules/score { stars_for }
+import ./rules/serving { Serving }
 import ./rules/trip { Grip, Trip }
 import ./sound
 import ./workshop/link { forget_linked_wheel, linked_wheel }
@@ -22,6 +23,7 @@ pub type News = nothing_yet | overran | cast(Hump) | tapped | interrupted
 var trip = Trip(linked_wheel().map(wheel => homemade(wheel)) else progress.bests.next_to_play())
 pub var cart = starting_cart
 pub var jolts = List<Jolt>()
+pub var serving = Serving {}
 pub var news = News.nothing_yet
 
 // When the pour was last drawn. No hump is judged by this.
@@ -32,8 +34,11 @@ pub live run = @trip.run
 pub live road = Road(@trip.delivery.wheel, @trip.run)
 pub live is_pouring = @trip.pour is not none
 
-// A trip isn't over until its last jolt has died away.
-pub live is_over = (@run.is_delivered() or @run.is_spilled()) and @jolts.is_empty()
+live is_serving = @run.is_delivered() and not @serving.is_over()
+
+// A trip isn't over until its last jolt has died away, and any soup has been served.
+pub live is_over =
+  (@run.is_delivered() or @run.is_spilled()) and @jolts.is_empty() and not @is_serving
 
 // The hump that's being cast, as far as it has got.
 pub live wet_slab: Slab? = @trip.held_at(@latest_frame).map(held => @road.next_held_for(held))
@@ -49,6 +54,10 @@ live stop = if @run.is_delivered() {
 // A cart that passed its stop would be drawn on road that it never rode, and then jump back.
 tested claim @cart.x <= @stop
 
+// The bowl leaves only a cart that has brought soup to the road's end, and lands before the result.
+tested claim if @serving.carried() > 0.0 { @run.is_delivered() and @cart.x == @road.end() }
+tested claim if @is_over and @run.is_delivered() { @serving.carried() == 1.0 }
+
 pub fn start(take next: Delivery) {
   forget_linked_wheel()
   set_out(next)
@@ -60,6 +69,7 @@ fn set_out(take next: Delivery) {
   @trip = Trip(next)
   @cart = starting_cart
   @jolts = []
+  @serving = Serving {}
   @news = :nothing_yet
   sound.stop_hum()
   Window.focus("pedal")
@@ -113,7 +123,7 @@ task watch_for_leaving {
 }
 
 task animate {
-  run while @cart.x < @stop or not @jolts.is_empty()
+  run while @cart.x < @stop or not @jolts.is_empty() or @is_serving
 
   var last_frame = await Window.next_frame()
   loop {
@@ -124,6 +134,7 @@ task animate {
 }
 
 fn advance(seconds: F64) {
+  if @is_serving { @serving.age += seconds }
   for edit jolt in @jolts { jolt.age += seconds }
   @jolts.retain(jolt => not jolt.is_over())
   if @run.is_delivered() { @cart.pull_up(@stop, seconds) } else { @cart.roll(@stop, seconds) }

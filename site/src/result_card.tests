@@ -87,3 +87,17 @@ test "a drop of soup is still a delivery, and earns a star" {
   tab.click("Next: Crouton")
   expect tab.texts(css("h2")) == ["Crouton"]
 }
+
+test "serving the soup holds the result up by no more than a second" {
+  set_time_limit(120s)
+
+  // These are how long the result took to follow the last release, when nothing was served.
+  (last_hold, unserved) = each((200, 2940ms), (1000, 2240ms), (1500, 2120ms))
+  tab = open_game()
+  tab.set_frame_rate(2)
+  pave(tab, List.filled(11, 1000))
+  tab.set_frame_rate(20)
+  hold(tab, last_hold)
+  wait(unserved + 1s)
+  expect tab.count(css(".result")) == 1
+}

@@ -55,8 +55,9 @@ pub view Bowl(soup: Soup, amount: Int, tilt: F64) {
   <path class="shine" d="M -52 -42 q 4 17 17 26"/>
   <path class="bowl-edge" d={bowl}/>
   <rect class="lip" x="-71" y="-66" width="142" height="7" rx="3.5"/>
-  <rect class="tray" x="-52" y="-2" width="104" height="9" rx="4.5"/>
 }
+
+pub view Tray() { <rect class="tray" x="-52" y="-2" width="104" height="9" rx="4.5"/> }
 
 // The cook stands at the origin, and takes a step for every 55 units that the cart goes.
 pub view Cook(traveled: F64, is_alarmed: Bool) {

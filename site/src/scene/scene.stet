@@ -1,8 +1,8 @@
 // The whole picture. The view follows the cart, whose axle is always at x = 0, and the ground is at
 // y = 0. A wide window shows more to either side than the viewBox has.
 import ./backdrop { Backdrop }
-import ./cart_picture { Bowl, Cook, Handle, Mast, bowl_height, cook_distance, tray_height }
-import ./diner_picture { Diner }
+import ./cart_picture { Bowl, Cook, Handle, Mast, Tray, bowl_height, cook_distance, tray_height }
+import ./diner_picture { Diner, place_setting }
 import ./paths
 import ./paver_picture { Paver }
 import ./road_picture { Chalk, SlabPicture, Trace, ground_depth }
@@ -10,6 +10,7 @@ import ./spills { Puddle, Splash }
 import ./wheel_picture { WheelPicture }
 import ../callout { CalloutPicture }
 import ../play
+import ../rules/point { Point }
 
 // No road is drawn that's further from the cart than this.
 const horizon = 1500.0
@@ -49,7 +50,7 @@ view Roadworks() {
     class.settling={not play.run.humps.is_empty()}
     style.translate="{@diner_x}px {@ground}px"
   >
-    <Diner is_served={play.run.is_delivered()}/>
+    <Diner is_served={play.serving.carried() == 1.0}/>
   </g>
   <line class="level" x1={play.road.slabs[0].start} x2={play.road.end() + horizon}/>
   <g class="traces">
@@ -80,11 +81,27 @@ view Roadworks() {
   }
   <g transform={@at_axle}>
     <Handle ground={@ground + @pose.axle.y}/>
-    <g class="bowl" transform="translate(0 {-tray_height(@radius)}) rotate({@tilt.to_fixed(2)})">
-      <Bowl soup={play.delivery.soup} amount={play.run.soup} tilt={@tilt}/>
-    </g>
+    <g transform="translate(0 {-tray_height(@radius)}) rotate({@tilt.to_fixed(2)})"><Tray/></g>
+    <CarriedBowl/>
   </g>
   <Spills/>
+}
+
+// There's only one bowl, which is placed from the axle. It hops from the tray to the table, and
+// shrinks on the way to suit that.
+view CarriedBowl() {
+  carried = play.serving.carried()
+  on_tray = Point { x: 0.0, y: tray_height(@radius) }
+  on_table = Point { x: @diner_x, y: -@ground } + place_setting - @pose.axle
+  hop = Point { x: 0.0, y: 300.0 * carried * (1.0 - carried) }
+  place = paths.coordinates(on_tray + (on_table - on_tray) * carried + hop)
+
+  <g
+    class="bowl"
+    transform="translate({place}) rotate({@tilt.to_fixed(2)}) scale({1.0 - 0.3 * carried})"
+  >
+    <Bowl soup={play.delivery.soup} amount={play.run.soup} tilt={@tilt}/>
+  </g>
 }
 
 view Spills() {

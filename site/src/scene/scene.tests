@@ -1,5 +1,5 @@
 import test_tabs { BrowserTab, css, wait }
-import ../helpers { keystone_holds, numbers, open_game, open_keystone, pave }
+import ../helpers { keystone_holds, numbers, open_at_size, open_game, open_keystone, pave }
 import ../rules/point { Point }
 
 with test_tabs
@@ -82,4 +82,38 @@ test "a side has the same color and number on the wheel, the chalk, the paver, i
     expect tab.texts(css(".scene .wet.side-{side} text")) == ["{side}"]
     tab.key_up("space")
   }
+}
+
+fn is_bowl_on_the_cart(tab: BrowserTab) -> Bool {
+  // The square's corners are 100.41 from its axle, and the tray is 18 above those.
+  numbers(tab, ".bowl", "transform")[..2] == [0.0, -118.41]
+}
+
+test "the soup on the table is the soup that the result says was delivered" {
+  set_time_limit(120s)
+  (last_hold, left, stars) = each((1200, 446, 2), (1000, 500, 3), (200, 246, 1))
+  tab = open_at_size((1280, 800))
+  pave(tab, List.filled(11, 1000) + [last_hold])
+  wait(5s)
+  expect tab.is_visible("{left} ml delivered") and tab.count(css(".result .earned")) == stars
+
+  // The soup stands a unit deep for each 10 ml, on a foot that's 2 thick.
+  expect numbers(tab, ".soup", "transform")[1].is_near(-2.0 - F64(left) / 10.0, 1e-9)
+  bowl = tab.bounding_box(css(".glass"))
+  cloth = tab.bounding_box(css(".tablecloth"))
+  expect cloth.x < bowl.x < cloth.x + cloth.width - bowl.width
+  expect (bowl.y + bowl.height).is_near(cloth.y, 2.0)
+
+  tab.click("Try again")
+  expect is_bowl_on_the_cart(tab)
+}
+
+test "an empty bowl stays on its cart, on the middle of the hump that emptied it, even the last" {
+  perfect = each(0, 10)
+  tab = open_game()
+  tab.set_frame_rate(2)
+  pave(tab, List.filled(perfect, 1000) + [200, 200])
+  always(() => is_bowl_on_the_cart(tab), () => wait(8s))
+  expect tab.is_visible("The bowl is empty") and tab.texts(css(".strip .loss")) == ["−254", "−246"]
+  expect numbers(tab, ".scene .axle", "transform")[0].is_near((F64(perfect) + 0.3) * 125.155, 0.01)
 }
