@@ -117,3 +117,13 @@ test "an empty bowl stays on its cart, on the middle of the hump that emptied it
   expect tab.is_visible("The bowl is empty") and tab.texts(css(".strip .loss")) == ["−254", "−246"]
   expect numbers(tab, ".scene .axle", "transform")[0].is_near((F64(perfect) + 0.3) * 125.155, 0.01)
 }
+
+test "the trace reaches the axle, and nothing but the speech bubble is painted after it" {
+  tab = open_game()
+  tab.set_frame_rate(2)
+  pave(tab, List.filled(each(1, 11), 1000) + [1200])
+  wait(5s)
+  expect tab.count(css(".traces ~ :not(.callout), .scene :has(.traces) ~ *")) == 0
+  axle = numbers(tab, ".scene .axle", "transform")
+  expect numbers(tab, ".traces g:last-child .trace", "d")[48..] == axle
+}
