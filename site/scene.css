@@ -20,6 +20,7 @@
 .flag { fill: var(--side); stroke: var(--ink); stroke-width: 2.5; stroke-linejoin: round }
 .level { stroke: var(--line, var(--ink)); stroke-width: 1.5; stroke-dasharray: 3 8; opacity: 0.55 }
 .trace { fill: none; stroke: var(--line, #2458c9); stroke-width: 3; stroke-linecap: round }
+.trace-edge { fill: none; stroke: var(--line-edge, #fff); stroke-width: 5.5 }
 .trace-error { fill: var(--gold) }
 .trace-error.spilled { fill: #f0381a }
 
@@ -69,6 +70,7 @@
   --window: #ffd968;
   --stars: 0.85;
   --line: #fff8ea;
+  --line-edge: #171f4a;
 }
 
 .stage { background: linear-gradient(var(--sky)) }

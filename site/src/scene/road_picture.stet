@@ -37,6 +37,7 @@ pub view Trace(slab: Slab, up_to: F64) {
 
   <g>
     <path class="trace-error" class.spilled={slab.hump.spill() > 0} d="{@line} V 0 Z"/>
+    <path class="trace-edge" d={@line}/>
     <path class="trace" d={@line}/>
   </g>
 }

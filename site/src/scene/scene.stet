@@ -24,6 +24,8 @@ live tilt = play.jolts.sum(jolt => jolt.tilt())
 live is_alarmed = play.run.is_spilled() or play.jolts.any(jolt => jolt.loss > 0)
 
 pub view Scene() {
+  live along_road = "translate({-play.cart.x} {-@ground})"
+
   <svg
     class="scene"
     viewBox="-240 -430 660 500"
@@ -32,9 +34,16 @@ pub view Scene() {
     aria-label="A soup cart following a paving machine"
   >
     <Backdrop traveled={play.cart.x}/>
-    <g transform="translate({-play.cart.x} {-@ground})"><Roadworks/></g>
+    <g transform={@along_road}><Roadworks/></g>
     <g transform="translate({-cook_distance} 16)">
       <Cook traveled={play.cart.x} is_alarmed={@is_alarmed}/>
+    </g>
+
+    // The trace goes over the cart and the cook, who would hide its newest part.
+    <g class="traces" transform={@along_road}>
+      for slab in @slabs if slab.start < play.cart.x {
+        <Trace slab={slab} up_to={slab.part_at(play.cart.x)}/>
+      }
     </g>
     <CalloutPicture/>
   </svg>
@@ -53,11 +62,6 @@ view Roadworks() {
     <Diner is_served={play.serving.carried() == 1.0}/>
   </g>
   <line class="level" x1={play.road.slabs[0].start} x2={play.road.end() + horizon}/>
-  <g class="traces">
-    for slab in @slabs if slab.start < play.cart.x {
-      <Trace slab={slab} up_to={slab.part_at(play.cart.x)}/>
-    }
-  </g>
 
   // The wheel goes behind the road, which hides any corner that digs into a hump.
   <g class="axle" transform={@at_axle}>
