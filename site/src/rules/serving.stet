@@ -1,5 +1,5 @@
-// The bowl's way from the cart to the table. It's only for show, since a Run has already counted the
-// soup. Times are in seconds, from when the cart felt its last hump.
+// The bowl's way from the cart to the table. It's only for show, since a Run has already counted
+// the soup. Times are in seconds, from when the cart felt its last hump.
 
 // By this time the cart has pulled up, and its last jolt has died away.
 const lifted_at = 1.5

@@ -16,7 +16,7 @@ const grip_height = 72.0
 // How far the tray is above the axle, which leaves room for the wheel's corners to pass.
 pub fn tray_height(radius: F64) -> F64 { radius + 18.0 }
 
-pub view Mast(radius: F64) { <Tube path="M 0 0 V {-tray_height(radius)}"/> }
+pub view Mast(radius: F64) { <Tube path="M 0 0 V {3.0 - tray_height(radius)}"/> }
 
 pub view Handle(ground: F64) {
   <Tube path="M 0 0 L {46.0 - cook_distance} {ground - grip_height} h -14"/>
@@ -57,7 +57,9 @@ pub view Bowl(soup: Soup, amount: Int, tilt: F64) {
   <rect class="lip" x="-71" y="-66" width="142" height="7" rx="3.5"/>
 }
 
-pub view Tray() { <rect class="tray" x="-52" y="-2" width="104" height="9" rx="4.5"/> }
+pub view Tray() {
+  <rect class="tray" x="-52" y="-2" width="104" height="9" rx="4.5"/>
+}
 
 // The cook stands at the origin, and takes a step for every 55 units that the cart goes.
 pub view Cook(traveled: F64, is_alarmed: Bool) {
