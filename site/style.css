@@ -266,7 +266,7 @@ dialog.workshop { width: min(58rem, 100vw - 1rem); max-width: none }
 /* Narrower windows, and phones */
 
 @media (max-width: 78rem) {
-  .stage:has(.result) .callout { display: none }
+  .stage:has(.result) .callout { visibility: hidden }
 }
 
 @media (max-width: 62rem) {

@@ -1,4 +1,4 @@
-import test_tabs { css, wait }
+import test_tabs { BrowserTab, css, wait }
 import ./helpers { open_at_size, pave }
 
 with test_tabs
@@ -11,4 +11,31 @@ test "at 1280x800 the result covers neither the diner's bubble nor her soup" {
   expect tab.texts(css(".callout text")) == ["Lovely", "Most of a bowlful"]
   card = tab.bounding_box(css(".result"))
   for box in tab.bounding_boxes(css(".callout, .glass")) { expect not card.overlaps(box) }
+}
+
+// Tries common sizes, and those on each side of the style sheet's limits.
+fn sizes_that_cut_the_bubble(tab: BrowserTab) -> List<(Int, Int)> {
+  var sizes = List<(Int, Int)>()
+  for width in [320, 360, 480, 575, 576, 705, 844, 1249, 1280, 1920, 2560] {
+    for height in [280, 390, 513, 640, 800, 1440] {
+      tab.resize(width, height)
+      if not tab.is_visible(css(".callout")) { continue }
+      bubble = tab.bounding_box(css(".callout"))
+      is_covered = tab.bounding_boxes(css(".result, .gauge, hgroup")).any(it => it.overlaps(bubble))
+      if is_covered or bubble.x + bubble.width > F64(width) { sizes.push((width, height)) }
+    }
+  }
+
+  sizes
+}
+
+test "at any size, during a trip and after it, the bubble is whole or isn't shown" {
+  set_time_limit(240s)
+  humps = each(2, 0)
+  tab = open_at_size((1280, 800))
+  tab.click("Triangle")  // Its soup's long name makes the gauge wide.
+  pave(tab, List.filled(humps, 200))
+  wait(6s)
+  expect tab.is_visible(css(".callout")) and tab.count(css(".result")) == Int(humps > 0)
+  expect sizes_that_cut_the_bubble(tab) == []
 }
