@@ -78,6 +78,7 @@ Three things are proved about the page itself:
 - **The soup on the table is the soup that the result says was delivered.** Both show the same figure
   from the rules. Every page test checks that the bowl leaves only a cart that has delivered, and that
   it has landed before the result appears.
+- Each dialog opens at its top at six sizes of window, and nothing covers the speech bubble at 66.
 - When the chalk runs out, and the advice after a trip.
 - All else that the page does: keys, mouse and touch, saving, links, and the figures and drawings that
   it shows. Perfect trips are played on every lopsided wheel, and on one whose first side is very
@@ -98,7 +99,9 @@ the code is wrong, such as a cart with no hump to ride. No claim rules those pan
   and then the result appears. A cart whose bowl has emptied stops on the middle of that hump, even if
   it's the last, and serves nothing.
 - The axle's trace is drawn over the cart and the cook, so it shows all the way to the axle.
-- The speech bubble is whole or isn't shown.
+- The speech bubble is whole or isn't shown. The picture slides aside to make room for the result,
+  except on an upright phone, where the result goes over it. In a window that's up to 1,248 pixels
+  wide, the bubble goes when the result comes.
 - An error of up to 40 ms is forgiven, and a press of under 150 ms pours nothing. A hump stops growing
   at one and a half times its hold, and is finished when it's let go.
 - Leaving the tab or the window, or a touch that the browser cancels, pours nothing however long the

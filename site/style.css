@@ -113,13 +113,22 @@
 
 /* The result */
 
+.stage { --result-width: 19rem; --result-margin: max(1.25rem, 50% - 46rem) }
+
+/* The picture slides aside ahead of the result, which then covers only what's past its viewBox. */
+.decided .scene { width: calc(100% - var(--result-width) - var(--result-margin)); overflow: visible }
+
+@media (prefers-reduced-motion: no-preference) {
+  .decided:not(:has(.result)) .scene { transition: width 1.2s ease-in-out }
+}
+
 .result {
   position: absolute;
-  inset: 50% max(1.25rem, 50% - 46rem) auto auto;
+  inset: 50% var(--result-margin) auto auto;
   display: grid;
   gap: 0.5rem;
   justify-items: center;
-  width: min(19rem, 100% - 2rem);
+  width: var(--result-width);
   max-height: calc(100% - 0.75rem);
   padding: 1.25rem;
   overflow-y: auto;
@@ -267,6 +276,9 @@ dialog.workshop { width: min(58rem, 100vw - 1rem); max-width: none }
 
 @media (max-width: 78rem) {
   .stage:has(.result) .callout { visibility: hidden }
+
+  /* The picture would slide under the hint. */
+  .decided hgroup p { display: none }
 }
 
 @media (max-width: 62rem) {
@@ -285,7 +297,7 @@ dialog.workshop { width: min(58rem, 100vw - 1rem); max-width: none }
 @media (max-width: 44rem) and (min-height: 32.01rem), (max-width: 35.99rem) {
   .bar h1 { flex: 1; font-size: 1.05rem }
   .tools { gap: 0 }
-  .heads-up { inset: 0; padding: 0.75rem }
+  .heads-up { inset: 0; padding: 0.5rem 0.75rem }
 
   /* The sky is too small for the hint, so it goes under the picture. */
   .scene { height: calc(100% - 1.4rem) }
@@ -306,7 +318,11 @@ dialog.workshop { width: min(58rem, 100vw - 1rem); max-width: none }
 
   .heads-up h2, .gauge strong { font-size: 1.5rem }
   .gauge { min-width: 7rem }
-  .gauge span { display: block }
+  .gauge span { display: block; line-height: 1 }
+  .gauge-track { height: 0.6rem }
+
+  /* There's no room beside the picture, so the result goes over it. */
+  .decided .scene { width: 100% }
 
   .result {
     inset: 50% 50% auto auto;
@@ -338,8 +354,10 @@ dialog.workshop { width: min(58rem, 100vw - 1rem); max-width: none }
   .heads-up { top: 0.5rem }
   .heads-up h2, .gauge strong { font-size: 1.3rem }
   .heads-up hgroup { max-width: 13rem }
+  .gauge-track { height: 0.6rem }
   .stage:has(.result) .gauge { display: none }
-  .result { gap: 0.15rem; width: 24rem; padding: 0.4rem; font-size: 0.8rem }
+  .stage { --result-width: 24rem }
+  .result { gap: 0.15rem; padding: 0.4rem; font-size: 0.8rem }
   .result .rating { font-size: 1.4rem }
   .result h2 { font-size: 1.15rem }
   .dashboard { grid-template-columns: minmax(0, 1fr) 11rem; gap: 0.3rem 1rem; padding-block: 0.3rem 0.6rem }

@@ -31,11 +31,15 @@ fn sizes_that_cut_the_bubble(tab: BrowserTab) -> List<(Int, Int)> {
 
 test "at any size, during a trip and after it, the bubble is whole or isn't shown" {
   set_time_limit(240s)
-  humps = each(2, 0)
+
+  // The Triangle has the widest gauge, and the Square the longest hint. Its bowl is empty by 3 s.
+  (name, humps, time): (Str, Int, Duration) =
+    each(("Triangle", 0, 0s), ("Square", 2, 3s), ("Square", 2, 6s))
   tab = open_at_size((1280, 800))
-  tab.click("Triangle")  // Its soup's long name makes the gauge wide.
+  tab.click(name)
   pave(tab, List.filled(humps, 200))
-  wait(6s)
-  expect tab.is_visible(css(".callout")) and tab.count(css(".result")) == Int(humps > 0)
+  wait(time)
+  expect tab.is_visible(css(".callout")) and tab.count(css(".decided")) == Int(humps > 0)
+  expect tab.count(css(".result")) == Int(time == 6s)
   expect sizes_that_cut_the_bubble(tab) == []
 }

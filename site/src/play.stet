@@ -34,11 +34,11 @@ pub live run = @trip.run
 pub live road = Road(@trip.delivery.wheel, @trip.run)
 pub live is_pouring = @trip.pour is not none
 
+pub live is_decided = @run.is_delivered() or @run.is_spilled()
 live is_serving = @run.is_delivered() and not @serving.is_over()
 
 // A trip isn't over until its last jolt has died away, and any soup has been served.
-pub live is_over =
-  (@run.is_delivered() or @run.is_spilled()) and @jolts.is_empty() and not @is_serving
+pub live is_over = @is_decided and @jolts.is_empty() and not @is_serving
 
 // The hump that's being cast, as far as it has got.
 pub live wet_slab: Slab? = @trip.held_at(@latest_frame).map(held => @road.next_held_for(held))

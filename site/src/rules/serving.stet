@@ -6,7 +6,7 @@ const lifted_at = 1.5
 
 const landed_at = 2.0
 
-// A phone's result covers the table, so the soup is left in view for a moment first.
+// On a small phone the result covers the table, so the soup is left in view for a moment first.
 const over_at = 2.35
 
 pub data Serving { age: F64 = 0.0 }
