@@ -23,6 +23,7 @@
 .trace-edge { fill: none; stroke: var(--line-edge, #fff); stroke-width: 5.5 }
 .trace-error { fill: var(--gold) }
 .trace-error.spilled { fill: #f0381a }
+.traces .trace-error { fill-opacity: 0.7 }
 
 /* The countryside, at four times of day */
 
