@@ -54,9 +54,9 @@ Three things are proved about the page itself:
 - **Only the key and pointer handlers open a pour or cast its hump,** and each passes on the time of
   the event that it's given. That those are the player's own events, with their true times, is only
   tested.
-- **Nothing in the game interrupts a hold.** Only the task that watches for the player leaving, and
-  the function for a canceled touch, can do that. That nothing else calls that function, and that only
-  starting again or picking a wheel gives up the trip, is only tested.
+- **A hold is interrupted only by the task that watches for the player leaving, or by the function for
+  a canceled touch.** That nothing else calls that function is only tested. So is the rest of "nothing
+  takes back a hump": that only starting again or picking a wheel gives up the trip.
 - The task that watches for the player leaving waits both for the window to lose the focus and for
   the tab to be hidden. That it then interrupts the hold is tested.
 
@@ -101,7 +101,7 @@ the code is wrong, such as a cart with no hump to ride. No claim rules those pan
 - The axle's trace is drawn over the cart and the cook, so it shows all the way to the axle.
 - The speech bubble is whole or isn't shown. The picture slides aside to make room for the result,
   except on an upright phone, where the result goes over it. In a window that's up to 1,248 pixels
-  wide, the bubble goes when the result comes.
+  wide, the hint goes as the picture slides, and the bubble goes when the result comes.
 - An error of up to 40 ms is forgiven, and a press of under 150 ms pours nothing. A hump stops growing
   at one and a half times its hold, and is finished when it's let go.
 - Leaving the tab or the window, or a touch that the browser cancels, pours nothing however long the
