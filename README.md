@@ -9,6 +9,8 @@ There are eight deliveries, from squares through triangles to lopsided wheels wh
 different holds. On later roads the chalk outline runs out, and you go by the beat or by the paver's
 rising hum. In the workshop you can shape a wheel of your own, pave for it, and send it as a link.
 
+The **lunch rush** is a daily challenge, in which the cart doesn't wait.
+
     stet run --watch      # serves it at http://127.0.0.1:8080
     stet test --scripts   # runs the tests, some of them in Chromium
     stet prove            # proves the claims
@@ -89,16 +91,39 @@ Three things are proved about the page itself:
 Indexes and sums that the compiler hasn't proved safe keep their guards, and a few places panic if
 the code is wrong, such as a cart with no hump to ride. No claim rules those panics out.
 
+## The lunch rush
+
+- One bowl, never refilled, travels six legs of three turns each: 75 humps. The first two turns of
+  each leg are chalked, and every leg starts on side 1. Humps are judged and spill as on any trip.
+- The wheels are the Square, the Triangle, and four with 3, 4, 5 and 6 sides that depend only on the
+  date. Their holds are from 500 to 1,400 ms, and no two on a wheel are closer than 50 ms.
+- **The lead** is how long the cart can roll before it runs out of road. It's 3 s at a leg's first
+  press, and then runs down in real time. Each finished hump adds its side's ideal hold and a
+  breather, up to 3 s. The breather is 600 ms on leg 1, and 100 less on each later leg.
+- When the lead runs out, the rush ends "Out of road", and an unfinished hump isn't cast. A release at
+  that very millisecond is in time. If the humps that were cast empty the bowl, that's the ending
+  instead, and later humps don't count.
+- A leg's last hump stops the lead. Presses do nothing until the cart has its next wheel, and then
+  the rush waits for one. After leg 6 the soup is served, with the usual stars.
+- An interruption or a dialog stops the lead until the next press. If a hold was cut off, the lead
+  goes back to what it was at that press.
+- Each date has a best: most humps, then most soup. All three endings count, and an unfinished rush
+  doesn't. The rack's stars are untouched.
+- `?rush=2027-01-09` opens that date's rush, and wins over a wheel in the same link. Starting again
+  keeps the date, and the Lunch rush button always starts today's, by the player's own calendar.
+
 ## What was decided where the brief is silent
 
 - The paver pours at one speed, so a hold is in proportion to its hump's width. Ideal holds are
   rounded to the 10 ms that the page shows.
-- The cart waits between humps, so only the length of a hold counts. A trip ends early if the bowl
-  empties.
+- On an ordinary trip the cart waits between humps, so only the length of a hold counts. A trip ends
+  early if the bowl empties.
 - A delivered trip's cart rides the whole of its last hump. Then the bowl goes onto the diner's table,
   and then the result appears. A cart whose bowl has emptied stops on the middle of that hump, even if
   it's the last, and serves nothing.
-- The axle's trace is drawn over the cart and the cook, so it shows all the way to the axle.
+- The axle's trace is drawn over the cart and the cook's body, so it shows all the way to the axle.
+  He's tall enough for a level trace to pass under his chin, and one that's thrown higher goes behind
+  his head.
 - The speech bubble is whole or isn't shown. The picture slides aside to make room for the result,
   except on an upright phone, where the result goes over it. In a window that's up to 1,248 pixels
   wide, the hint goes as the picture slides, and the bubble goes when the result comes.
