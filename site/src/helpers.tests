@@ -75,3 +75,8 @@ pub fn numbers(tab: BrowserTab, selector: Str, name: Str) -> List<F64> {
 }
 
 pub fn soup(tab: BrowserTab) -> Text { tab.texts(css(".gauge strong")).join("") }
+
+pub fn is_trace_below_face(tab: BrowserTab) -> Bool {
+  face = tab.bounding_box(css(".face"))
+  face.y + face.height < tab.bounding_box(css(".traces")).y
+}

@@ -61,39 +61,46 @@ pub view Tray() {
   <rect class="tray" x="-52" y="-2" width="104" height="9" rx="4.5"/>
 }
 
-// The cook stands at the origin, and takes a step for every 55 units that the cart goes.
-pub view Cook(traveled: F64, is_alarmed: Bool) {
-  live stride = (traveled * 0.057).sin()
+// The cook takes a step for every 55 units that the cart goes, and sinks a little in each.
+fn stride(traveled: F64) -> F64 { (traveled * 0.057).sin() }
+fn sinking(traveled: F64) -> F64 { 3.0 * stride(traveled).abs() }
 
+// He stands at the origin, and is tall enough to have his chin above the largest wheel's axle.
+pub view CookBody(traveled: F64) {
   <g class="cook">
-    <Leg swing={-24.0 * @stride}/>
-    <Leg swing={24.0 * @stride}/>
-    <g transform="translate(0 {(3.0 * @stride.abs()).to_fixed(2)})">
-      <path class="whites" d="M -24 -48 C -32 -90 -20 -122 2 -122 S 34 -86 28 -48 Z"/>
-      <path class="scarf" d="M -13 -122 h 30 l -4 11 h -20 l -14 6 l 3 -11 Z"/>
-      <circle class="skin" cx="4" cy="-140" r="21"/>
-      <path class="skin" d="M 23 -144 a 6 6 0 1 1 0 11"/>
-      <path
-        class="whites"
-        d="M -15 -152 v -14 a 14 14 0 0 1 0 -27 a 19 19 0 0 1 34 -3 a 14 14 0 0 1 3 28 v 14 Z"
-      />
-      <circle class="cheek" cx="3" cy="-134" r="4.5"/>
-      if is_alarmed {
-        <circle class="whites" cx="13" cy="-144" r="6"/>
-        <ellipse class="dark" cx="15" cy="-125" rx="4" ry="5"/>
-      }
-      <circle class="dark" cx="14" cy="-144" r="2.4"/>
-      <path class="dark" d="M 25 -133 q -9 -3 -15 3 q 8 6 15 -3 Z"/>
+    <Leg swing={-17.0 * stride(traveled)}/>
+    <Leg swing={17.0 * stride(traveled)}/>
+    <g transform="translate(0 {sinking(traveled).to_fixed(2)})">
+      <path class="whites" d="M -25 -76 C -34 -136 -22 -176 2 -176 S 36 -132 29 -76 Z"/>
+      <path class="scarf" d="M -13 -176 h 30 l -4 11 h -20 l -14 6 l 3 -11 Z"/>
     </g>
-    <path class="sleeve-edge" d="M 0 -102 Q 6 -82 28 -86"/>
-    <path class="sleeve" d="M 0 -102 Q 6 -82 28 -86"/>
+    <path class="sleeve-edge" d="M 0 -150 Q 0 -104 29 -92"/>
+    <path class="sleeve" d="M 0 -150 Q 0 -104 29 -92"/>
     <circle class="skin" cx="36" cy="-88" r="7"/>
   </g>
 }
 
+pub view CookHead(traveled: F64, is_alarmed: Bool) {
+  <g transform="translate(0 {(sinking(traveled) - 54.0).to_fixed(2)})">
+    <circle class="skin face" cx="4" cy="-140" r="21"/>
+    <path class="skin" d="M 23 -144 a 6 6 0 1 1 0 11"/>
+    <path
+      class="whites"
+      d="M -15 -152 v -14 a 14 14 0 0 1 0 -27 a 19 19 0 0 1 34 -3 a 14 14 0 0 1 3 28 v 14 Z"
+    />
+    <circle class="cheek" cx="3" cy="-134" r="4.5"/>
+    if is_alarmed {
+      <circle class="whites" cx="13" cy="-144" r="6"/>
+      <ellipse class="dark" cx="15" cy="-125" rx="4" ry="5"/>
+    }
+    <circle class="dark" cx="14" cy="-144" r="2.4"/>
+    <path class="dark" d="M 25 -133 q -9 -3 -15 3 q 8 6 15 -3 Z"/>
+  </g>
+}
+
 view Leg(swing: F64) {
-  <g transform="translate(2 -54) rotate({swing.to_fixed(2)})">
-    <path class="trousers" d="M -10 0 h 20 l -3 46 h -14 Z"/>
-    <path class="dark" d="M -8 45 h 16 q 13 1 13 9 h -29 Z"/>
+  <g transform="translate(2 -82) rotate({swing.to_fixed(2)})">
+    <path class="trousers" d="M -10 0 h 20 l -3 74 h -14 Z"/>
+    <path class="dark" d="M -8 73 h 16 q 13 1 13 9 h -29 Z"/>
   </g>
 }

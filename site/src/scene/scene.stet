@@ -1,7 +1,9 @@
 // The whole picture. The view follows the cart, whose axle is always at x = 0, and the ground is at
 // y = 0. A wide window shows more to either side than the viewBox has.
 import ./backdrop { Backdrop }
-import ./cart_picture { Bowl, Cook, Handle, Mast, Tray, bowl_height, cook_distance, tray_height }
+import ./cart_picture {
+  Bowl, CookBody, CookHead, Handle, Mast, Tray, bowl_height, cook_distance, tray_height,
+}
 import ./diner_picture { Diner, place_setting }
 import ./paths
 import ./paver_picture { Paver }
@@ -25,6 +27,7 @@ live is_alarmed = play.run.is_spilled() or play.jolts.any(jolt => jolt.loss > 0)
 
 pub view Scene() {
   live along_road = "translate({-play.cart.x} {-@ground})"
+  at_cook = "translate({-cook_distance} 16)"
 
   <svg
     class="scene"
@@ -35,15 +38,16 @@ pub view Scene() {
   >
     <Backdrop traveled={play.cart.x}/>
     <g transform={@along_road}><Roadworks/></g>
-    <g transform="translate({-cook_distance} 16)">
-      <Cook traveled={play.cart.x} is_alarmed={@is_alarmed}/>
-    </g>
+    <g transform={at_cook}><CookBody traveled={play.cart.x}/></g>
 
-    // The trace goes over the cart and the cook, who would hide its newest part.
+    // The trace goes over the cart and the cook, who would hide its newest part, but not his face.
     <g class="traces" transform={@along_road}>
       for slab in @slabs if slab.start < play.cart.x {
         <Trace slab={slab} up_to={slab.part_at(play.cart.x)}/>
       }
+    </g>
+    <g class="cook-head" transform={at_cook}>
+      <CookHead traveled={play.cart.x} is_alarmed={@is_alarmed}/>
     </g>
     <CalloutPicture/>
   </svg>

@@ -1,5 +1,8 @@
 import test_tabs { BrowserTab, css, wait }
-import ../helpers { keystone_holds, numbers, open_at_size, open_game, open_keystone, pave }
+import ../helpers {
+  is_trace_below_face, keystone_holds, numbers, open_at_size, open_game, open_keystone, pave,
+}
+import ../rules/delivery { deliveries }
 import ../rules/point { Point }
 
 with test_tabs
@@ -118,12 +121,29 @@ test "an empty bowl stays on its cart, on the middle of the hump that emptied it
   expect numbers(tab, ".scene .axle", "transform")[0].is_near((F64(perfect) + 0.3) * 125.155, 0.01)
 }
 
-test "the trace reaches the axle, and nothing but the speech bubble is painted after it" {
+test "the trace reaches the axle, and only the cook's head and the bubble are painted after it" {
   tab = open_game()
   tab.set_frame_rate(2)
   pave(tab, List.filled(each(1, 11), 1000) + [1200])
   wait(5s)
-  expect tab.count(css(".traces ~ :not(.callout), .scene :has(.traces) ~ *")) == 0
+  expect tab.count(css(".traces ~ :not(.cook-head, .callout), .scene :has(.traces) ~ *")) == 0
+  expect tab.count(css(".traces ~ .cook-head .face")) == 1
   axle = numbers(tab, ".scene .axle", "transform")
   expect numbers(tab, ".traces g:last-child .trace", "d")[48..] == axle
+}
+
+test "on an ideal road the trace passes under the cook's chin, with any wheel" {
+  set_time_limit(120s)
+  tab = open_at_size((1280, 800))
+  for delivery in deliveries {
+    tab.click(delivery.name)
+    for milliseconds in delivery.wheel.holds {
+      pave(tab, [milliseconds])
+      expect is_trace_below_face(tab)
+    }
+  }
+
+  // No wheel has a higher axle than one that reaches the workshop's ring.
+  tab.visit("/?wheel=-97.-56_97.-56_0.130")
+  expect tab.texts(css("h2")) == ["Homemade"] and is_trace_below_face(tab)
 }
