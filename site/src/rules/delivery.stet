@@ -1,6 +1,6 @@
 // The deliveries that the player makes, from the easiest to the hardest.
 import ./design { code_of }
-import ./run { Run }
+import ./run { Bowlful, Run, full_bowl }
 import ./wheel { Coordinate, Corner, Wheel }
 
 pub table Soup | label: Str     | color: Literal {
@@ -132,10 +132,10 @@ pub fn Delivery.next(self) -> Delivery? {
   deliveries.get((try deliveries.find_where(it => it.name == @name)) + 1)
 }
 
-pub fn Delivery.start(self) -> Run {
-  claim result.holds == @wheel.holds and result.humps.is_empty()
+pub fn Delivery.start(self, soup: Bowlful = full_bowl) -> Run {
+  claim result.holds == @wheel.holds and result.humps.is_empty() and result.soup == soup
 
-  Run(@wheel.holds, @turns * @wheel.holds.size)
+  Run(@wheel.holds, @turns * @wheel.holds.size, soup: soup)
 }
 
 // Whether the next hump is outlined. Once the chalk has run out, that's only done for a side whose

@@ -3,6 +3,9 @@ import ./hump { Held, Hold, Hump, longest_hold }
 
 pub const full_bowl = 500
 
+// How much soup a cart can set out with.
+pub type Bowlful = Int where 1 <= it <= full_bowl
+
 // A press that's shorter than this many milliseconds is taken for a slip, and casts nothing.
 pub const shortest_press = 150
 
@@ -14,6 +17,8 @@ pub type Run {
   pub readonly humps: List<Hump>,
   // How many of the humps the cart has rolled onto.
   pub readonly ridden: Size,
+  // This is a full bowl, except on the later legs of a lunch rush.
+  pub readonly starting_soup: Bowlful,
   pub readonly soup: Int,
 }
   claim @holds.size > 0 and @ridden <= @humps.size <= @length
@@ -22,17 +27,18 @@ pub type Run {
     hump.side == i % @holds.size and hump.ideal == @holds[hump.side]
   }
   // Soup is lost to the humps that were ridden, and to nothing else.
-  claim @soup == max(full_bowl - @humps[..@ridden].sum(hump => hump.spill()), 0)
+  claim @soup == max(@starting_soup - @humps[..@ridden].sum(hump => hump.spill()), 0)
   claim 0 <= @soup <= 500
   // A perfectly timed road never spills soup.
-  claim if @humps.all(hump => hump.held == hump.ideal) { @soup == 500 }
+  claim if @humps.all(hump => hump.held == hump.ideal) { @soup == @starting_soup }
 
-pub fn Run.new(take holds: List<Hold>, length: Size) -> Run {
+pub fn Run.new(take holds: List<Hold>, length: Size, soup: Bowlful = full_bowl) -> Run {
   require holds.size > 0
 
   claim result.holds == holds and result.length == length and result.humps.is_empty()
+  claim result.starting_soup == soup
 
-  Run { holds, length, humps: [], ridden: 0, soup: full_bowl }
+  Run { holds, length, humps: [], ridden: 0, starting_soup: soup, soup }
 }
 
 pub fn Run.next_side(self) -> Size { @humps.size % @holds.size }
@@ -51,7 +57,7 @@ pub fn Run.is_delivered(self) -> Bool {
   claim result
     == (@humps.size == @length
       and @ridden == @humps.size
-      and @humps.sum(hump => hump.spill()) < 500)
+      and @humps.sum(hump => hump.spill()) < @starting_soup)
 
   @ridden == @length and @soup > 0
 }
@@ -95,17 +101,18 @@ pub fn Run.ride(edit self) -> Hump? {
 
 // The soup that each ridden hump cost. The one that empties the bowl costs only what was left.
 pub fn Run.losses(self) -> List<Int> {
-  claim result.size == @ridden and result.sum() == full_bowl - @soup
+  claim result.size == @ridden and result.sum() == @starting_soup - @soup
 
   // No hump is blamed for another's spill.
   claim every i, loss in result {
-    0 <= loss <= @humps[i].spill() and (loss == @humps[i].spill() or result[..i + 1].sum() == 500)
+    0 <= loss <= @humps[i].spill()
+      and (loss == @humps[i].spill() or result[..i + 1].sum() == @starting_soup)
   }
 
-  var losses = List<Int>(), left = full_bowl
+  var losses = List<Int>(), left: Int = @starting_soup
   for i, hump in @humps[..@ridden] {
-    invariant left == max(full_bowl - @humps[..i].sum(it => it.spill()), 0)
-    invariant losses.sum() == full_bowl - left
+    invariant left == max(@starting_soup - @humps[..i].sum(it => it.spill()), 0)
+    invariant losses.sum() == @starting_soup - left
 
     loss = min(hump.spill(), left)
     losses.push(loss)

@@ -41,3 +41,10 @@ test "a perfectly timed road delivers a full bowl" (first: Hold, rest: List<Hold
   ride_all(edit run)
   expect run.is_delivered() and run.soup == 500
 }
+
+test "a bowl that sets out part full loses no more than it had" {
+  var run = Run([1000], 4, soup: 100)
+  for press in [1000, 1220, 1220, 1220] { expect run.cast(press) }
+  ride_all(edit run)
+  expect run.losses() == [0, 60, 40] and run.is_spilled()
+}

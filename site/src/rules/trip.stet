@@ -3,7 +3,7 @@
 // page is drawn.
 import ./delivery { Delivery }
 import ./hump { Held, Hump, longest_hold }
-import ./run { Run }
+import ./run { Bowlful, Run, full_bowl }
 
 // What's holding the pour open. Only the same key or finger can end it.
 pub type Grip = key(Text) | pointer(Int)
@@ -22,10 +22,11 @@ spec fn Trip.ideal(self) -> Int {
   @delivery.wheel.holds[@run.humps.size % @delivery.wheel.corners.size]
 }
 
-pub fn Trip.new(take delivery: Delivery) -> Trip {
+pub fn Trip.new(take delivery: Delivery, soup: Bowlful = full_bowl) -> Trip {
   claim identical(result.delivery, delivery) and result.run.humps.is_empty() and result.pour is none
+  claim result.run.soup == soup
 
-  run = delivery.start()
+  run = delivery.start(soup: soup)
   Trip { delivery, run, pour: none }
 }
 
