@@ -53,7 +53,7 @@ fn shifted(corners: [Corner], handle: Handle, offset: Point) -> List<Corner> {
   })
 }
 
-fn nearest_corner(point: Point) -> Corner {
+pub fn nearest_corner(point: Point) -> Corner {
   Corner {
     x: point.x.round().to_int_clamped(-1000, 1000),
     y: point.y.round().to_int_clamped(-1000, 1000),
