@@ -68,7 +68,7 @@ pub fn Trip.held_at(self, time: F64) -> Held? {
   whole_milliseconds(time - pour.started, @longest_pour())
 }
 
-fn whole_milliseconds(elapsed: F64, longest: Held) -> Held {
+pub fn whole_milliseconds(elapsed: F64, longest: Held) -> Held {
   claim is_timed(result, elapsed, longest)
 
   Held(elapsed.round().to_int_clamped(0, longest))
