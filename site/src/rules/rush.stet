@@ -1,0 +1,180 @@
+// A lunch rush: one bowl, six legs, and a lead that mustn't run out. Each leg is a trip, which
+// judges the humps as it always does. Times are those of events and frames, in milliseconds.
+import time { Date }
+import ./delivery { Delivery }
+import ./hump { Hump }
+import ./lead { Lead }
+import ./run { Bowlful, Run }
+import ./rush_wheels { wheels_for }
+import ./trip { Grip, Trip }
+import ./wheel { Wheel }
+
+pub const leg_count = 6
+const turns_per_leg = 3
+
+pub type Rush {
+  pub readonly date: Date,
+  pub readonly wheels: List<Wheel>,
+  // The legs that are over, and the one that's under way.
+  earlier: List<Run>,
+  pub readonly trip: Trip,
+  pub readonly lead: Lead,
+}
+  claim @wheels.size == 6 and @earlier.size < 6
+  // Each leg is three turns of its own wheel, and is ridden to its end before the next one starts.
+  claim identical(@trip.delivery.wheel, @wheels[@earlier.size]) and @trip.delivery.turns == 3
+  claim every leg, run in @earlier {
+    run.holds == @wheels[leg].holds and run.ridden == 3 * run.holds.size
+  }
+  // The bowl is never refilled, and loses nothing but what the humps that were ridden spill.
+  claim @trip.run.starting_soup == 500 - @earlier.sum(spilled)
+  claim @trip.run.soup == max(500 - @earlier.sum(spilled) - spilled(@trip.run), 0)
+  // The lead is stopped by a leg's last hump, and during a hold it counts from that press.
+  claim (@lead.phase == :stopped) == (@trip.run.humps.size == @trip.run.length)
+  claim if @trip.pour is some(pour) and @lead.phase != :spent {
+    @lead.phase == :running and identical(@lead.since, pour.started)
+  }
+
+spec fn spilled(run: Run) -> Int { run.humps[..run.ridden].sum(hump => hump.spill()) }
+
+pub fn Rush.new(date: Date) -> Rush {
+  claim result.date == date and result.leg() == 0 and result.trip.run.humps.is_empty()
+  claim result.lead.phase == :waiting
+
+  wheels = wheels_for(date)
+  trip = Trip(leg_on(wheels[0]))
+  Rush { date, wheels, earlier: [], trip, lead: Lead(0.0) }
+}
+
+fn leg_on(take wheel: Wheel) -> Delivery {
+  Delivery {
+    name: "Lunch rush",
+    hint: "The cart won't wait. It sets off at your next press.",
+    wheel,
+    soup: :tomato,
+    sky: :noon,
+    turns: turns_per_leg,
+    chalked_turns: 2,
+  }
+}
+
+// Legs are counted from 0.
+pub fn Rush.leg(self) -> Size { @earlier.size }
+pub fn Rush.next_wheel(self) -> Wheel? { @wheels.get(@leg() + 1) }
+pub fn Rush.runs(self) -> List<Run> { @earlier + [@trip.run] }
+pub fn Rush.length(self) -> Int { turns_per_leg * @wheels.sum(wheel => wheel.holds.size) }
+pub fn Rush.ridden(self) -> Int { @earlier.sum(run => run.ridden) + @trip.run.ridden }
+
+pub fn breather(leg: Size) -> Int { 600 - 100 * leg }
+
+// Opens a pour, and returns whether it did.
+pub fn Rush.press(edit self, grip: Grip, time: F64) -> Bool {
+  claim result
+    == old (@trip.pour is none
+      and @trip.run.can_cast()
+      and not @lead.has_run_out(time)
+      and not (@lead.phase == :waiting and time < @lead.since))
+  claim if result { @trip.pour is some(pour) and identical(pour.started, time) }
+  claim if result {
+    @lead.phase == :running and @lead.left == old @lead.left_at(time)
+  }
+
+  claim identical(@trip.run, old @trip.run) and @leg() == old @leg()
+
+  // A press that began while the wheel was being changed may be reported only afterward.
+  is_early = @lead.phase == :waiting and time < @lead.since
+  if is_early or @trip.pour is not none or not @trip.run.can_cast() { return false }
+  @lead.run(time)
+  @lead.phase == :running and @trip.press(grip, time)
+}
+
+// Closes the pour, and returns the hump that it cast. One that's let go too late is never finished.
+pub fn Rush.release(edit self, time: F64) -> Hump? {
+  spec held = old @trip.held_at(time)
+  claim (result is not none) == ((held else 0) >= 150 and not old @lead.has_run_out(time))
+  claim if result is some(hump) {
+    hump.held == held
+      and hump.ideal == old @trip.run.next_hold()
+      and @trip.run.humps == old @trip.run.humps + [hump]
+      and @lead.left == min(old @lead.left_at(time) + hump.ideal + 600 - 100 * @leg(), 3000)
+  } else {
+    identical(@trip.run, old @trip.run) and @lead.left <= old @lead.left
+  }
+
+  claim @trip.run.soup == old @trip.run.soup and @leg() == old @leg()
+
+  if @trip.pour is none { return none }
+  @lead.run(time)
+  if @lead.phase == :spent { return none }
+  hump = try @trip.release(time)
+  @lead.add(hump.ideal + breather(@leg()), is_last: @trip.run.humps.size == @trip.run.length)
+  hump
+}
+
+pub fn Rush.is_pouring(self, time: F64) -> Bool {
+  @trip.pour is not none and not @lead.has_run_out(time)
+}
+
+// Stops the lead until the next press. Nothing but an interruption can do that during a hold.
+pub fn Rush.pause(edit self, time: F64) {
+  claim identical(@trip, old @trip)
+  claim if old @trip.pour is none {
+    @lead.phase != :running
+      and @lead.left == old @lead.left_at(time)
+      and (@lead.phase == :spent) == old @lead.has_run_out(time)
+  }
+
+  if not @is_pouring(time) { @lead.pause(time) }
+}
+
+pub fn Rush.interrupt(edit self, time: F64) {
+  claim @trip.pour is none and identical(@trip.run, old @trip.run) and @leg() == old @leg()
+
+  // It costs no lead, and nor does the time until the next press. It can't undo an ending either.
+  claim @lead.phase != :running and @lead.left >= old @lead.left_at(time)
+  claim (@lead.phase == :spent) == old @lead.has_run_out(time)
+
+  // A hold that's cut off gives back the lead that there was at its press.
+  claim @lead.left == old (if @is_pouring(time) { @lead.left } else { @lead.left_at(time) })
+
+  if @is_pouring(time) { @lead.rewind() } else { @lead.pause(time) }
+  @trip.interrupt()
+}
+
+// Rolls the cart onto the next hump, and returns that hump.
+pub fn Rush.ride(edit self) -> Hump? {
+  claim identical(@lead, old @lead)
+
+  @trip.ride()
+}
+
+// Starts the next leg, which then waits for a press that begins at this time or later.
+pub fn Rush.change_wheel(edit self, time: F64) {
+  require @trip.run.is_delivered() and @leg() + 1 < leg_count
+
+  claim @leg() == old @leg() + 1 and @trip.run.humps.is_empty()
+  claim @trip.run.soup == old @trip.run.soup and @lead.phase == :waiting
+
+  next = Trip(leg_on(@wheels[@leg() + 1]), soup: Bowlful(@trip.run.soup))
+  @earlier.push(@trip.run)
+  @trip = next
+  @lead = Lead(time)
+}
+
+pub type Ending = served | empty_bowl | out_of_road
+pub data Outcome { ending: Ending, humps: Int, soup: Int }
+
+// How the rush has ended by this time, if it has. A cart that runs out of road rides every hump
+// that was cast on its way there, however far behind it was last drawn.
+pub fn Rush.outcome(self, time: F64) -> Outcome? {
+  is_out = @lead.has_run_out(time)
+  var run = @trip.run
+  while is_out and run.ride() is not none {}
+  is_served = run.is_delivered() and @leg() == leg_count - 1
+  if not (is_out or is_served or run.is_spilled()) { return none }
+  Outcome {
+    ending: if run.is_spilled() { :empty_bowl } else if is_out { :out_of_road } else { :served },
+    humps: @earlier.sum(it => it.ridden) + run.ridden,
+    soup: run.soup,
+  }
+}

@@ -1,0 +1,95 @@
+const space = Grip.key(" ")
+
+// A rush, and the time of the latest event in it.
+data Player { rush: Rush, time: F64 = 0.0 }
+
+fn player() -> Player {
+  Player { rush: Rush(Date.of(2027, 1, 9) else panic("it's a date")) }
+}
+
+fn Player.pour(edit self, pause: Int, held: Int) {
+  @time += F64(pause)
+  _ = @rush.press(space, @time)
+  @time += F64(held)
+  _ = @rush.release(@time)
+}
+
+fn Player.ride_on(edit self) {
+  while @rush.ride() is not none {}
+  if @rush.trip.run.is_delivered() and @rush.leg() < 5 { @rush.change_wheel(@time) }
+}
+
+test "ideal holds deliver a full bowl on any date, with pauses as long as the breather" (
+  date: Date,
+) {
+  var it = Player { rush: Rush(date) }
+  for pause in [600, 500, 400, 300, 200, 100] {
+    for _ in 0..it.rush.trip.run.length {
+      expect it.rush.outcome(it.time) is none
+      it.pour(pause, it.rush.trip.run.next_hold())
+      expect it.rush.lead.left == 3000
+    }
+
+    it.time += 60000.0
+    it.ride_on()
+  }
+
+  expect it.rush.outcome(it.time) == Outcome { ending: :served, humps: 75, soup: 500 }
+}
+
+test "the breather is 100 ms shorter on each leg" {
+  var it = player(), leads = List<Int>()
+  for _ in 0..6 {
+    it.pour(0, it.rush.trip.run.next_hold())
+    it.pour(1000, it.rush.trip.run.next_hold())
+    leads.push(it.rush.lead.left)
+    while it.rush.trip.run.can_cast() { it.pour(0, it.rush.trip.run.next_hold()) }
+    it.ride_on()
+  }
+
+  expect leads == [2600, 2500, 2400, 2300, 2200, 2100]
+}
+
+test "a hump earns its side's ideal, and a hold uses up the lead even after its hump stops growing" {
+  var it = player()
+  it.pour(0, 2500)
+  expect it.rush.lead.left == 2100 and it.rush.trip.run.humps[0].held == 1500
+}
+
+test "humps that the cart hasn't reached yet decide the ending, and those after an empty bowl don't" {
+  (held, expected): (Int, Outcome) = each(
+    (200, Outcome { ending: :empty_bowl, humps: 2, soup: 0 }),
+    (900, Outcome { ending: :out_of_road, humps: 3, soup: 440 }),
+  )
+  var it = player()
+  for _ in 0..3 { it.pour(0, held) }
+  expect it.rush.outcome(it.time + 3000.0) is none
+  expect it.rush.outcome(it.time + 3001.0) == expected
+}
+
+test "a leg's last hump isn't cast if it's let go too late" {
+  var it = player()
+  for _ in 0..11 { it.pour(0, 1000) }
+  it.pour(2001, 1000)
+  expect it.rush.outcome(it.time) == Outcome { ending: :out_of_road, humps: 11, soup: 500 }
+}
+
+test "an interruption gives back a hold's lead, unless that had already run out" {
+  (at, expected): (F64, Int) = each((3900.0, 1500), (4000.0, 1500), (4001.0, 0))
+  var it = player()
+  it.pour(0, 1000)
+  expect it.rush.press(space, 2500.0)
+  it.rush.interrupt(at)
+  expect it.rush.lead.left_at(60000.0) == expected
+  expect it.rush.press(space, 60000.0) == (expected > 0)
+}
+
+test "a press from before the wheel was changed does nothing, even if it's reported afterward" {
+  var it = player()
+  for _ in 0..12 { it.pour(0, 1000) }
+  expect not it.rush.press(space, 12100.0)
+  it.time = 15000.0
+  it.ride_on()
+  expect not it.rush.press(space, 14999.0) and it.rush.lead.phase == :waiting
+  expect it.rush.press(space, 15000.0)
+}
