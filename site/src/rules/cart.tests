@@ -32,3 +32,24 @@ test "the cart pulls up within 1.5 s, even from a standstill on the widest hump"
 
   expect cart == Cart { x: stop }
 }
+
+test "in a rush the cart moves on every frame, and reaches the road's end as the lead runs out" {
+  (end, frames) = (each(20.0, 180.0, 400.0), each(2, 6, 180))
+  var cart = Cart { x: 0.0 }
+  for left in reverse 0..frames {
+    before = cart.x
+    cart.close_in(end, 3.0 * F64(left) / F64(frames), 3.0 / F64(frames))
+    expect before < cart.x and (cart.x == end) == (left == 0)
+  }
+}
+
+test "it makes up the ground that a quick paver gains, at any frame rate" {
+  frames = each(1, 30, 144)
+  var cart = Cart { x: 0.0 }
+  for frame in 1..=frames {
+    cart.close_in(300.0, 3.0 - F64(frame) / F64(frames), 1.0 / F64(frames))
+  }
+
+  // Two seconds of lead call for 120, and of the other 80 there's 80 e^-1.5 left.
+  expect (300.0 - cart.x).is_near(137.85, 0.01)
+}
