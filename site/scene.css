@@ -135,6 +135,7 @@
 /* The road's end moves a little with each error, so she's eased to her new place. */
 .diner.settling { transition: translate 0.8s }
 .leaving { translate: 1600px; transition: translate 3s cubic-bezier(0.4, 0, 1, 1) }
+.later-leg { animation: fade-in 0.5s }
 .smoke { fill: #fff; opacity: 0 }
 .pouring .hose { stroke: var(--side); stroke-dasharray: 12 6; animation: pump 0.2s linear infinite }
 .pouring .smoke { animation: steam 0.6s linear infinite }
@@ -163,6 +164,7 @@
   to { translate: 0 -26px }
 }
 
+@keyframes fade-in { from { opacity: 0 } }
 @keyframes pump { to { stroke-dashoffset: 18 } }
 @keyframes rumble { to { translate: 0 -1.5px } }
 

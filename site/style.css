@@ -98,7 +98,7 @@
 .heads-up p { margin: 0; color: inherit }
 .heads-up hgroup { max-width: 20rem }
 .gauge { flex: none; min-width: 13rem; text-align: right }
-.gauge strong { font: 700 2rem/1.1 var(--font-heading); font-variant-numeric: tabular-nums }
+:is(.gauge, .lead) strong { font: 700 2rem/1.1 var(--font-heading); font-variant-numeric: tabular-nums }
 
 .gauge-track {
   height: 0.9rem;
@@ -110,6 +110,11 @@
 }
 
 .gauge-track div { height: 100%; transition: width 0.5s }
+
+.progress, .rush-hint { display: block }
+.lead { flex: 0 1 13rem; margin-left: auto; white-space: nowrap }
+.lead .gauge-track { display: block; width: 100%; fill: var(--good) }
+.lead.low .gauge-track { fill: var(--bad) }
 
 /* The result */
 
@@ -229,7 +234,7 @@
 .pedal small { color: inherit }
 .pedal.down { translate: 0 4px; box-shadow: 0 1px #b57e12 }
 .pedal:focus-visible { outline: 2px solid var(--cream); outline-offset: 3px }
-.pedal:disabled { opacity: 0.35 }
+.pedal[aria-disabled="true"] { opacity: 0.35 }
 
 /* The dialogs */
 
@@ -316,9 +321,9 @@ dialog.workshop { width: min(58rem, 100vw - 1rem); max-width: none }
     text-align: center;
   }
 
-  .heads-up h2, .gauge strong { font-size: 1.5rem }
+  .heads-up h2, :is(.gauge, .lead) strong { font-size: 1.5rem }
   .gauge { min-width: 7rem }
-  .gauge span { display: block; line-height: 1 }
+  :is(.gauge, .lead) span { display: block; line-height: 1 }
   .gauge-track { height: 0.6rem }
 
   /* There's no room beside the picture, so the result goes over it. */
@@ -352,7 +357,7 @@ dialog.workshop { width: min(58rem, 100vw - 1rem); max-width: none }
   .bar h1 { font-size: 0.95rem }
   .rack { order: 0; width: auto; min-width: 0 }
   .heads-up { top: 0.5rem }
-  .heads-up h2, .gauge strong { font-size: 1.3rem }
+  .heads-up h2, :is(.gauge, .lead) strong { font-size: 1.3rem }
   .heads-up hgroup { max-width: 13rem }
   .gauge-track { height: 0.6rem }
   .stage:has(.result) .gauge { display: none }

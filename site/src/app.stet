@@ -55,7 +55,7 @@ view Page() {
       <Strip/>
       <SideList
         holds={play.run.holds}
-        next={if play.run.can_cast() { play.run.next_side() } else { none }}
+        next={if play.can_pour { play.run.next_side() } else { none }}
       />
       <Pedal/>
     </div>

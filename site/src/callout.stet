@@ -1,7 +1,6 @@
 // The speech bubble, in which the paver's driver says how the latest press went, and the customer
 // says what she thinks of the soup.
 import ./play
-import ./rules/score { stars_for }
 import ./words
 
 data Callout { title: Text, detail: Text, tone: Literal = "plain" }
@@ -13,13 +12,25 @@ table review(stars: Int) -> Callout {
   else => Callout { title: "Delicious!", detail: "What a smooth ride", tone: "good" }
 }
 
-live callout = if play.is_over { review(stars_for(play.run.soup)) } else { @latest_press }
+live callout = if play.is_over {
+  review(play.stars)
+} else if play.is_out_of_road {
+  Callout { title: "Out of road", detail: "The cart caught up", tone: "bad" }
+} else if play.is_paused {
+  Callout {
+    title: "Paused",
+    detail: if play.news == :interrupted { "Pour that one again" } else { "Hold to go on" },
+  }
+} else {
+  @latest_press
+}
 
 live latest_press = match play.news {
   :nothing_yet => Callout { title: "Hold to pour", detail: "Let go at the flag" }
   :overran => Callout { title: "That's plenty", detail: "Let go to finish it" }
   :tapped => Callout { title: "Keep holding", detail: "A tap pours nothing" }
   :interrupted => Callout { title: "Interrupted", detail: "Pour that one again" }
+  :new_wheel => Callout { title: "New wheel", detail: "Hold to set off" }
   :cast(hump) => Callout {
     title: hump.verdict().label,
     detail: words.timing(hump),

@@ -60,7 +60,7 @@ pub view HoldArea(children: view(), ...div) {
     on.pointerdown={pointer_down(event)}
     on.pointermove={pointer_move(event)}
     on.pointerup={pointer_up(event)}
-    on.pointercancel={play.lose_grip(:pointer(event.id))}
+    on.pointercancel={play.lose_grip(:pointer(event.id), event.time_stamp)}
     on.contextmenu={event.prevent_default()}
     ...
   >
@@ -69,18 +69,20 @@ pub view HoldArea(children: view(), ...div) {
 }
 
 // The button has handlers of its own. Inside a HoldArea, that would hear only a copy of its
-// release, which is stamped with the time that it was copied.
+// release, which is stamped with the time that it was copied. So would a key, if the button lost
+// the focus by being disabled between the legs of a rush.
 pub view Pedal() {
   <button
     id="pedal"
     class="pedal plain hold-area"
     class.down={play.is_pouring}
-    disabled={not play.run.can_cast()}
+    disabled={if play.rush is none { not play.can_pour } else { play.is_over }}
+    aria-disabled={not play.can_pour}
     on.keydown={if event.key == "Enter" { key_down(event) }}
     on.pointerdown={pointer_down(event)}
     on.pointermove={pointer_move(event)}
     on.pointerup={pointer_up(event)}
-    on.pointercancel={play.lose_grip(:pointer(event.id))}
+    on.pointercancel={play.lose_grip(:pointer(event.id), event.time_stamp)}
     on.contextmenu={event.prevent_default()}
   >
     <strong>"Hold to pour"</strong>

@@ -1,17 +1,30 @@
-// What's written over the picture: which delivery this is, and how much soup is left.
+// What's written over the picture: which delivery this is, how much soup is left, and how a rush
+// stands.
 import ./play
+import ./rules/lead { full_lead }
 import ./rules/run { full_bowl }
+import ./rules/rush { Rush, leg_count }
+
+const no_chalk = "No chalk for this one. Go by the beat."
+
+live is_unchalked = play.can_pour and not play.delivery.is_chalked(play.run)
 
 pub view HeadsUp() {
   <div class="heads-up">
     <hgroup>
       <h2>{play.delivery.name}</h2>
-      if play.run.can_cast() and not play.delivery.is_chalked(play.run) {
-        <p><strong>"No chalk for this one. Go by the beat."</strong></p>
+      if play.rush is some(rush) {
+        <small class="date">"{rush.date}"</small>
+        <RushHint rush={rush}/>
+      } else if @is_unchalked {
+        <p><strong>{no_chalk}</strong></p>
       } else {
         <p>{play.delivery.hint}</p>
       }
     </hgroup>
+    if play.lead is some(lead) and (play.is_out_of_road or not play.is_decided) {
+      <Lead milliseconds={lead}/>
+    }
     <div class="gauge">
       <p><strong>"{play.run.soup} ml"</strong> " " <span>"of {play.delivery.soup.label}"</span></p>
       <div class="gauge-track" aria-hidden="true">
@@ -21,5 +34,45 @@ pub view HeadsUp() {
         ></div>
       </div>
     </div>
+  </div>
+}
+
+table wheel_name(leg: Int) -> Text {
+  0    => "the Square"
+  1    => "the Triangle"
+  else => "{leg + 1} sides"
+}
+
+view RushHint(rush: Rush) {
+  <p>
+    <strong class="progress">
+      <span>"Leg {rush.leg() + 1} of {leg_count}"</span>
+      ", {wheel_name(rush.leg())} · "
+      <span>"{rush.ridden()} of {rush.length()} humps"</span>
+    </strong>
+    <span class="rush-hint">
+      if play.is_waiting {
+        {play.delivery.hint}
+      } else if play.is_paused {
+        "Paused until your next press."
+      } else if play.is_between_legs {
+        "On to the next wheel…"
+      } else if @is_unchalked {
+        {no_chalk}
+      } else if play.can_pour {
+        "Stay ahead of the cart."
+      }
+    </span>
+  </p>
+}
+
+view Lead(milliseconds: Int) {
+  tenths = (milliseconds + 50) / 100
+
+  <div class="lead" class.low={milliseconds < 1000} role="timer" aria-label="Lead">
+    <p><strong>"{tenths / 10}.{tenths % 10} s"</strong> " " <span>"of lead"</span></p>
+    <svg class="gauge-track" aria-hidden="true">
+      <rect width="{(F64(milliseconds) * 100.0 / F64(full_lead)).to_fixed(1)}%" height="100%"/>
+    </svg>
   </div>
 }

@@ -47,6 +47,46 @@ pub fn open_keystone() -> BrowserTab {
   tab
 }
 
+// The holds of each leg on that date were worked out apart from this code, from the wheels'
+// corners.
+pub const rush_link = "/?rush=2027-01-09"
+
+pub const rush_holds: List<List<Int>> = [
+  [1000, 1000, 1000, 1000],
+  [1180, 1180, 1180],
+  [740, 810, 940],
+  [830, 1120, 670, 920],
+  [680, 1170, 540, 930, 770],
+  [500, 690, 740, 1040, 940, 810],
+]
+
+pub fn open_rush(frame_rate: Int = 4) -> BrowserTab {
+  tab = muted_tab()
+  tab.visit(rush_link)
+  tab.set_frame_rate(frame_rate)
+  tab
+}
+
+// Pauses between the holds, and not after the last.
+pub fn pave_with_pauses(tab: BrowserTab, holds: [Int], pause: Duration) {
+  for i, milliseconds in holds {
+    if i > 0 { wait(pause) }
+    hold(tab, milliseconds)
+  }
+}
+
+// Paves these legs perfectly, and waits after each for as long as a change of wheel may take.
+pub fn pave_legs(tab: BrowserTab, legs: [List<Int>]) {
+  for holds in legs {
+    pave_with_pauses(tab, holds + holds + holds, 100ms)
+    wait(5s)
+  }
+}
+
+pub fn lead(tab: BrowserTab) -> Text { tab.texts(css(".lead strong")).join("") }
+pub fn progress(tab: BrowserTab) -> Text { tab.texts(css(".progress")).join("") }
+pub fn ending(tab: BrowserTab) -> Text { tab.texts(css(".result h2")).join("") }
+
 pub fn hold(tab: BrowserTab, milliseconds: Int) {
   tab.key_down("space")
   wait(Duration.from_ms(milliseconds))

@@ -1,51 +1,86 @@
 // Plays the trip that's under way: passes presses and frames on to its rules, moves the cart, and
 // makes the sounds. Times are those of events and frames, in milliseconds.
+import browser
+import ./link { forget_linked_wheel, linked_date, linked_wheel }
 import ./progress
-import ./rules/cart { Cart }
+import ./rules/cart { Cart, rush_speed }
 import ./rules/delivery { Delivery, homemade }
+import ./rules/game { Game }
 import ./rules/hump { Hump }
 import ./rules/jolt { Jolt }
+import ./rules/lead { full_lead }
 import ./rules/road { Road, Slab }
+import ./rules/rush { Rush }
 import ./rules/score { stars_for }
 import ./rules/serving { Serving }
 import ./rules/trip { Grip, Trip }
 import ./sound
-import ./workshop/link { forget_linked_wheel, linked_wheel }
 
 // The cart feels a hump when it's this far across it.
 const jolting_part = 0.15
 
-const starting_cart = Cart { x: -330.0 }
+// A cart that's out of road stands there for this long before the result appears.
+const stranded_time = 1500.0
 
 // What came of the latest press.
-pub type News = nothing_yet | overran | cast(Hump) | tapped | interrupted
+pub type News = nothing_yet | overran | cast(Hump) | tapped | interrupted | new_wheel
 
-var trip = Trip(linked_wheel().map(wheel => homemade(wheel)) else progress.bests.next_to_play())
-pub var cart = starting_cart
+var game = first_game()
+pub var cart = starting_cart(@game)
 pub var jolts = List<Jolt>()
 pub var serving = Serving {}
 pub var news = News.nothing_yet
 
-// When the pour was last drawn. No hump is judged by this.
+// When the game was last drawn. No hump is judged by this, and no lead is spent by it. So a release
+// that was in time still counts, even after a frame has shown the cart out of road.
 var latest_frame = 0.0
 
+// The first frame that showed the cart out of road.
+var stranded_at: F64? = none
+
+// How far the cart has come on earlier legs, since each leg's road is measured from its own start.
+var earlier_distance = 0.0
+
+live trip = @game.trip()
+pub live rush = @game.rush()
 pub live delivery = @trip.delivery
 pub live run = @trip.run
 pub live road = Road(@trip.delivery.wheel, @trip.run)
-pub live is_pouring = @trip.pour is not none
+pub live is_pouring = @game.is_pouring(@latest_frame)
+pub live traveled = @earlier_distance + @cart.x
 
-pub live is_decided = @run.is_delivered() or @run.is_spilled()
-live is_serving = @run.is_delivered() and not @serving.is_over()
+pub live lead = @rush?.lead.left_at(@latest_frame)
+pub live outcome = @rush?.outcome(@latest_frame)
+pub live is_out_of_road = @outcome?.ending == :out_of_road
+live phase = if @run.is_spilled() { none } else { @rush?.lead.phase }
+live is_racing = @phase is some(:running | :spent)
+pub live is_waiting = @phase == :waiting
+pub live is_paused = @phase == :paused
+pub live is_between_legs = @phase == :stopped and @rush?.next_wheel() is not none
+
+pub live can_pour = @run.can_cast() and not @is_out_of_road
+pub live is_delivered = @run.is_delivered() and not @is_between_legs
+pub live stars = if @is_delivered { stars_for(@run.soup) } else { 0 }
+
+pub live is_decided = @is_delivered or @run.is_spilled() or @is_out_of_road
+live is_serving = @is_delivered and not @serving.is_over()
+
+live is_stranding =
+  @is_out_of_road and @latest_frame - (@stranded_at else @latest_frame) < stranded_time
 
 // A trip isn't over until its last jolt has died away, and any soup has been served.
-pub live is_over = @is_decided and @jolts.is_empty() and not @is_serving
+pub live is_over = @is_decided and @jolts.is_empty() and not @is_serving and not @is_stranding
 
 // The hump that's being cast, as far as it has got.
-pub live wet_slab: Slab? = @trip.held_at(@latest_frame).map(held => @road.next_held_for(held))
+pub live wet_slab: Slab? = if @is_pouring {
+  @trip.held_at(@latest_frame).map(held => @road.next_held_for(held))
+} else {
+  none
+}
 
 // The cart waits on top of the newest hump, so it never runs out of road. With no soup left, it
-// goes no further, and with soup to deliver it goes on to the road's end.
-live stop = if @run.is_delivered() {
+// goes no further, and with soup to deliver it goes on to the road's end. So it does in a rush.
+live stop = if @run.is_delivered() or (@rush is not none and not @run.is_spilled()) {
   @road.end()
 } else {
   @road.slab((if @run.is_spilled() { @run.ridden } else { @run.humps.size }) - 1).middle()
@@ -55,19 +90,37 @@ live stop = if @run.is_delivered() {
 tested claim @cart.x <= @stop
 
 // The bowl leaves only a cart that has brought soup to the road's end, and lands before the result.
-tested claim if @serving.carried() > 0.0 { @run.is_delivered() and @cart.x == @road.end() }
-tested claim if @is_over and @run.is_delivered() { @serving.carried() == 1.0 }
+tested claim if @serving.carried() > 0.0 { @is_delivered and @cart.x == @road.end() }
+tested claim if @is_over and @is_delivered { @serving.carried() == 1.0 }
+
+// The result of a rush, which the rules work out for themselves, is what the cart was seen to ride.
+tested claim if @is_over and @rush is some(rush) {
+  @outcome?.humps == rush.ridden() and @outcome?.soup == @run.soup
+}
+
+fn first_game() -> Game {
+  if linked_date() is some(date) { return :lunch(Rush(date)) }
+  :ordinary(Trip(linked_wheel().map(wheel => homemade(wheel)) else progress.bests.next_to_play()))
+}
+
+fn starting_cart(next: Game) -> Cart {
+  Cart { x: if next is :lunch(_) { -rush_speed * F64(full_lead) / 1000.0 } else { -330.0 } }
+}
 
 pub fn start(take next: Delivery) {
   forget_linked_wheel()
-  set_out(next)
+  set_out(:ordinary(Trip(next)))
 }
 
-pub fn restart() { set_out(@delivery) }
+pub fn restart() {
+  set_out(if @rush is some(rush) { :lunch(Rush(rush.date)) } else { :ordinary(Trip(@delivery)) })
+}
 
-fn set_out(take next: Delivery) {
-  @trip = Trip(next)
-  @cart = starting_cart
+fn set_out(take next: Game) {
+  @game = next
+  @cart = starting_cart(@game)
+  @earlier_distance = 0.0
+  @stranded_at = none
   @jolts = []
   @serving = Serving {}
   @news = :nothing_yet
@@ -76,26 +129,30 @@ fn set_out(take next: Delivery) {
 }
 
 pub fn press(grip: Grip, time: F64) {
-  if @trip.press(grip, time) { sound.start_hum(@trip.longest_pour()) }
+  if @game.press(grip, time) { sound.start_hum(@trip.longest_pour()) }
 }
 
 pub fn release(grip: Grip, time: F64) {
   if not @trip.is_held_by(grip) { return }
   sound.stop_hum()
-  @news = if @trip.release(time) is some(hump) { :cast(hump) } else { :tapped }
-  if @news is :cast(hump) { sound.finish(hump) }
+  is_in_time = @game.is_pouring(time)
+  if @game.release(time) is some(hump) {
+    @news = :cast(hump)
+    sound.finish(hump)
+  } else if is_in_time {
+    @news = :tapped
+  }
 }
 
-pub fn lose_grip(grip: Grip) {
-  if @trip.is_held_by(grip) { interrupt() }
+pub fn lose_grip(grip: Grip, time: F64) {
+  if @trip.is_held_by(grip) { interrupt(time) }
 }
 
 // A hold that's cut off by the browser isn't the player's mistake, so it casts nothing.
-fn interrupt() {
-  if not @is_pouring { return }
-  @trip.interrupt()
-  sound.stop_hum()
-  @news = :interrupted
+fn interrupt(time: F64) {
+  if @trip.pour is not none { sound.stop_hum() }
+  if @game.is_pouring(time) { @news = :interrupted }
+  @game.interrupt(time)
 }
 
 // At its limit a hump stops growing, but stays wet. Its release may be on the way, and on time.
@@ -118,16 +175,20 @@ task watch_for_leaving {
 
   loop {
     await Window.wait_for(["blur", "visibilitychange"])
-    interrupt()
+    interrupt(window.performance.now())
   }
 }
 
+live is_rolling = @cart.x < @stop and not @is_waiting and not @is_paused
+live is_rush_busy = (@is_racing and not @is_over) or @is_between_legs
+
 task animate {
-  run while @cart.x < @stop or not @jolts.is_empty() or @is_serving
+  run while @is_rolling or not @jolts.is_empty() or @is_serving or @is_rush_busy
 
   var last_frame = await Window.next_frame()
   loop {
     now = await Window.next_frame()
+    @latest_frame = now
     advance((now - last_frame) / 1000.0)
     last_frame = now
   }
@@ -137,8 +198,29 @@ fn advance(seconds: F64) {
   if @is_serving { @serving.age += seconds }
   for edit jolt in @jolts { jolt.age += seconds }
   @jolts.retain(jolt => not jolt.is_over())
-  if @run.is_delivered() { @cart.pull_up(@stop, seconds) } else { @cart.roll(@stop, seconds) }
+  move_cart(seconds)
   while has_reached_next_hump() { ride_next_hump() }
+  if @is_out_of_road and @stranded_at is none { sound.stop_hum() }
+  @stranded_at = if @is_out_of_road { @stranded_at else @latest_frame } else { none }
+  if @is_between_legs and @cart.x == @stop and @jolts.is_empty() { change_wheel() }
+}
+
+fn move_cart(seconds: F64) {
+  if @is_racing and @lead is some(lead) {
+    @cart.close_in(@stop, F64(lead) / 1000.0, seconds)
+  } else if @run.is_delivered() or @phase == :stopped {
+    @cart.pull_up(@stop, seconds)
+  } else if @is_rolling {
+    @cart.roll(@stop, seconds)
+  }
+}
+
+fn change_wheel() {
+  time = @latest_frame
+  if edit @game is :lunch(rush) { rush.change_wheel(time) }
+  @earlier_distance += @cart.x - starting_cart(@game).x
+  @cart = starting_cart(@game)
+  @news = :new_wheel
 }
 
 fn has_reached_next_hump() -> Bool {
@@ -149,7 +231,7 @@ fn has_reached_next_hump() -> Bool {
 
 fn ride_next_hump() {
   soup_before = @run.soup
-  hump = @trip.ride() else panic("there's a hump to ride")
+  hump = @game.ride() else panic("there's a hump to ride")
   loss = soup_before - @run.soup
 
   // An empty bowl brings the stop back to this hump, which a long frame may have overshot.
@@ -157,8 +239,8 @@ fn ride_next_hump() {
   @jolts.push(Jolt { number: @run.ridden, hump, loss, x: @cart.x })
   sound.splash(loss)
   if @run.is_spilled() { sound.stop_hum() }
-  if @run.is_delivered() {
-    progress.record(@delivery.id(), @run.soup)
-    sound.fanfare(stars_for(@run.soup))
+  if @is_delivered {
+    if @rush is none { progress.record(@delivery.id(), @run.soup) }
+    sound.fanfare(@stars)
   }
 }

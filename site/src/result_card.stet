@@ -3,20 +3,17 @@ import icons { Icon }
 import ./hump_log { HumpLog }
 import ./play
 import ./progress
-import ./rules/score { soup_for_three_stars, soup_for_two_stars, stars_for, worst_habit }
+import ./rules/score { soup_for_three_stars, soup_for_two_stars, worst_habit }
 
 pub view ResultCard() {
   var shows_log = false
-  live stars = stars_for(play.run.soup)
-  live next = if play.run.is_delivered() { play.delivery.next() } else { none }
+  live next = if play.is_delivered { play.delivery.next() } else { none }
 
   <section class="result" aria-label="Result">
-    <Stars count={@stars}/>
-    <h2>
-      {if play.run.is_delivered() { "{play.run.soup} ml delivered" } else { "The bowl is empty" }}
-    </h2>
+    <Stars count={play.stars}/>
+    <h2>{ending()}</h2>
     <p class="advice">{advice()}</p>
-    if play.run.is_delivered() { <Standing/> }
+    if play.rush is none and play.is_delivered { <Standing/> }
     <div class="row">
       if @next is some(next) {
         <button class="primary" autofocus on.click={play.start(next)}>"Next: {next.name}"</button>
@@ -28,6 +25,11 @@ pub view ResultCard() {
     <button class="link" on.click={@shows_log = true}>"Hump by hump"</button>
   </section>
   if @shows_log { <HumpLog run={play.run} on.close={@shows_log = false}/> }
+}
+
+fn ending() -> Text {
+  if play.is_delivered { return "{play.run.soup} ml delivered" }
+  if play.is_out_of_road { "Out of road" } else { "The bowl is empty" }
 }
 
 view Standing() {

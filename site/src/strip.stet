@@ -19,7 +19,11 @@ pub view Strip() {
   <figure class="strip">
     <figcaption>
       <span>"The axle's trace, magnified, and the ml spilled"</span>
-      <span class="count">"{play.run.humps.size} of {play.run.length} humps"</span>
+      if play.rush is none {
+        <span class="count">"{play.run.humps.size} of {play.run.length} humps"</span>
+      } else {
+        <span>"on this leg"</span>
+      }
     </figcaption>
     <ol>
       for number in 0..play.run.length {

@@ -9,7 +9,7 @@ import ./paths
 import ./paver_picture { Paver }
 import ./road_picture { Chalk, SlabPicture, Trace, ground_depth }
 import ./spills { Puddle, Splash }
-import ./wheel_picture { WheelPicture }
+import ./wheel_picture { SpareWheel, WheelPicture }
 import ../callout { CalloutPicture }
 import ../play
 import ../rules/point { Point }
@@ -17,11 +17,15 @@ import ../rules/point { Point }
 // No road is drawn that's further from the cart than this.
 const horizon = 1500.0
 
+// In a rush the paver is further ahead.
+live view_width = if play.rush is none { 660 } else { 740 }
+
 live radius = play.delivery.wheel.radius()
 live ground = ground_depth(play.delivery.wheel)
 live pose = play.road.pose(play.cart.x)
 live slabs = play.road.slabs.filter(slab => slab.end() > play.cart.x - horizon)
 live diner_x = play.road.expected_end(play.run.length) + 140.0
+live leg = play.rush?.leg() else 0
 live tilt = play.jolts.sum(jolt => jolt.tilt())
 live is_alarmed = play.run.is_spilled() or play.jolts.any(jolt => jolt.loss > 0)
 
@@ -31,14 +35,14 @@ pub view Scene() {
 
   <svg
     class="scene"
-    viewBox="-240 -430 660 500"
+    viewBox="-240 -430 {@view_width} 500"
     preserveAspectRatio="xMidYMax meet"
     role="img"
     aria-label="A soup cart following a paving machine"
   >
-    <Backdrop traveled={play.cart.x}/>
-    <g transform={@along_road}><Roadworks/></g>
-    <g transform={at_cook}><CookBody traveled={play.cart.x}/></g>
+    <Backdrop traveled={play.traveled}/>
+    <g transform={@along_road} key={@leg} class.later-leg={@leg > 0}><Roadworks/></g>
+    <g transform={at_cook}><CookBody traveled={play.traveled}/></g>
 
     // The trace goes over the cart and the cook, who would hide its newest part, but not his face.
     <g class="traces" transform={@along_road}>
@@ -47,7 +51,7 @@ pub view Scene() {
       }
     </g>
     <g class="cook-head" transform={at_cook}>
-      <CookHead traveled={play.cart.x} is_alarmed={@is_alarmed}/>
+      <CookHead traveled={play.traveled} is_alarmed={@is_alarmed}/>
     </g>
     <CalloutPicture/>
   </svg>
@@ -63,7 +67,11 @@ view Roadworks() {
     class.settling={not play.run.humps.is_empty()}
     style.translate="{@diner_x}px {@ground}px"
   >
-    <Diner is_served={play.serving.carried() == 1.0}/>
+    if play.rush?.next_wheel() is some(wheel) {
+      <SpareWheel wheel={wheel}/>
+    } else {
+      <Diner is_served={play.serving.carried() == 1.0}/>
+    }
   </g>
   <line class="level" x1={play.road.slabs[0].start} x2={play.road.end() + horizon}/>
 

@@ -24,6 +24,15 @@ pub view WheelPicture(wheel: Wheel, turn: F64 = 0.0) {
   </g>
 }
 
+// The next leg's wheel, which waits on a stand at the end of the road.
+pub view SpareWheel(wheel: Wheel) {
+  <g class="spare" transform="translate(130 -140)">
+    <path class="frame-edge" d="M -60 140 L 0 0 L 60 140"/>
+    <WheelPicture wheel={wheel}/>
+    <circle class="hub" r="9"/>
+  </g>
+}
+
 pub fn outline(wheel: Wheel) -> Text {
   "{paths.through(wheel.corners.map(corner => corner.point()))} Z"
 }

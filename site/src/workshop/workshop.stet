@@ -2,7 +2,7 @@
 import storage
 import widgets/dialog
 import ./board { Board }
-import ./link
+import ../link
 import ./preview { Preview }
 import ../play
 import ../rules/delivery { homemade }

@@ -1,5 +1,5 @@
 import test_tabs { css, open_tab, wait }
-import ../helpers { keystone_link, muted_tab, open_game, open_keystone, pave }
+import ./helpers { keystone_link, muted_tab, open_game, open_keystone, pave }
 
 with test_tabs
 

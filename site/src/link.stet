@@ -1,12 +1,14 @@
-// A link that opens the game with a homemade wheel.
+// A link that opens the game with a homemade wheel, or with a date's lunch rush.
 import browser
 import router
+import time { Date }
 import web
 import widgets/toasts
-import ../rules/design { code_of, from_code }
-import ../rules/wheel { Wheel }
+import ./rules/design { code_of, from_code }
+import ./rules/wheel { Wheel }
 
 pub fn linked_wheel() -> Wheel? { from_code(try router.query("wheel")) }
+pub fn linked_date() -> Date? { Date.parse(try router.query("rush")) }
 
 // Takes the wheel out of the address, so that a reload doesn't bring it back. The rest stays as it
 // was spelled, even where router.replace would refuse that.
