@@ -148,6 +148,13 @@ pub fn lose_grip(grip: Grip, time: F64) {
   if @trip.is_held_by(grip) { interrupt(time) }
 }
 
+// Stops a rush's lead for a dialog, and returns whether one may open. During a hold it may not,
+// since it would come between the player and the hump that they have to finish.
+pub fn pause(time: F64) -> Bool {
+  if edit @game is :lunch(rush) { rush.pause(time) }
+  not @game.is_pouring(time)
+}
+
 // A hold that's cut off by the browser isn't the player's mistake, so it casts nothing.
 fn interrupt(time: F64) {
   if @trip.pour is not none { sound.stop_hum() }

@@ -25,30 +25,33 @@ pub fn key_down(event: KeyEvent) {
   command = @listener.press(event, @commands) else return
 
   // A key that was pressed during a hold may still be down when that ends.
-  if not (event.repeat and command is :show(_)) { run(command) }
+  if not (event.repeat and command is :show(_)) { run(command, event.time_stamp) }
 }
 
-fn run(command: Command) {
+fn run(command: Command, time: F64) {
   match command {
     :restart => play.restart()
     :toggle_sound => sound.toggle()
-
-    // A dialog would come between the player and the hump that they have to finish.
-    :show(sheet) => if not play.is_pouring { @shown = sheet }
+    :show(sheet) => if play.pause(time) { @shown = sheet }
   }
 }
 
 pub view Toolbar() {
   <div class="tools">
-    <button class="ghost" aria-label="Workshop" on.click={run(:show(:workshop))}>
+    <button class="ghost" aria-label="Workshop" on.click={run(:show(:workshop), event.time_stamp)}>
       <Icon name={icons.hammer}/>
       <span class="wide-only">"Workshop"</span>
     </button>
-    <Tool label="Start again" on.click={run(:restart)}><Icon name={icons.rotate_ccw}/></Tool>
-    <Tool label={if sound.is_on { "Mute" } else { "Unmute" }} on.click={run(:toggle_sound)}>
+    <Tool label="Start again" on.click={run(:restart, event.time_stamp)}>
+      <Icon name={icons.rotate_ccw}/>
+    </Tool>
+    <Tool
+      label={if sound.is_on { "Mute" } else { "Unmute" }}
+      on.click={run(:toggle_sound, event.time_stamp)}
+    >
       <Icon name={if sound.is_on { icons.volume_2 } else { icons.volume_x }}/>
     </Tool>
-    <Tool label="How to play" on.click={run(:show(:help))}>
+    <Tool label="How to play" on.click={run(:show(:help), event.time_stamp)}>
       <Icon name={icons.circle_question_mark}/>
     </Tool>
   </div>
