@@ -64,7 +64,9 @@
 .rack .shape { width: 2.1rem; height: 1.9rem }
 .rack .shape path { fill: #fff; stroke: var(--ink); stroke-width: 13; stroke-linejoin: round }
 .rack .shape circle { fill: var(--ink) }
-.rack .rating { font-size: 0.75rem }
+.rack .rating { font-size: min(0.75rem, 3vw) }
+.rack .rush { align-content: center; font-size: 0.7rem; font-weight: 700; line-height: 1; text-align: center; white-space: normal }
+.rack .rush svg { width: 1.25rem; height: 1.25rem; color: var(--bad) }
 
 .tools { display: flex; gap: 0.2rem; align-items: center }
 .tools svg { width: 1.25rem; height: 1.25rem }

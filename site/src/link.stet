@@ -10,19 +10,25 @@ import ./rules/wheel { Wheel }
 pub fn linked_wheel() -> Wheel? { from_code(try router.query("wheel")) }
 pub fn linked_date() -> Date? { Date.parse(try router.query("rush")) }
 
-// Takes the wheel out of the address, so that a reload doesn't bring it back. The rest stays as it
-// was spelled, even where router.replace would refuse that.
-pub fn forget_linked_wheel() {
+// Takes the wheel and the date out of the address, so that a reload doesn't bring them back. The
+// rest stays as it was spelled, even where router.replace would refuse that.
+pub fn forget_link() {
   address = window.location.href
   (before_fragment, _) = address.cut('#')
   (page, some(query)) = before_fragment.cut('?') else return
-  others = query.split('&').list().filter(pair => web.form_decode(pair.cut('=').0) != "wheel")
+  others =
+    query.split('&').list().filter(pair => web.form_decode(pair.cut('=').0) is not "wheel" | "rush")
   rest = if others.is_empty() { "" } else { "?{others.join("&")}" }
   fragment = address[before_fragment.size..]
   window.history.replace_state(window.history.state, "", "{page}{rest}{fragment}")
 }
 
 task report_bad_link {
+  if linked_date() is not none { return }
+  if router.query("rush") is not none {
+    toasts.show("That link's date isn't on the calendar, so it has no lunch rush.", kind: :warning)
+  }
+
   if router.query("wheel") is not none and linked_wheel() is none {
     toasts.show("That link's wheel can't roll, so here's one of ours.", kind: :warning)
   }

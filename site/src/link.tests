@@ -1,5 +1,9 @@
-import test_tabs { css, open_tab, wait }
-import ./helpers { keystone_link, muted_tab, open_game, open_keystone, pave }
+import clock { FakeClock }
+import test_tabs { BrowserTab, css, open_blank_tab, open_tab, wait }
+import ./helpers {
+  cast_sides, hold, keystone_link, muted_tab, open_game, open_keystone, pave, pave_legs, progress,
+  rush_holds, rush_link,
+}
 
 with test_tabs
 
@@ -84,4 +88,89 @@ test "going on to the next delivery drops a link that can't roll" {
   wait(6s)
   tab.click("Next: Crouton")
   expect tab.address() == "/"
+}
+
+const bad_date = "That link's date isn't on the calendar, so it has no lunch rush."
+
+fn date(tab: BrowserTab) -> Text { tab.texts(css(".heads-up .date")).join("") }
+
+test "an impossible date gets a warning, and is otherwise ignored" {
+  text = each("2027-02-30", "2027-02-29", "2027-13-01", "2027-1-9", "2027-01-09x", "today", "")
+  tab = muted_tab()
+  tab.visit("/?rush={text}")
+  expect tab.is_visible(bad_date) and tab.texts(css("h2")) == ["Square"]
+  tab.visit("{keystone_link}&rush={text}")
+  expect tab.is_visible(bad_date) and tab.texts(css("h2")) == ["Homemade"]
+  tab.click("Wedge")
+  expect tab.address() == "/"
+}
+
+test "a date wins over a wheel, even one that can't roll, and both stay until a wheel is picked" {
+  address = "/?a=1&rush=2027-01-09&wheel={each("-71.-51_71.-51_71.91_-71.91", "1.2_3")}"
+  tab = muted_tab()
+  tab.visit(address)
+  tab.set_frame_rate(2)
+  expect tab.texts(css("h2")) == ["Lunch rush"] and tab.count(css(".toast")) == 0
+  tab.press("r")
+  expect tab.address() == address and date(tab) == "2027-01-09"
+
+  tab.click("Triangle")
+  expect tab.address() == "/?a=1"
+  hold(tab, 1180)
+  wait(1m)
+  expect tab.count(css(".lead, .result")) == 0 and tab.is_visible("1 of 12 humps")
+  hold(tab, 1180)
+  expect cast_sides(tab) == ["1", "2"]
+}
+
+test "the Lunch rush button starts today's, and clears both from the address" {
+  tab = muted_tab()
+  tab.visit("{keystone_link}&a=1&rush=2027-01-09#top")
+  tab.click("Lunch rush")
+  expect date(tab) == "2027-03-01" and tab.address() == "/?a=1#top"
+  expect tab.texts(css(".rack [aria-current=true]")) == ["Lunch rush"]
+  expect tab.is_focused(css(".pedal"))
+}
+
+fn tab_in(zone: Str, address: Str) -> BrowserTab {
+  tab = open_blank_tab()
+  tab.set_time_zone(zone)
+  tab.store(:local, "square-wheels.muted", "true")
+  tab.visit(address)
+  tab.set_frame_rate(1)
+  tab
+}
+
+// That's 07:30 on 10 January 2027 in UTC, and 23:30 on the 9th in Los Angeles.
+test "today is the player's own, and starting again keeps the date after midnight"
+    with Clock = FakeClock { ms: 1_799_566_200_000 } {
+  tab = tab_in("America/Los_Angeles", "/")
+  tab.click("Lunch rush")
+  expect date(tab) == "2027-01-09"
+  pave_legs(tab, rush_holds[..1])
+  wait(1h)
+  tab.press("r")
+  expect date(tab) == "2027-01-09" and progress(tab) == "Leg 1 of 6, the Square · 0 of 75 humps"
+  tab.click("Lunch rush")
+  expect date(tab) == "2027-01-10"
+}
+
+// Plays as far as leg 6 by the holds that are shown, and gives each leg's.
+fn holds_shown(tab: BrowserTab) -> List<List<Int>> {
+  var legs = List<List<Int>>()
+  for leg in 0..6 {
+    seconds = tab.texts(css(".sides strong"))
+    legs.push(seconds.filter_map(it => "{it.replace(".", "").replace(" s", "")}0".to_int()))
+    if leg < 5 { pave_legs(tab, legs[leg..]) }
+  }
+
+  legs
+}
+
+test "a link has the same wheels on another day in another time zone, and the next date's differ" {
+  set_time_limit(240s)
+  tab = tab_in(each("Pacific/Kiritimati", "Pacific/Pago_Pago"), rush_link)
+  expect holds_shown(tab) == rush_holds
+  tab.visit("/?rush=2027-01-10")
+  for leg, holds in holds_shown(tab) { expect (holds == rush_holds[leg]) == (leg < 2) }
 }

@@ -1,7 +1,8 @@
 // Plays the trip that's under way: passes presses and frames on to its rules, moves the cart, and
 // makes the sounds. Times are those of events and frames, in milliseconds.
 import browser
-import ./link { forget_linked_wheel, linked_date, linked_wheel }
+import locale
+import ./link { forget_link, linked_date, linked_wheel }
 import ./progress
 import ./rules/cart { Cart, rush_speed }
 import ./rules/delivery { Delivery, homemade }
@@ -108,8 +109,14 @@ fn starting_cart(next: Game) -> Cart {
 }
 
 pub fn start(take next: Delivery) {
-  forget_linked_wheel()
+  forget_link()
   set_out(:ordinary(Trip(next)))
+}
+
+pub fn start_todays_rush() {
+  today = locale.local_date(Clock.now()) else panic("the browser knows its own time zone")
+  forget_link()
+  set_out(:lunch(Rush(today)))
 }
 
 pub fn restart() {

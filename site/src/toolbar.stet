@@ -4,6 +4,7 @@ import widgets/dialog
 import widgets/shortcuts
 import ./play
 import ./rules/hump { forgiven_error }
+import ./rules/rush { breather, leg_count }
 import ./rules/score { soup_for_three_stars, soup_for_two_stars }
 import ./sound
 import ./workshop/workshop { Workshop }
@@ -69,7 +70,7 @@ view Help(on.close) {
     <p>
       "Any wheel rolls smoothly on the right road. You drive the paver: "
       <strong>"hold to pour a hump, and let go to finish it."</strong>
-      " Use Space, the yellow pedal, or the picture itself. The cart waits for you between humps."
+      " Use Space, the yellow pedal, or the picture itself. The cart waits for you between humps, except in the lunch rush."
     </p>
     <ul>
       <li>"Each hump is for the wheel's next side, which has the same color and number."</li>
@@ -83,6 +84,25 @@ view Help(on.close) {
         "Any soup delivered earns a star. {soup_for_two_stars} ml earns two, and"
         " {soup_for_three_stars} ml earns three."
       </li>
+    </ul>
+    <h3>"The lunch rush"</h3>
+    <p>
+      "One bowl has to last six legs, on six wheels. The last four are new each day, and the same for"
+      " everyone, so copy the link from your result and compare."
+    </p>
+    <ul>
+      <li>
+        "The lead is how long the cart can roll before it runs out of road. It starts at 3 s with each"
+        " leg's first press, and runs down whether you're pouring or not."
+      </li>
+      <li>
+        "Each hump adds its side's hold and a breather, up to 3 s. The breather is {breather(0)} ms on"
+        " the first leg, and shrinks to {breather(leg_count - 1)} ms on the last."
+      </li>
+      <li>
+        "The rush ends if the lead or the soup runs out. A day's best is most humps, then most soup."
+      </li>
+      <li>"Opening a dialog or leaving the tab pauses it until your next press."</li>
     </ul>
     <shortcuts.Sheet commands={@commands}/>
     <footer><button class="primary" autofocus on.click={on.close()}>"Close"</button></footer>

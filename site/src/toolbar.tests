@@ -108,3 +108,10 @@ test "the game plays the same with the sound on" {
   wait(4s)
   expect tab.is_visible("380 ml delivered") and tab.is_visible("Mute")
 }
+
+test "how to play explains the rush" {
+  tab = open_game()
+  tab.press("?")
+  expect tab.texts(css(".help h3")).has("The lunch rush")
+  expect tab.has_text(css(".help"), "600 ms on the first leg, and shrinks to 100 ms on the last.")
+}

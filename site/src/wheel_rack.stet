@@ -1,4 +1,6 @@
 // A button for each delivery, which shows its wheel and the best that the player has done with it.
+// The last button is for the lunch rush.
+import icons { Icon }
 import ./play
 import ./progress
 import ./result_card { Stars }
@@ -25,5 +27,13 @@ pub view WheelRack() {
         <Stars count={stars_for(best)}/>
       </button>
     }
+    <button
+      class="plain rush"
+      aria-current={if play.rush is none { "false" } else { "true" }}
+      on.click={play.start_todays_rush()}
+    >
+      <Icon name={icons.timer}/>
+      "Lunch rush"
+    </button>
   </nav>
 }
