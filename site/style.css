@@ -149,6 +149,7 @@
 
 .result h2 { margin: 0; font: 700 1.6rem/1.15 var(--font-heading) }
 .result p { margin: 0 }
+.rush-score strong { display: block }
 .result > .row { justify-content: center; margin-top: 0.4rem }
 .result .rating { font-size: 2.5rem }
 .rating { display: flex; line-height: 0 }

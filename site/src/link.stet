@@ -34,12 +34,15 @@ task report_bad_link {
   }
 }
 
-pub action copy_link(wheel: Wheel) {
+pub fn copy_wheel(wheel: Wheel) { copy_link("wheel={code_of(wheel)}", "this wheel") }
+pub fn copy_rush(date: Date) { copy_link("rush={date}", "this lunch rush") }
+
+action copy_link(query: Text, subject: Text) {
   skip if running
 
-  link = "{window.location.origin}{window.location.pathname}?wheel={code_of(wheel)}"
+  link = "{window.location.origin}{window.location.pathname}?{query}"
   if await Clipboard.write(link) {
-    toasts.show("Link copied. Whoever opens it gets this wheel.", kind: :success)
+    toasts.show("Link copied. Whoever opens it gets {subject}.", kind: :success)
   } else {
     toasts.show("The browser wouldn't copy it. The link is {link}", kind: :error, duration: 0s)
   }

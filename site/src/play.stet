@@ -12,6 +12,7 @@ import ./rules/jolt { Jolt }
 import ./rules/lead { full_lead }
 import ./rules/road { Road, Slab }
 import ./rules/rush { Rush }
+import ./rules/rush_bests { Score }
 import ./rules/score { stars_for }
 import ./rules/serving { Serving }
 import ./rules/trip { Grip, Trip }
@@ -124,6 +125,7 @@ pub fn restart() {
 }
 
 fn set_out(take next: Game) {
+  record_ended_rush(window.performance.now())
   @game = next
   @cart = starting_cart(@game)
   @earlier_distance = 0.0
@@ -167,6 +169,15 @@ fn interrupt(time: F64) {
   if @trip.pour is not none { sound.stop_hum() }
   if @game.is_pouring(time) { @news = :interrupted }
   @game.interrupt(time)
+  record_ended_rush(time)
+}
+
+// Running out of road is recorded when the result appears, since until then a release may be on its
+// way. So it's also done for a player who leaves or starts again sooner than that.
+fn record_ended_rush(time: F64) {
+  if @rush is some(rush) and rush.outcome(time) is some(ended) {
+    progress.record_rush(rush.date, Score { humps: ended.humps, soup: ended.soup })
+  }
 }
 
 // At its limit a hump stops growing, but stays wet. Its release may be on the way, and on time.
@@ -217,6 +228,7 @@ fn advance(seconds: F64) {
   if @is_out_of_road and @stranded_at is none { sound.stop_hum() }
   @stranded_at = if @is_out_of_road { @stranded_at else @latest_frame } else { none }
   if @is_between_legs and @cart.x == @stop and @jolts.is_empty() { change_wheel() }
+  if @is_out_of_road and @is_over { record_ended_rush(@latest_frame) }
 }
 
 fn move_cart(seconds: F64) {
@@ -253,6 +265,7 @@ fn ride_next_hump() {
   @jolts.push(Jolt { number: @run.ridden, hump, loss, x: @cart.x })
   sound.splash(loss)
   if @run.is_spilled() { sound.stop_hum() }
+  if @is_delivered or @run.is_spilled() { record_ended_rush(@latest_frame) }
   if @is_delivered {
     if @rush is none { progress.record(@delivery.id(), @run.soup) }
     sound.fanfare(@stars)

@@ -1,8 +1,10 @@
 // How the trip went, and where to go next.
 import icons { Icon }
 import ./hump_log { HumpLog }
+import ./link
 import ./play
 import ./progress
+import ./rules/rush { Rush }
 import ./rules/score { soup_for_three_stars, soup_for_two_stars, worst_habit }
 
 pub view ResultCard() {
@@ -12,14 +14,22 @@ pub view ResultCard() {
   <section class="result" aria-label="Result">
     <Stars count={play.stars}/>
     <h2>{ending()}</h2>
+    if play.rush is some(rush) { <RushScore rush={rush}/> }
     <p class="advice">{advice()}</p>
-    if play.rush is none and play.is_delivered { <Standing/> }
+    if play.rush is some(rush) {
+      <RushStanding rush={rush}/>
+    } else if play.is_delivered {
+      <Standing/>
+    }
     <div class="row">
       if @next is some(next) {
         <button class="primary" autofocus on.click={play.start(next)}>"Next: {next.name}"</button>
         <button on.click={play.restart()}>"Try again"</button>
       } else {
         <button class="primary" autofocus on.click={play.restart()}>"Try again"</button>
+      }
+      if play.rush is some(rush) {
+        <button on.click={link.copy_rush(rush.date)}>"Copy link"</button>
       }
     </div>
     <button class="link" on.click={@shows_log = true}>"Hump by hump"</button>
@@ -42,6 +52,22 @@ view Standing() {
     </span>
     if @goal is some(goal) { " The next star is at {goal} ml." }
   </p>
+}
+
+view RushScore(rush: Rush) {
+  <p class="rush-score">
+    <span>"Lunch rush of {rush.date}"</span>
+    " "
+    <strong>"{rush.ridden()} of {rush.length()} humps, {play.run.soup} ml left"</strong>
+  </p>
+}
+
+view RushStanding(rush: Rush) {
+  if progress.rush_bests.on("{rush.date}") is some(best) {
+    <p class="muted rush-best">
+      "Best for this date: {best.humps.with_noun("hump", "humps")} and {best.soup} ml."
+    </p>
+  }
 }
 
 fn advice() -> Text {

@@ -60,7 +60,7 @@ pub view Workshop(on.close) {
     </div>
     <footer>
       <button class="ghost" on.click={on.close()}>"Close"</button>
-      <button on.click={link.copy_link(@draft)}>"Copy link"</button>
+      <button on.click={link.copy_wheel(@draft)}>"Copy link"</button>
       <button
         class="primary"
         autofocus
