@@ -297,6 +297,7 @@ dialog.workshop { width: min(58rem, 100vw - 1rem); max-width: none }
 
 @media (max-width: 44rem) {
   dialog.hump-log, dialog.workshop { padding: 1rem 1rem 0 }
+  .hump-log.with-legs :has(> table) { margin-inline: -1rem; padding-inline: 0 6px; max-width: none }
   .hump-log :is(th, td) { padding-inline: 0.2rem }
   .hump-log th svg { display: none }
 }

@@ -11,6 +11,7 @@ import ./rules/hump { Hump }
 import ./rules/jolt { Jolt }
 import ./rules/lead { full_lead }
 import ./rules/road { Road, Slab }
+import ./rules/run { Run }
 import ./rules/rush { Rush }
 import ./rules/rush_bests { Score }
 import ./rules/score { stars_for }
@@ -47,6 +48,7 @@ live trip = @game.trip()
 pub live rush = @game.rush()
 pub live delivery = @trip.delivery
 pub live run = @trip.run
+pub live legs: List<Run> = @rush?.runs() else [@run]
 pub live road = Road(@trip.delivery.wheel, @trip.run)
 pub live is_pouring = @game.is_pouring(@latest_frame)
 pub live traveled = @earlier_distance + @cart.x

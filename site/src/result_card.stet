@@ -34,7 +34,7 @@ pub view ResultCard() {
     </div>
     <button class="link" on.click={@shows_log = true}>"Hump by hump"</button>
   </section>
-  if @shows_log { <HumpLog run={play.run} on.close={@shows_log = false}/> }
+  if @shows_log { <HumpLog legs={play.legs} shows_leg={play.rush is not none} on.close={@shows_log = false}/> }
 }
 
 fn ending() -> Text {
@@ -71,9 +71,10 @@ view RushStanding(rush: Rush) {
 }
 
 fn advice() -> Text {
-  habit = worst_habit(play.run) else return "Not a drop was spilled."
+  habit = worst_habit(play.legs) else return "Not a drop was spilled."
   timing = if habit.is_early { "early" } else { "late" }
-  "Letting go {timing} on side {habit.side + 1} cost the most: {habit.loss} ml."
+  leg = if play.rush is none { "" } else { " of leg {habit.leg + 1}" }
+  "Letting go {timing} on side {habit.side + 1}{leg} cost the most: {habit.loss} ml."
 }
 
 pub view Stars(count: Int) {

@@ -65,6 +65,7 @@ test "one bowl lasts all six legs, and is served with the usual stars" {
   pave_legs(tab, rush_holds[2..])
   expect ending(tab) == "446 ml delivered" and tab.count(css(".result .earned")) == 2
   expect score(tab) == "Lunch rush of 2027-01-09 75 of 75 humps, 446 ml left"
+  expect tab.texts(css(".advice")) == ["Letting go late on side 2 of leg 2 cost the most: 54 ml."]
 
   // The bowl has shrunk to suit the table, and holds that soup.
   expect numbers(tab, ".bowl", "transform")[3].is_near(0.7, 1e-9)

@@ -11,22 +11,24 @@ pub fn stars_for(soup: Int) -> Int {
   [1, soup_for_two_stars, soup_for_three_stars].count(needed => soup >= needed)
 }
 
-// Letting go too soon, or too late, on one side, and all the soup that it cost.
-pub data Habit { side: Size, is_early: Bool, loss: Int }
+// Letting go too soon, or too late, on one side of one leg, and all the soup that it cost.
+pub data Habit { leg: Size = 0, side: Size, is_early: Bool, loss: Int }
 
 // This is none if nothing was spilled. A tie goes to the habit that showed first.
-pub fn worst_habit(run: Run) -> Habit? {
-  var costs = Map<(Size, Bool), Int>()
-  for i, loss in run.losses() {
-    hump = run.humps[i]
-    if loss > 0 {
-      costs.get_or_insert((hump.side, hump.error() < 0), 0) += loss
+pub fn worst_habit(legs: [Run]) -> Habit? {
+  var costs = Map<(Size, Size, Bool), Int>()
+  for leg, run in legs {
+    for i, loss in run.losses() {
+      hump = run.humps[i]
+      if loss > 0 {
+        costs.get_or_insert((leg, hump.side, hump.error() < 0), 0) += loss
+      }
     }
   }
 
   var worst: Habit? = none
-  for (side, is_early), loss in costs {
-    if loss > (worst?.loss else 0) { worst = Habit { side, is_early, loss } }
+  for (leg, side, is_early), loss in costs {
+    if loss > (worst?.loss else 0) { worst = Habit { leg, side, is_early, loss } }
   }
 
   worst
