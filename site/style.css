@@ -61,11 +61,11 @@
 
 .rack button:hover { background: #0001 }
 .rack button[aria-current="true"] { background: #ffe7a6; box-shadow: inset 0 0 0 2px var(--gold) }
-.rack .shape { width: 2.1rem; height: 1.9rem }
+.rack .shape { width: min(2.1rem, 9vw); height: 1.9rem }
 .rack .shape path { fill: #fff; stroke: var(--ink); stroke-width: 13; stroke-linejoin: round }
 .rack .shape circle { fill: var(--ink) }
-.rack .rating { font-size: min(0.75rem, 3vw) }
-.rack .rush { align-content: center; font-size: 0.7rem; font-weight: 700; line-height: 1; text-align: center; white-space: normal }
+.rack .rating { font-size: min(0.75rem, 2.9vw) }
+.rack .rush { align-content: center; min-width: 2.7rem; font-size: 0.7rem; font-weight: 700; line-height: 1; white-space: normal; text-align: center }
 .rack .rush svg { width: 1.25rem; height: 1.25rem; color: var(--bad) }
 
 .tools { display: flex; gap: 0.2rem; align-items: center }
@@ -114,7 +114,8 @@
 .gauge-track div { height: 100%; transition: width 0.5s }
 
 .progress, .rush-hint { display: block }
-.lead { flex: 0 1 13rem; margin-left: auto; white-space: nowrap }
+.progress span, .heads-up .date { white-space: nowrap }
+.lead { flex: 0 1 min(13rem, 19vw); min-width: 4.5rem; margin-left: auto; white-space: nowrap }
 .lead .gauge-track { display: block; width: 100%; fill: var(--good) }
 .lead.low .gauge-track { fill: var(--bad) }
 
@@ -364,7 +365,7 @@ dialog.workshop { width: min(58rem, 100vw - 1rem); max-width: none }
   .heads-up h2, :is(.gauge, .lead) strong { font-size: 1.3rem }
   .heads-up hgroup { max-width: 13rem }
   .gauge-track { height: 0.6rem }
-  .stage:has(.result) .gauge { display: none }
+  .stage:has(.result) :is(.gauge, .lead) { display: none }
   .stage { --result-width: 24rem }
   .result { gap: 0.15rem; padding: 0.4rem; font-size: 0.8rem }
   .result .rating { font-size: 1.4rem }

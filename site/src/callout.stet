@@ -38,9 +38,13 @@ live latest_press = match play.news {
   }
 }
 
-pub view CalloutPicture() {
+pub view CalloutPicture(shift: F64) {
   // The key makes it pop again for a hump with the same verdict as the last.
-  <g class="callout {@callout.tone}" key={play.run.humps.size}>
+  <g
+    class="callout {@callout.tone}"
+    key={play.run.humps.size}
+    transform="translate({shift.to_fixed(2)} 0)"
+  >
     <path d="M 166 -292 h 208 q 16 0 16 16 v 48 q 0 16 -16 16 h -54 l -4 20 l -20 -20 h -130 q -16 0 -16 -16 v -48 q 0 -16 16 -16 Z"/>
     <text class="callout-title" x="270" y="-256">{@callout.title}</text>
     <text x="270" y="-228">{@callout.detail}</text>

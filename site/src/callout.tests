@@ -1,5 +1,5 @@
 import test_tabs { BrowserTab, css, wait }
-import ./helpers { open_at_size, pave }
+import ./helpers { open_at_size, pave, rush_link }
 
 with test_tabs
 
@@ -21,7 +21,8 @@ fn sizes_that_cut_the_bubble(tab: BrowserTab) -> List<(Int, Int)> {
       tab.resize(width, height)
       if not tab.is_visible(css(".callout")) { continue }
       bubble = tab.bounding_box(css(".callout"))
-      is_covered = tab.bounding_boxes(css(".result, .gauge, hgroup")).any(it => it.overlaps(bubble))
+      is_covered =
+        tab.bounding_boxes(css(".result, .gauge, .lead, hgroup")).any(it => it.overlaps(bubble))
       if is_covered or bubble.x + bubble.width > F64(width) { sizes.push((width, height)) }
     }
   }
@@ -41,5 +42,16 @@ test "at any size, during a trip and after it, the bubble is whole or isn't show
   wait(time)
   expect tab.is_visible(css(".callout")) and tab.count(css(".decided")) == Int(humps > 0)
   expect tab.count(css(".result")) == Int(time == 6s)
+  expect sizes_that_cut_the_bubble(tab) == []
+}
+
+test "so it is in a rush, with a full lead, with none, and with the result" {
+  set_time_limit(240s)
+  (humps, time): (Int, Duration) = each((0, 0s), (1, 4s), (1, 7s))
+  tab = open_at_size((1280, 800))
+  tab.visit(rush_link)
+  pave(tab, List.filled(humps, 1000))
+  wait(time)
+  expect tab.count(css(".decided")) == humps and tab.count(css(".result")) == Int(time == 7s)
   expect sizes_that_cut_the_bubble(tab) == []
 }

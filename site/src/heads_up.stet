@@ -37,17 +37,13 @@ pub view HeadsUp() {
   </div>
 }
 
-table wheel_name(leg: Int) -> Text {
-  0    => "the Square"
-  1    => "the Triangle"
-  else => "{leg + 1} sides"
-}
+const wheel_names: List<Text> = ["the Square", "the Triangle", "three sides", "four sides", "five sides", "six sides"]
 
 view RushHint(rush: Rush) {
   <p>
     <strong class="progress">
       <span>"Leg {rush.leg() + 1} of {leg_count}"</span>
-      ", {wheel_name(rush.leg())} · "
+      ", {wheel_names[rush.leg()]} · "
       <span>"{rush.ridden()} of {rush.length()} humps"</span>
     </strong>
     <span class="rush-hint">

@@ -61,7 +61,7 @@ test "one bowl lasts all six legs, and is served with the usual stars" {
   pave_legs(tab, rush_holds[..1])
   pave_with_pauses(tab, [1180, 1380] + List.filled(7, 1180), 100ms)
   wait(5s)
-  expect progress(tab) == "Leg 3 of 6, 3 sides · 21 of 75 humps" and soup(tab) == "446 ml"
+  expect progress(tab) == "Leg 3 of 6, three sides · 21 of 75 humps" and soup(tab) == "446 ml"
   pave_legs(tab, rush_holds[2..])
   expect ending(tab) == "446 ml delivered" and tab.count(css(".result .earned")) == 2
   expect score(tab) == "Lunch rush of 2027-01-09 75 of 75 humps, 446 ml left"

@@ -22,7 +22,7 @@ pub view Strip() {
       if play.rush is none {
         <span class="count">"{play.run.humps.size} of {play.run.length} humps"</span>
       } else {
-        <span>"on this leg"</span>
+        <span>"This leg"</span>
       }
     </figcaption>
     <ol>

@@ -17,14 +17,16 @@ import ../rules/point { Point }
 // No road is drawn that's further from the cart than this.
 const horizon = 1500.0
 
-// In a rush the paver is further ahead.
-live view_width = if play.rush is none { 660 } else { 740 }
+// In a rush the paver is further ahead, so the view is wider and the bubble follows it a little.
+live extra_width = if play.rush is none { 0.0 } else { 80.0 }
+live bubble_shift = (@road_end.x - play.cart.x - 70.0).clamp(0.0, @extra_width)
 
 live radius = play.delivery.wheel.radius()
 live ground = ground_depth(play.delivery.wheel)
 live pose = play.road.pose(play.cart.x)
 live slabs = play.road.slabs.filter(slab => slab.end() > play.cart.x - horizon)
 live diner_x = play.road.expected_end(play.run.length) + 140.0
+live road_end = play.wet_slab?.surface(1.0) else play.road.next_ideal().surface(0.0)
 live leg = play.rush?.leg() else 0
 live tilt = play.jolts.sum(jolt => jolt.tilt())
 live is_alarmed = play.run.is_spilled() or play.jolts.any(jolt => jolt.loss > 0)
@@ -35,7 +37,7 @@ pub view Scene() {
 
   <svg
     class="scene"
-    viewBox="-240 -430 {@view_width} 500"
+    viewBox="-240 -430 {660.0 + @extra_width} 500"
     preserveAspectRatio="xMidYMax meet"
     role="img"
     aria-label="A soup cart following a paving machine"
@@ -53,14 +55,13 @@ pub view Scene() {
     <g class="cook-head" transform={at_cook}>
       <CookHead traveled={play.traveled} is_alarmed={@is_alarmed}/>
     </g>
-    <CalloutPicture/>
+    <CalloutPicture shift={@bubble_shift}/>
   </svg>
 }
 
 // These are drawn in the road's own coordinates.
 view Roadworks() {
   live at_axle = "translate({paths.coordinates(@pose.axle)})"
-  live road_end = play.wet_slab?.surface(1.0) else play.road.next_ideal().surface(0.0)
 
   <g
     class="diner"

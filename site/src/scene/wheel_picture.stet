@@ -26,7 +26,7 @@ pub view WheelPicture(wheel: Wheel, turn: F64 = 0.0) {
 
 // The next leg's wheel, which waits on a stand at the end of the road.
 pub view SpareWheel(wheel: Wheel) {
-  <g class="spare" transform="translate(130 -140)">
+  <g class="spare" transform="translate(110 -105) scale(0.75)">
     <path class="frame-edge" d="M -60 140 L 0 0 L 60 140"/>
     <WheelPicture wheel={wheel}/>
     <circle class="hub" r="9"/>
