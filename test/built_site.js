@@ -6,6 +6,7 @@ let audio;
 
 const realFrame = window.requestAnimationFrame.bind(window);
 window.requestAnimationFrame = (draw) => realFrame(() => draw(clock));
+performance.now = () => clock;
 
 window.AudioContext = class extends OfflineAudioContext {
   constructor() {
@@ -39,9 +40,27 @@ function pitch(samples) {
   return ((rises.length - 1) * rate) / (rises.at(-1) - rises[0]);
 }
 
+// The page stalls, and draws the cart out of road before it hears of a release that was in time.
+async function playRush(game) {
+  await send(0, game, space("keydown"));
+  await send(1000, game, space("keyup"));
+  await send(3000, game, space("keydown"));
+  await drawAt(5000);
+  const during_stall = text(".lead strong");
+  await send(4000, game, space("keyup"));
+  const after_stall = [text(".stage [role=status]"), text(".lead strong")];
+
+  // The window loses the focus without being hidden.
+  await send(5200, window, new FocusEvent("blur"));
+  await drawAt(60000);
+  const after_blur = [text(".stage [role=status]"), text(".lead strong")];
+  return { during_stall, after_stall, after_blur, saved: localStorage.getItem("square-wheels.rush-bests") };
+}
+
 async function play() {
   while (!document.querySelector("main")) await new Promise(realFrame);
   const game = document.querySelector("main");
+  if (location.search.includes("rush")) return playRush(game);
 
   await send(0, game, space("keydown"));
   await send(400, game, space("keyup"));

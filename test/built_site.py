@@ -46,10 +46,10 @@ class SiteWithPlayer(http.server.SimpleHTTPRequestHandler):
         pass
 
 
-def play():
+def play(address):
     server = http.server.ThreadingHTTPServer(("127.0.0.1", 0), SiteWithPlayer)
     threading.Thread(target=server.serve_forever, daemon=True).start()
-    with chromium.running(f"http://127.0.0.1:{server.server_port}{KEYSTONE}"):
+    with chromium.running(f"http://127.0.0.1:{server.server_port}{address}"):
         return reports.get(timeout=180)
 
 
@@ -57,7 +57,7 @@ def is_pitch(heard, expected):
     return abs(heard / expected - 1) < 0.01
 
 
-report = play()
+report = play(KEYSTONE)
 print(json.dumps(report, indent=2))
 assert "error" not in report
 assert report["after_release"] == "Spot on: to the millisecond"
@@ -71,3 +71,13 @@ assert is_pitch(report["ring"], 2 * 165 * 2**0.4)
 assert is_pitch(report["second_hum_at_1000_ms"], 330)
 assert report["loudness_before_blur"] > 0.1
 assert report["loudness_after_blur"] < 0.001
+
+# The release at 4 s leaves 1.6 s of lead, of which 0.6 is left at 5 s and 0.4 at the blur.
+report = play("/?rush=2027-01-09")
+print(json.dumps(report, indent=2))
+assert report == {
+    "during_stall": "0.0 s",
+    "after_stall": ["Spot on: to the millisecond", "0.6 s"],
+    "after_blur": ["Paused: Hold to go on", "0.4 s"],
+    "saved": None,
+}

@@ -144,6 +144,26 @@ def verdict(tab, hold):
     return tab.evaluate("document.querySelector('.stage [role=status]').textContent")
 
 
+def verdict_on_leg_two(tab):
+    """The pedal has the focus, which it has to keep while the wheel is changed."""
+    tap(tab, restart)
+    start = time.time()
+    for hump in range(12):
+        space(tab, True, start + hump)
+        time.sleep(max(start + hump + 1 - time.time(), 0))
+        space(tab, False, start + hump + 1)
+    while "Leg 2" not in tab.evaluate("document.querySelector('.progress').textContent"):
+        time.sleep(0.1)
+
+    time.sleep(1.5)
+    now = time.time()
+    space(tab, True, now - 1.4)
+    tab.draw()
+    space(tab, False, now - 0.22)
+    tab.draw()
+    return tab.evaluate("document.querySelector('.stage [role=status]').textContent")
+
+
 signal.signal(signal.SIGALRM, signal.default_int_handler)
 signal.alarm(240)
 server = http.server.ThreadingHTTPServer(("127.0.0.1", 0), functools.partial(Site, directory=os.environ["SITE"]))
@@ -156,6 +176,9 @@ with chromium.running("--remote-debugging-pipe", stdin=subprocess.PIPE, stdout=s
         for press in taps:
             tap(tab, press)
         verdicts[name] = verdict(tab, hold)
+
+    tab.visit(f"http://127.0.0.1:{server.server_port}/?rush=2027-01-09")
+    verdicts["Space, on the second leg of a rush"] = verdict_on_leg_two(tab)
 
 print(json.dumps(verdicts, indent=2))
 assert all(text.startswith("Spot on") for text in verdicts.values())
