@@ -37,7 +37,9 @@ pub view HeadsUp() {
   </div>
 }
 
-const wheel_names: List<Text> = ["the Square", "the Triangle", "three sides", "four sides", "five sides", "six sides"]
+const wheel_names: List<Text> = [
+  "the Square", "the Triangle", "three sides", "four sides", "five sides", "six sides",
+]
 
 view RushHint(rush: Rush) {
   <p>

@@ -54,7 +54,7 @@ pub live is_pouring = @game.is_pouring(@latest_frame)
 pub live traveled = @earlier_distance + @cart.x
 
 pub live lead = @rush?.lead.left_at(@latest_frame)
-pub live outcome = @rush?.outcome(@latest_frame)
+live outcome = @rush?.outcome(@latest_frame)
 pub live is_out_of_road = @outcome?.ending == :out_of_road
 live phase = if @run.is_spilled() { none } else { @rush?.lead.phase }
 live is_racing = @phase is some(:running | :spent)
@@ -82,8 +82,9 @@ pub live wet_slab: Slab? = if @is_pouring {
   none
 }
 
-// The cart waits on top of the newest hump, so it never runs out of road. With no soup left, it
-// goes no further, and with soup to deliver it goes on to the road's end. So it does in a rush.
+// On an ordinary trip the cart waits on top of the newest hump, so it never runs out of road. In a
+// rush, or with soup to deliver, it goes on to the road's end. With no soup left, it goes no
+// further.
 live stop = if @run.is_delivered() or (@rush is not none and not @run.is_spilled()) {
   @road.end()
 } else {
@@ -171,11 +172,16 @@ fn interrupt(time: F64) {
   if @trip.pour is not none { sound.stop_hum() }
   if @game.is_pouring(time) { @news = :interrupted }
   @game.interrupt(time)
-  record_ended_rush(time)
 }
 
-// Running out of road is recorded when the result appears, since until then a release may be on its
-// way. So it's also done for a player who leaves or starts again sooner than that.
+// A frame alone can't be sure that the road has run out, since a release may be on its way. That's
+// settled by an event that came too late, by the result's appearing, or by starting something else.
+task record_running_out {
+  run while @phase == :spent or (@is_out_of_road and @is_over)
+
+  record_ended_rush(@latest_frame)
+}
+
 fn record_ended_rush(time: F64) {
   if @rush is some(rush) and rush.outcome(time) is some(ended) {
     progress.record_rush(rush.date, Score { humps: ended.humps, soup: ended.soup })
@@ -230,7 +236,6 @@ fn advance(seconds: F64) {
   if @is_out_of_road and @stranded_at is none { sound.stop_hum() }
   @stranded_at = if @is_out_of_road { @stranded_at else @latest_frame } else { none }
   if @is_between_legs and @cart.x == @stop and @jolts.is_empty() { change_wheel() }
-  if @is_out_of_road and @is_over { record_ended_rush(@latest_frame) }
 }
 
 fn move_cart(seconds: F64) {

@@ -34,7 +34,9 @@ pub view ResultCard() {
     </div>
     <button class="link" on.click={@shows_log = true}>"Hump by hump"</button>
   </section>
-  if @shows_log { <HumpLog legs={play.legs} shows_leg={play.rush is not none} on.close={@shows_log = false}/> }
+  if @shows_log {
+    <HumpLog legs={play.legs} shows_leg={play.rush is not none} on.close={@shows_log = false}/>
+  }
 }
 
 fn ending() -> Text {

@@ -45,7 +45,12 @@ pub fn Lead.has_run_out(self, time: F64) -> Bool {
 }
 
 // Brings the lead up to this time, and then runs it or pauses it, unless it has run out.
-pub fn Lead.run(edit self, time: F64) { @enter(:running, time) }
+pub fn Lead.run(edit self, time: F64) {
+  claim @phase == if old @has_run_out(time) { :spent } else { :running }
+  claim @left == old @left_at(time) and identical(@since, time)
+
+  @enter(:running, time)
+}
 
 pub fn Lead.pause(edit self, time: F64) {
   if @phase == :running { @enter(:paused, time) }
@@ -71,6 +76,9 @@ fn Lead.enter(edit self, phase: Phase, time: F64) {
 // Adds what a hump has earned. A leg's last hump also stops the lead.
 pub fn Lead.add(edit self, earned: Size, is_last: Bool) {
   proved require @phase == :running
+
+  claim @left == min(old @left + earned, 3000) and identical(@since, old @since)
+  claim @phase == if is_last { :stopped } else { :running }
 
   @left = min(@left + earned, full_lead)
   if is_last { @phase = :stopped }

@@ -81,6 +81,13 @@ pub fn Rush.press(edit self, grip: Grip, time: F64) -> Bool {
 
   claim identical(@trip.run, old @trip.run) and @leg() == old @leg()
 
+  // From a full lead, a pause that's no longer than the breather costs no more than that.
+  claim if old (@lead.left == 3000
+      and @lead.phase == :running
+      and 0.0 <= time - @lead.since <= F64(600 - 100 * @leg())) {
+    @lead.phase == :running and @lead.left >= 2400 + 100 * @leg()
+  }
+
   // A press that began while the wheel was being changed may be reported only afterward.
   is_early = @lead.phase == :waiting and time < @lead.since
   if is_early or @trip.pour is not none or not @trip.run.can_cast() { return false }
@@ -102,12 +109,23 @@ pub fn Rush.release(edit self, time: F64) -> Hump? {
   }
 
   claim @trip.run.soup == old @trip.run.soup and @leg() == old @leg()
+  claim if result is not none {
+    @trip.pour is none and @lead.phase != :spent and identical(@lead.since, time)
+  }
+
+  // After such a pause, an ideal hold is in time and fills the lead again. Each leg starts with a
+  // full lead, so whoever goes on like that never runs out of road.
+  claim if old @trip.pour is some(pour)
+      and old @lead.left >= 2400 + 100 * @leg()
+      and time - pour.started == F64(old @trip.run.next_hold()) {
+    result is some(hump) and hump.held == hump.ideal and @lead.left == 3000
+  }
 
   if @trip.pour is none { return none }
   @lead.run(time)
   if @lead.phase == :spent { return none }
   hump = try @trip.release(time)
-  @lead.add(hump.ideal + breather(@leg()), is_last: @trip.run.humps.size == @trip.run.length)
+  @lead.add(hump.ideal + breather(@earlier.size), is_last: @trip.run.humps.size == @trip.run.length)
   hump
 }
 
@@ -167,6 +185,23 @@ pub data Outcome { ending: Ending, humps: Int, soup: Int }
 // How the rush has ended by this time, if it has. A cart that runs out of road rides every hump
 // that was cast on its way there, however far behind it was last drawn.
 pub fn Rush.outcome(self, time: F64) -> Outcome? {
+  spec is_late = @lead.has_run_out(time)
+  claim (result is none)
+    == (not is_late and @trip.run.soup > 0 and not (@leg() == 5 and @trip.run.is_delivered()))
+  claim if result is some(it) {
+    (it.ending == :empty_bowl) == (it.soup == 0)
+      and (it.ending == :out_of_road) == (is_late and it.soup > 0)
+  }
+
+  // Running out of road spills nothing itself.
+  claim if result is some(it) {
+    if is_late {
+      it.soup == max(@trip.run.starting_soup - @trip.run.humps.sum(hump => hump.spill()), 0)
+    } else {
+      it.soup == @trip.run.soup and it.humps == @ridden()
+    }
+  }
+
   is_out = @lead.has_run_out(time)
   var run = @trip.run
   while is_out and run.ride() is not none {}

@@ -70,6 +70,9 @@ pub fn Trip.held_at(self, time: F64) -> Held? {
 
 pub fn whole_milliseconds(elapsed: F64, longest: Held) -> Held {
   claim is_timed(result, elapsed, longest)
+  claim every whole: Held {
+    if elapsed == F64(whole) and whole <= longest { result == whole }
+  }
 
   Held(elapsed.round().to_int_clamped(0, longest))
 }
@@ -97,12 +100,18 @@ pub fn Trip.release(edit self, time: F64) -> Hump? {
 
   claim @pour is none and identical(@delivery, old @delivery)
   claim @run.ridden == old @run.ridden and @run.soup == old @run.soup
+  claim @run.length == old @run.length and @run.starting_soup == old @run.starting_soup
 
   // Whoever lets go within 40 ms of the hold that the wheel asks for gets a hump, and loses no
   // soup.
   claim if old @pour is some(pour)
       and F64(old @ideal() - 40) <= time - pour.started <= F64(old @ideal() + 40) {
     result is some(hump) and hump.spill() == 0
+  }
+
+  // A hold of exactly the ideal makes the ideal hump.
+  claim if old @pour is some(pour) and time - pour.started == F64(old @run.next_hold()) {
+    result is some(hump) and hump.held == hump.ideal
   }
 
   press = try @held_at(time)
