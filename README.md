@@ -51,6 +51,28 @@ site/src/rules, and says nothing of a call that panics. No proof says what the p
 - Recording a delivery never lowers a best score, or changes another wheel's. Saving it, and under
   which wheel's name, is only tested.
 
+Each leg of a lunch rush is a trip, so those hold for it too, until its lead runs out. These are
+proved as well. That the page passes each event on to them, with its time, is only tested.
+
+- **Each leg is three turns of its own wheel, from side 1, and only the errors of humps that were
+  ridden spill soup.** The bowl is never refilled, and running out of road spills nothing itself.
+- The lead stays between 0 and 3 s, and runs down by the time that passes, to the nearest millisecond.
+  A hold of 150 ms or more casts its hump if it's let go by the lead's last millisecond, and not
+  after. The hump adds its side's ideal hold and its leg's breather. A leg's last hump stops the lead.
+- **From a full lead, a pause of up to the breather and then an ideal hold cast an ideal hump, and
+  leave the lead full again.** Each leg starts with a full lead. That 75 such humps deliver 500 ml is
+  tested, on generated dates.
+- **An interruption costs no soup and no lead.** It stops the lead, and a hold that it cuts off gives
+  back what there was at its press. It can't save a lead that had already run out.
+- If the lead runs out, and the humps that were cast are enough to empty the bowl, that's the ending
+  instead. How many humps count once the lead has run out is only tested.
+- A date's wheels are the Square, the Triangle, and wheels of 3, 4, 5 and 6 sides whose holds are from
+  500 to 1,400 ms and at least 50 apart. Shapes are drawn until one passes a check, and that check is
+  what's proved. That one is found, and that they change daily, is tested on samples, and was tried
+  once on every date from year 0 to 9999.
+- Recording a rush keeps the better score, by humps and then soup, and changes no other date's. When
+  it's recorded is only tested.
+
 Three things are proved about the page itself:
 
 - **Only the key and pointer handlers open a pour or cast its hump,** and each passes on the time of
@@ -76,7 +98,14 @@ Three things are proved about the page itself:
 - **A busy page doesn't lengthen a hold.** test/late_events.py gives Chromium keys, clicks and touches
   that are already old, and test/built_site.py sends a release after later frames. A key needs the
   focus to be in the game for that, and the game takes it when it opens or is clicked.
-- The cart is never past the hump that it has to stop on. Every page test checks that at each frame.
+- **Nor does a busy page cost lead.** A release that was in time counts even after a frame has shown
+  the cart out of road. test/built_site.py sends one, and test/late_events.py plays into a second leg.
+- The cart is never past the hump that it has to stop on, or in a rush past the finished road. Every
+  page test checks that at each frame.
+- In a rush the cart keeps rolling and never goes backward, and the next wheel comes within five
+  seconds. Random rushes are compared with a plain model, at two frame rates, to each of the endings.
+- On legs 1 and 6 the wheel, the bowl, the wet hump, the lead and the pedal are in view together, at
+  three sizes of window. The trace passes under the cook's chin there, and with all eight wheels.
 - **The soup on the table is the soup that the result says was delivered.** Both show the same figure
   from the rules. Every page test checks that the bowl leaves only a cart that has delivered, and that
   it has landed before the result appears.
@@ -127,6 +156,16 @@ the code is wrong, such as a cart with no hump to ride. No claim rules those pan
 - The speech bubble is whole or isn't shown. The picture slides aside to make room for the result,
   except on an upright phone, where the result goes over it. In a window that's up to 1,248 pixels
   wide, the hint goes as the picture slides, and the bubble goes when the result comes.
+- In a rush the cart moves only while the lead runs, at the speed that would reach the road's end as
+  that runs out. So a hump that's still ahead of a paused cart spills nothing until play goes on.
+- A tap starts the lead as any press does. Before a leg's first press, and between legs, there's
+  nothing to pause. The lead is shown to the nearest tenth of a second.
+- A rush that's out of road counts even if the player starts again before its result appears. The
+  other two endings count once the cart has ridden the hump that decides them.
+- The Lunch rush button is the last on the rack, and works during a hold, as picking a wheel does.
+  The strip under the picture shows just the leg that's under way.
+- A date in a link is written as 2027-01-09, and may be in the future. One that's impossible leaves
+  the address as any other does, and a wheel beside it still opens.
 - An error of up to 40 ms is forgiven, and a press of under 150 ms pours nothing. A hump stops growing
   at one and a half times its hold, and is finished when it's let go.
 - Leaving the tab or the window, or a touch that the browser cancels, pours nothing however long the
@@ -139,9 +178,9 @@ the code is wrong, such as a cart with no hump to ride. No claim rules those pan
   and the Shard do that even on the ideal road, and any wheel does next to a very short hump.
 - A link is just its wheel's corners, with nothing to check them by. So one that's cut short and is
   still a wheel opens that wheel, without a warning. A link never replaces the workshop's wheel.
-- A link's wheel leaves the address, even if it can't roll, once the player starts a trip from the
-  rack, the workshop or the result's Next button. The rest of the address stays, and the history gains
-  no step. Starting the same trip again keeps the link.
+- A link's wheel or date leaves the address, even if it's no good, once the player starts a trip from
+  the rack, the workshop or the result's Next button. The rest of the address stays, and the history
+  gains no step. Starting the same trip again keeps the link.
 - The workshop keeps one wheel, and asks before it replaces one that was shaped by hand. The arrow
   keys move a corner by four units, or by one with Shift.
 - Every dialog opens at its top. Its buttons stay in view at its foot, and one of them has the focus.
@@ -151,9 +190,10 @@ the code is wrong, such as a cart with no hump to ride. No claim rules those pan
 ## The code
 
 site/src/rules has the rules and the geometry, with no vars or views, and its trip.stet leads from a
-press to a hump. play.stet plays the trip that's under way, scene/ draws it, and workshop/ is the
-wheel editor. sound.stet chooses the notes, and speaker.stet plays them. The other files are the
-panels round the picture.
+press to a hump. Its rush.stet strings six trips together, with lead.stet and rush_wheels.stet.
+play.stet plays the trip that's under way, scene/ draws it, and workshop/ is the wheel editor.
+link.stet reads and writes the address. sound.stet chooses the notes, and speaker.stet plays them.
+The other files are the panels round the picture.
 
 It uses Stet's look, icons, dialog, toasts, tooltips, shortcuts and data_table. It leaves
 extra/gestures, which pans and zooms a whole picture where the workshop drags one corner, and
