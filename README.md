@@ -2,8 +2,8 @@
 
 A square wheel rolls smoothly if the road is made of the right humps. In this game you drive a paver
 ahead of a soup cart, and pour a hump for each side of its wheel. **Hold to extend a hump, and let go
-to finish it,** with Space, the pedal or the picture itself. The axle's trace and the soup that's left
-show how well your road fit.
+to finish it,** with Space, F, J, the pedal or the picture itself. Two thumbs can take turns. The
+axle's trace and the soup that's left show how well your road fit.
 
 There are eight deliveries, from squares through triangles to lopsided wheels whose sides all need
 different holds. On later roads the chalk outline runs out, and you go by the beat or by the paver's
@@ -120,6 +120,30 @@ Three things are proved about the page itself:
 Indexes and sums that the compiler hasn't proved safe keep their guards, and a few places panic if
 the code is wrong, such as a cart with no hump to ride. No claim rules those panics out.
 
+## Taking turns
+
+- A press by another key, finger or the mouse, while a hump is being poured, is the hold for the
+  following hump. It doesn't disturb that pour, is timed from its own press to its own release, and is
+  judged as any hold is. Its wet hump and its hum take over when the one before is finished, as far
+  along as it has been held.
+- Two holds can be open at once. A third press does nothing, then or later. No dialog opens while
+  either is held, and leaving the tab or the window cuts off both. The lead runs down at its usual rate.
+- Whoever lets go before pressing again gets the same humps, soup and lead as with one thumb.
+- F and J pour wherever Space does, with or without Caps Lock, and never press a button.
+
+These were decided where the ticket was silent:
+
+- A second hold that's let go before the first keeps its length, and its hump is cast just after the
+  first's. Until then another press is a third, and does nothing. If the first is cut off, or the lead
+  runs out, neither is cast.
+- A tap takes no side. If the first hold is a tap, the second pours that side's hump. If the second is
+  a tap, it's forgotten at once, and the bubble doesn't mention it.
+- A second hold is dropped if the first finishes the road or the leg, or if the bowl empties.
+- A canceled touch cuts off the hold after its own too, which would otherwise be judged against the
+  wrong side. It leaves the hold before its own alone, and then the lead runs on.
+- If a hold is cut off after it has taken over, the lead goes back to what it was at that hold's
+  press, plus what the hump before it has earned since, up to 3 s.
+
 ## The lunch rush
 
 - One bowl, never refilled, travels six legs of three turns each: 75 humps. The first two turns of
@@ -152,7 +176,7 @@ the code is wrong, such as a cart with no hump to ride. No claim rules those pan
   it's the last, and serves nothing.
 - The axle's trace is drawn over the cart and the cook's body, so it shows all the way to the axle.
   He's tall enough for a level trace to pass under his chin, and one that's thrown higher goes behind
-  his head.
+  his head. The wheel's numbers are drawn over the trace and the handle, so they can always be read.
 - The speech bubble is whole or isn't shown. The picture slides aside to make room for the result,
   except on an upright phone, where the result goes over it. In a window that's up to 1,248 pixels
   wide, the hint goes as the picture slides, and the bubble goes when the result comes.
