@@ -66,6 +66,12 @@ def key(name, code, tab, is_down, at):
     tab.call("Input.dispatchKeyEvent", type=kind, key=name, windowsVirtualKeyCode=code, timestamp=at)
 
 
+def changing_key(pressed, released, place, tab, is_down, at):
+    """A key such as Shift goes down during the hold, and changes its letter."""
+    kind, name = ("keyDown", pressed) if is_down else ("keyUp", released)
+    tab.call("Input.dispatchKeyEvent", type=kind, key=name, code=place, timestamp=at)
+
+
 def mouse(selector, tab, is_down, at):
     kind = "mousePressed" if is_down else "mouseReleased"
     tab.call("Input.dispatchMouseEvent", type=kind, button="left", clickCount=1, timestamp=at, **tab.middle(selector))
@@ -114,6 +120,8 @@ HOLDS = {
     "Space, after a dialog": [workshop, escape, space],
     "Space, after starting again": [restart, space],
     "Enter, after starting again": [restart, enter],
+    "F, let go with Option down": [functools.partial(changing_key, "f", "ƒ", "KeyF")],
+    "J, let go with Shift down, on a keyboard that gives no place": [functools.partial(changing_key, "j", "J", "")],
     **{
         f"a mouse, on {selector}, with its {other} button {change}": [functools.partial(mouse_with, other, bit, gap, selector)]
         for other, bit in [("right", 2), ("middle", 4)]

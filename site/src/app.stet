@@ -32,13 +32,13 @@ view Page() {
     tabindex="-1"
     autofocus
     on.keydown={match event.key {
-      " " => controls.key_down(event)
+      " " | "f" | "F" | "j" | "J" => controls.key_down(event)
 
       // An Enter that was holding the pedal mustn't go on to press the result's first button.
       "Enter" if event.repeat => event.prevent_default()
       else => toolbar.key_down(event)
     }}
-    on.keyup={if event.key is " " | "Enter" { controls.key_up(event) }}
+    on.keyup={controls.key_up(event)}
   >
     <header class="bar">
       <h1>"A Road for Square Wheels"</h1>

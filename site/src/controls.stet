@@ -1,6 +1,6 @@
-// The ways to hold a pour open: the space bar, the pedal, and the picture itself.
+// The ways to hold a pour open: Space, F, J, the pedal, and the picture itself.
 import ./play
-import ./rules/trip { Trip }
+import ./rules/trip { Grip, Trip }
 
 // Whether Space is down, and was pressed during a trip. If so, letting it go mustn't click a
 // button, even one that has appeared since.
@@ -14,6 +14,12 @@ task forget_space {
   }
 }
 
+// Shift, Caps Lock or Option can change a key's letter during a hold, so a key is known by its
+// place. A keyboard on the screen may not give one.
+fn grip_of(event: KeyEvent) -> Grip {
+  :key(if event.code.is_empty() { event.key.lower_ascii() } else { event.code })
+}
+
 pub fn key_down(event: KeyEvent) {
   claim before Trip.press(_, _, time) { identical(time, event.time_stamp) }
 
@@ -22,7 +28,7 @@ pub fn key_down(event: KeyEvent) {
   if event.key == " " { @is_space_taken = is_taken }
   if not is_taken { return }
   event.prevent_default()
-  play.press(:key(event.key), event.time_stamp)
+  play.press(grip_of(event), event.time_stamp)
 }
 
 pub fn key_up(event: KeyEvent) {
@@ -33,7 +39,7 @@ pub fn key_up(event: KeyEvent) {
     @is_space_taken = false
   }
 
-  play.release(:key(event.key), event.time_stamp)
+  play.release(grip_of(event), event.time_stamp)
 }
 
 pub fn pointer_down(event: PointerEvent) {

@@ -58,6 +58,35 @@ test "Enter holds the pedal when it has the focus" {
   expect news(tab) == "Spot on: 10 ms early"
 }
 
+test "F and J pour as Space does, with or without Caps Lock, but not in a dialog" {
+  tab = open_game()
+  tab.set_frame_rate(4)
+  for key in ["f", "j", "space", "F"] {
+    hold(tab, 1000, key: key)
+    expect news(tab) == "Spot on: to the millisecond"
+    wait(100ms)
+  }
+
+  tab.click("How to play")
+  expect tab.has_text(css(".help"), "Use Space, F, J,")
+  hold(tab, 1000, key: "j")
+  wait(4s)
+  expect tab.count(css("dialog")) == 1
+  expect cast_sides(tab) == ["1", "2", "3", "4"] and soup(tab) == "500 ml"
+}
+
+test "F and J press no button, during a trip or after it" {
+  key = each("f", "J")
+  tab = open_game()
+  tab.set_frame_rate(2)
+  tab.focus("Wedge")
+  for _ in 0..2 { hold(tab, 200, key: key) }
+  wait(8s)
+  expect tab.is_focused("Try again")
+  hold(tab, 1000, key: key)
+  expect tab.texts(css("h2")) == ["Square", "The bowl is empty"]
+}
+
 test "a tap casts nothing, and says so" {
   tab = open_game()
   tab.click(css(".pedal"))
@@ -140,10 +169,13 @@ test "Enter's release is heard even if the focus has left the pedal" {
   expect news(tab) == "Spot on: to the millisecond"
 }
 
-test "neither a shortcut with Space nor the right button pours" {
+test "neither a shortcut with Space, F or J nor the right button pours" {
   set_time_limit(120s)
   tab = open_game()
-  for shortcut in ["ctrl+space", "alt+space", "meta+space"] { tab.press(shortcut) }
+  for shortcut in ["ctrl+space", "alt+space", "meta+space", "ctrl+f", "meta+j"] {
+    tab.press(shortcut)
+  }
+
   tab.right_click(css(".scene"))
   expect news(tab) == "Hold to pour: Let go at the flag"
   tab.press("space")

@@ -87,10 +87,10 @@ pub fn lead(tab: BrowserTab) -> Text { tab.texts(css(".lead strong")).join("") }
 pub fn progress(tab: BrowserTab) -> Text { tab.texts(css(".progress")).join("") }
 pub fn ending(tab: BrowserTab) -> Text { tab.texts(css(".result h2")).join("") }
 
-pub fn hold(tab: BrowserTab, milliseconds: Int) {
-  tab.key_down("space")
+pub fn hold(tab: BrowserTab, milliseconds: Int, key: Str = "space") {
+  tab.key_down(key)
   wait(Duration.from_ms(milliseconds))
-  tab.key_up("space")
+  tab.key_up(key)
 }
 
 pub fn pave(tab: BrowserTab, holds: [Int]) {

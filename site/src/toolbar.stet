@@ -70,7 +70,7 @@ view Help(on.close) {
     <p>
       "Any wheel rolls smoothly on the right road. You drive the paver: "
       <strong>"hold to pour a hump, and let go to finish it."</strong>
-      " Use Space, the yellow pedal, or the picture itself. The cart waits for you between humps, except in the lunch rush."
+      " Use Space, F, J, the yellow pedal, or the picture itself. The cart waits for you between humps, except in the lunch rush."
     </p>
     <ul>
       <li>"Each hump is for the wheel's next side, which has the same color and number."</li>
