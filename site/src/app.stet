@@ -23,6 +23,7 @@ claim never uses Trip.release except [controls.key_up, controls.pointer_up]
 
 // Nothing in the game takes back a hump that's being poured. Only the browser can cut a hold off.
 claim never uses Trip.interrupt except [play.watch_for_leaving, play.lose_grip]
+claim never uses Trip.drop_following except [play.lose_grip]
 
 view Page() {
   // The focus is kept in here. A key that's pressed while nothing has it comes only as a copy,

@@ -32,7 +32,7 @@ pub fn key_down(event: KeyEvent) {
 }
 
 pub fn key_up(event: KeyEvent) {
-  claim before Trip.release(_, time) { identical(time, event.time_stamp) }
+  claim before Trip.release(_, _, time) { identical(time, event.time_stamp) }
 
   if event.key == " " and @is_space_taken {
     event.prevent_default()
@@ -49,7 +49,7 @@ pub fn pointer_down(event: PointerEvent) {
 }
 
 pub fn pointer_up(event: PointerEvent) {
-  claim before Trip.release(_, time) { identical(time, event.time_stamp) }
+  claim before Trip.release(_, _, time) { identical(time, event.time_stamp) }
 
   play.release(:pointer(event.id), event.time_stamp)
 }

@@ -268,10 +268,12 @@ test "during a trip, a button is pressed by each new Enter and by nothing else"
 test "a Space that's still down when a dialog opens doesn't press its button" {
   tab = open_game()
 
-  // Enter has the pour, so Space is left down with no hold open.
+  // Enter and F have the holds, so Space is left down with none open.
   tab.focus(css(".pedal"))
   tab.key_down("enter")
+  tab.key_down("f")
   tab.key_down("space")
+  tab.key_up("f")
   wait(1s)
   tab.key_up("enter")
   tab.click("Workshop")

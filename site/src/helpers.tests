@@ -97,6 +97,39 @@ pub fn pave(tab: BrowserTab, holds: [Int]) {
   for milliseconds in holds { hold(tab, milliseconds) }
 }
 
+// A key, or a finger or the mouse on whatever a selector finds.
+pub type Thumb = key(Text) | finger(on: Text, number: Int) | mouse(on: Text)
+
+pub fn put_down(tab: BrowserTab, thumb: Thumb) {
+  match thumb {
+    :key(name) => tab.key_down(name)
+    :finger(on, number) => tab.finger_down(css(on), 20.0 * F64(number), 20.0, finger: number)
+    :mouse(on) => {
+      tab.hover(css(on))
+      tab.pointer_down()
+    }
+  }
+}
+
+pub fn lift(tab: BrowserTab, thumb: Thumb) {
+  match thumb {
+    :key(name) => tab.key_up(name)
+    :finger(_, number) => tab.finger_up(finger: number)
+    :mouse(_) => tab.pointer_up()
+  }
+}
+
+// Each hold goes from one time to another, in milliseconds from now. They may overlap.
+pub fn play_holds(tab: BrowserTab, holds: [(Thumb, Int, Int)]) {
+  events = holds.flat_map(((thumb, from, to)) => [(from, true, thumb), (to, false, thumb)])
+  var now = 0
+  for (time, is_press, thumb) in events.sorted_by(event => event.0) {
+    wait(Duration.from_ms(time - now))
+    now = time
+    if is_press { put_down(tab, thumb) } else { lift(tab, thumb) }
+  }
+}
+
 pub fn news(tab: BrowserTab) -> Text { tab.texts(css(".stage [role=status]")).join("") }
 
 // The side numbers on the humps that the player has finished.

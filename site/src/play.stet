@@ -141,23 +141,28 @@ fn set_out(take next: Game) {
 }
 
 pub fn press(grip: Grip, time: F64) {
-  if @game.press(grip, time) { sound.start_hum(@trip.longest_pour()) }
+  if @game.press(grip, time) and @trip.is_held_by(grip) { start_hum(time) }
 }
 
 pub fn release(grip: Grip, time: F64) {
-  if not @trip.is_held_by(grip) { return }
-  sound.stop_hum()
+  ends_pour = @trip.is_held_by(grip)
   is_in_time = @game.is_pouring(time)
-  if @game.release(time) is some(hump) {
-    @news = :cast(hump)
-    sound.finish(hump)
-  } else if is_in_time {
-    @news = :tapped
-  }
+  humps = @game.release(grip, time)
+  if not ends_pour { return }
+  sound.stop_hum()
+  for hump in humps { sound.finish(hump) }
+  if humps.last() is some(hump) { @news = :cast(hump) } else if is_in_time { @news = :tapped }
+  if @is_pouring { start_hum(time) }
 }
 
+fn start_hum(time: F64) {
+  sound.start_hum(@trip.held_at(time) else panic("there's a pour"), @trip.longest_pour())
+}
+
+// A following hold goes with the pour that's lost, or it would be judged against the wrong side.
 pub fn lose_grip(grip: Grip, time: F64) {
   if @trip.is_held_by(grip) { interrupt(time) }
+  if @trip.is_followed_by(grip) { @game.drop_following() }
 }
 
 // Stops a rush's lead for a dialog, and returns whether one may open. During a hold it may not,

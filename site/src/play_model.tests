@@ -7,7 +7,7 @@ import ./speaker { Speaker }
 
 with test_tabs, Speaker = Ear {}
 
-type Key = space | enter
+type Key = space | enter | f
 
 // `aim` waits until the pour is this many milliseconds from its ideal length, and lets go.
 type Step = flip(Key) | pause(Int) | aim(Int) | click | leave | restart | toggle_sound
@@ -15,8 +15,7 @@ type Step = flip(Key) | pause(Int) | aim(Int) | click | leave | restart | toggle
 fn random_step(roll: Int, milliseconds: Int) -> Step {
   match roll {
     0..=9 => :aim(milliseconds % 161 - 80)
-    10..=13 => :flip(:space)
-    14..=17 => :flip(:enter)
+    10..=17 => :flip(Key.all[milliseconds % 3])
     18..=23 => :pause(milliseconds)
     24..=25 => :click
     26..=27 => :leave
@@ -27,30 +26,49 @@ fn random_step(roll: Int, milliseconds: Int) -> Step {
 
 const frame = 200
 
+// `held` is how long it has been down, or was if it's been let go.
+data Hold { key: Key, held: Int = 0, is_down: Bool = true }
+
 data Model {
   errors: List<Int> = [],
   keys_down: List<Key> = [],
-  pouring_with: Key? = none,
-  poured: Int = 0,
+  // The first of these is being poured.
+  holds: List<Hold> = [],
   is_muted: Bool = false,
-  is_humming: Bool = false,
+  // How far along its hold was when the hum began.
+  hum_from: Int? = none,
   news: Text = "Hold to pour: Let go at the flag",
 }
 
 fn Model.ideal(self) -> Int { keystone_holds[@errors.size % 4] }
+fn Model.longest(self) -> Int { @ideal() * 3 / 2 }
 fn Model.spilled(self) -> Int { @errors.sum(error => max(error.abs() - 38, 0) / 3) }
 
-fn Model.stop(edit self, news: Str) {
-  @pouring_with = none
-  @is_humming = false
-  @news = news
+fn Model.hum(edit self) {
+  @hum_from = if @holds.first() is some(hold) and hold.held < @longest() and not @is_muted {
+    hold.held
+  } else {
+    none
+  }
 }
 
-fn Model.finish(edit self, held: Int) {
-  if held < 150 { return @stop("Keep holding: A tap pours nothing") }
-  error = held - @ideal()
-  @errors.push(error)
-  @stop(verdict(error))
+fn Model.press(edit self, key: Key) {
+  if @holds.size < 2 { @holds.push(Hold { key }) }
+  if @holds.size == 1 { @hum() }
+}
+
+fn Model.release(edit self, key: Key) {
+  place = @holds.find_where(hold => hold.key == key and hold.is_down) else return
+  @holds[place].is_down = false
+  if place == 1 and @holds[1].held < 150 { @holds.truncate(1) }
+  while not (@holds.first()?.is_down else true) {
+    held = @holds.remove(0).held
+    error = min(held, @longest()) - @ideal()
+    @news = if held < 150 { "Keep holding: A tap pours nothing" } else { verdict(error) }
+    if held >= 150 { @errors.push(error) }
+    if @errors.size == 16 { @holds = [] }
+    @hum()
+  }
 }
 
 table verdict(error: Int) -> Text {
@@ -66,27 +84,28 @@ fn flip(tab: BrowserTab, edit model: Model, key: Key) {
   if model.keys_down.has(key) {
     tab.key_up(key.name)
     model.keys_down.retain(other => other != key)
-    if model.pouring_with == key { model.finish(model.poured) }
+    model.release(key)
+    pause(edit model, 0)  // A hold that takes over may be too long already.
   } else {
     tab.key_down(key.name)
     model.keys_down.push(key)
-    if model.pouring_with is none {
-      model.pouring_with = key
-      model.poured = 0
-      model.is_humming = not model.is_muted
-    }
+    model.press(key)
   }
 }
 
 fn pause(edit model: Model, milliseconds: Int) {
-  wait(Duration.from_ms(milliseconds))
-  model.poured += milliseconds
-  longest = model.ideal() * 3 / 2
-  if model.pouring_with is not none and model.poured >= longest {
-    wait(Duration.from_ms(frame))  // The paver stops at the next frame.
-    model.poured = longest
-    model.is_humming = false
+  pass(edit model, milliseconds)
+  if model.holds.first() is some(hold) and hold.held >= model.longest() {
+    pass(edit model, frame)  // The paver stops at the next frame.
+    model.hum_from = none
     model.news = "That's plenty: Let go to finish it"
+  }
+}
+
+fn pass(edit model: Model, milliseconds: Int) {
+  wait(Duration.from_ms(milliseconds))
+  for edit hold in model.holds {
+    if hold.is_down { hold.held += milliseconds }
   }
 }
 
@@ -95,19 +114,21 @@ fn take_step(tab: BrowserTab, edit model: Model, step: Step) {
     :flip(key) => flip(tab, edit model, key)
     :pause(milliseconds) => pause(edit model, milliseconds)
     :aim(error) => {
-      while model.pouring_with is none { flip(tab, edit model, :space) }
-      key = model.pouring_with else panic("it's pouring")
-      pause(edit model, max(model.ideal() + error - model.poured, 0))
+      while model.holds.is_empty() { flip(tab, edit model, :space) }
+      pause(edit model, max(model.ideal() + error - model.holds[0].held, 0))
+      key = model.holds[0].key
       flip(tab, edit model, key)
     }
     :click => {
       tab.click(css(".pedal"))
-      if model.pouring_with is none { model.finish(0) }
+      if model.holds.is_empty() { model.news = "Keep holding: A tap pours nothing" }
     }
     :leave => {
       tab.hide()
       tab.show()
-      if model.pouring_with is not none { model.stop("Interrupted: Pour that one again") }
+      if not model.holds.is_empty() { model.news = "Interrupted: Pour that one again" }
+      model.holds = []
+      model.hum_from = none
     }
     :restart => {
       tab.press("r")
@@ -116,7 +137,7 @@ fn take_step(tab: BrowserTab, edit model: Model, step: Step) {
     :toggle_sound => {
       tab.press("m")
       model.is_muted = not model.is_muted
-      model.is_humming = false
+      model.hum_from = none
     }
   }
 }
@@ -124,9 +145,11 @@ fn take_step(tab: BrowserTab, edit model: Model, step: Step) {
 fn expect_agreement(tab: BrowserTab, model: Model) {
   expect news(tab) == model.news
   expect tab.texts(css(".strip .count")) == ["{model.errors.size} of 16 humps"]
-  expect tab.count(css(".wet")) == Int(model.pouring_with is not none)
-  expect Speaker.hums.size == Int(model.is_humming)
-  for hum in Speaker.hums { expect hum.length.is_near(F64(model.ideal()) * 0.0015, 1e-9) }
+  expect tab.count(css(".wet")) == min(model.holds.size, 1)
+  expect Speaker.hums.size == Int(model.hum_from is not none)
+  if model.hum_from is some(held) {
+    expect Speaker.hums[0].length.is_near(F64(model.longest() - held) / 1000.0, 1e-9)
+  }
 }
 
 // Each session is two whole trips, which a generated list of steps would seldom be long enough for.

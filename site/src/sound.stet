@@ -15,12 +15,13 @@ pub fn toggle() {
 // The pitch goes up an octave a second.
 fn pitch_after(milliseconds: Int) -> F64 { 165.0 * (F64(milliseconds) / 1000.0).exp2() }
 
-pub fn start_hum(longest: Int) {
-  if not @is_on { return }
+// A hold that takes over from another has already been held for a while.
+pub fn start_hum(held: Int, longest: Int) {
+  if not @is_on or held == longest { return }
   Speaker.start_hum(Note {
-    from: pitch_after(0),
+    from: pitch_after(held),
     to: pitch_after(longest),
-    length: F64(longest) / 1000.0,
+    length: F64(longest - held) / 1000.0,
   })
 }
 

@@ -74,6 +74,10 @@ view Help(on.close) {
     </p>
     <ul>
       <li>"Each hump is for the wheel's next side, which has the same color and number."</li>
+      <li>
+        "Two thumbs can take turns, on F and J or on the screen. A press during a pour starts the"
+        " following hump's hold, so you needn't let go first."
+      </li>
       <li>"A side's hold depends on its length, and on where it sits by the axle."</li>
       <li>"Every error jolts the cart. One of more than {forgiven_error} ms spills soup."</li>
       <li>

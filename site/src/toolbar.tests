@@ -63,9 +63,17 @@ test "no key but R takes back a hump or opens a dialog, even if it's still down 
     wait(1200ms)
     tab.key_down(key)
     tab.key_up("space")
+    expect (key, news(tab)) == (key, "Too long: 200 ms late")
     tab.key_repeat(key)
     tab.key_up(key)
-    expect (key, news(tab), tab.count(role(:dialog))) == (key, "Too long: 200 ms late", 0)
+    last_news = if key is "f" | "j" {
+      "Keep holding: A tap pours nothing"
+    } else {
+      "Too long: 200 ms late"
+    }
+
+    expect (key, news(tab), tab.count(role(:dialog))) == (key, last_news, 0)
+    expect cast_sides(tab) == ["1"]
   }
 }
 
@@ -114,4 +122,10 @@ test "how to play explains the rush" {
   tab.press("?")
   expect tab.texts(css(".help h3")).has("The lunch rush")
   expect tab.has_text(css(".help"), "600 ms on the first leg, and shrinks to 100 ms on the last.")
+}
+
+test "how to play explains taking turns" {
+  tab = open_game()
+  tab.press("?")
+  expect tab.has_text(css(".help"), "Two thumbs can take turns, on F and J")
 }

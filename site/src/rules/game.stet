@@ -30,10 +30,10 @@ pub fn Game.press(edit self, grip: Grip, time: F64) -> Bool {
   }
 }
 
-pub fn Game.release(edit self, time: F64) -> Hump? {
+pub fn Game.release(edit self, grip: Grip, time: F64) -> List<Hump> {
   match edit self {
-    :ordinary(trip) => trip.release(time)
-    :lunch(rush) => rush.release(time)
+    :ordinary(trip) => trip.release(grip, time)
+    :lunch(rush) => rush.release(grip, time)
   }
 }
 
@@ -41,6 +41,13 @@ pub fn Game.interrupt(edit self, time: F64) {
   match edit self {
     :ordinary(trip) => trip.interrupt()
     :lunch(rush) => rush.interrupt(time)
+  }
+}
+
+pub fn Game.drop_following(edit self) {
+  match edit self {
+    :ordinary(trip) => trip.drop_following()
+    :lunch(rush) => rush.drop_following()
   }
 }
 

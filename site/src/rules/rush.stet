@@ -95,38 +95,51 @@ pub fn Rush.press(edit self, grip: Grip, time: F64) -> Bool {
   @lead.phase == :running and @trip.press(grip, time)
 }
 
-// Closes the pour, and returns the hump that it cast. One that's let go too late is never finished.
-pub fn Rush.release(edit self, time: F64) -> Hump? {
-  spec held = old @trip.held_at(time)
-  claim (result is not none) == ((held else 0) >= 150 and not old @lead.has_run_out(time))
-  claim if result is some(hump) {
-    hump.held == held
-      and hump.ideal == old @trip.run.next_hold()
-      and @trip.run.humps == old @trip.run.humps + [hump]
-      and @lead.left == min(old @lead.left_at(time) + hump.ideal + 600 - 100 * @leg(), 3000)
-  } else {
+// Ends this grip's hold, and returns the humps that are cast. One that's let go too late is never
+// finished.
+pub fn Rush.release(edit self, grip: Grip, time: F64) -> List<Hump> {
+  spec held = if old @trip.is_held_by(grip) { old @trip.held_at(time) } else { none }
+  spec is_in_time = not old @lead.has_run_out(time)
+  claim if (held else 0) >= 150 and is_in_time {
+    result.first() is some(hump) and hump.held == held and hump.ideal == old @trip.run.next_hold()
+  }
+
+  claim if held is none or not is_in_time { result.is_empty() }
+  claim if old @trip.following?.ended is none {
+    result.size == Int((held else 0) >= 150 and is_in_time)
+  }
+
+  claim @trip.run.humps == old @trip.run.humps + result
+  claim if result.is_empty() {
     identical(@trip.run, old @trip.run) and @lead.left <= old @lead.left
+  } else {
+    @lead.left
+        == min(old @lead.left_at(time) + result.sum(it => it.ideal + 600 - 100 * @leg()), 3000)
+      and @lead.phase != :spent
+      and identical(@lead.since, time)
   }
 
   claim @trip.run.soup == old @trip.run.soup and @leg() == old @leg()
-  claim if result is not none {
-    @trip.pour is none and @lead.phase != :spent and identical(@lead.since, time)
-  }
+  claim if not result.is_empty() and old @trip.following is none { @trip.pour is none }
 
   // After such a pause, an ideal hold is in time and fills the lead again. Each leg starts with a
   // full lead, so whoever goes on like that never runs out of road.
   claim if old @trip.pour is some(pour)
+      and pour.grip == grip
       and old @lead.left >= 2400 + 100 * @leg()
       and time - pour.started == F64(old @trip.run.next_hold()) {
-    result is some(hump) and hump.held == hump.ideal and @lead.left == 3000
+    result.first() is some(hump) and hump.held == hump.ideal and @lead.left == 3000
   }
 
-  if @trip.pour is none { return none }
-  @lead.run(time)
-  if @lead.phase == :spent { return none }
-  hump = try @trip.release(time)
-  @lead.add(hump.ideal + breather(@earlier.size), is_last: @trip.run.humps.size == @trip.run.length)
-  hump
+  if @trip.is_held_by(grip) { @lead.run(time) }
+  if @lead.phase == :spent { return [] }
+  humps = @trip.release(grip, time)
+  if not humps.is_empty() {
+    earned = humps.sum(hump => hump.ideal + breather(@earlier.size))
+    @lead.add(earned, is_last: @trip.run.humps.size == @trip.run.length)
+  }
+
+  humps
 }
 
 pub fn Rush.is_pouring(self, time: F64) -> Bool {
@@ -157,6 +170,14 @@ pub fn Rush.interrupt(edit self, time: F64) {
 
   if @is_pouring(time) { @lead.rewind() } else { @lead.pause(time) }
   @trip.interrupt()
+}
+
+// The pour goes on, and so does the lead.
+pub fn Rush.drop_following(edit self) {
+  claim identical(@lead, old @lead) and identical(@trip.run, old @trip.run)
+  claim identical(@trip.pour, old @trip.pour) and @trip.following is none
+
+  @trip.drop_following()
 }
 
 // Rolls the cart onto the next hump, and returns that hump.

@@ -11,7 +11,7 @@ fn Player.pour(edit self, pause: Int, held: Int) {
   @time += F64(pause)
   _ = @rush.press(space, @time)
   @time += F64(held)
-  _ = @rush.release(@time)
+  _ = @rush.release(space, @time)
 }
 
 fn Player.ride_on(edit self) {

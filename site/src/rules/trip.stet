@@ -3,19 +3,29 @@
 // page is drawn.
 import ./delivery { Delivery }
 import ./hump { Held, Hump, longest_hold }
-import ./run { Bowlful, Run, full_bowl }
+import ./run { Bowlful, Run, full_bowl, shortest_press }
 
 // What's holding the pour open. Only the same key or finger can end it.
 pub type Grip = key(Text) | pointer(Int)
 
 pub data Pour { grip: Grip, started: F64 }
 
-pub type Trip { pub readonly delivery: Delivery, pub readonly run: Run, pub readonly pour: Pour? }
+// A hold that began during a pour, and is for the hump after it. It may be let go before its turn.
+pub data Following { pour: Pour, ended: F64? = none }
+
+pub type Trip {
+  pub readonly delivery: Delivery,
+  pub readonly run: Run,
+  pub readonly pour: Pour?,
+  pub readonly following: Following?,
+}
   // The run is for the delivery's own wheel, and goes round it as often as the delivery says.
   claim @run.holds == @delivery.wheel.holds
   claim @run.length == @delivery.turns * @delivery.wheel.corners.size
   // The paver never pours past the end of the road, or for an empty bowl.
   claim if @pour is not none { @run.humps.size < @run.length and @run.soup > 0 }
+  // A second hold always waits behind a pour, and is another key's or finger's.
+  claim if @following is some(next) { @pour is some(pour) and pour.grip != next.pour.grip }
 
 // The hold that the wheel's next side needs.
 spec fn Trip.ideal(self) -> Int {
@@ -27,7 +37,7 @@ pub fn Trip.new(take delivery: Delivery, soup: Bowlful = full_bowl) -> Trip {
   claim result.run.soup == soup
 
   run = delivery.start(soup: soup)
-  Trip { delivery, run, pour: none }
+  Trip { delivery, run, pour: none, following: none }
 }
 
 // How long the next hump can go on growing.
@@ -37,16 +47,29 @@ pub fn Trip.longest_pour(self) -> Held {
   longest_hold(@run.next_hold())
 }
 
-// Opens a pour, and returns whether it did.
+// Opens a pour, or during one the hold for the following hump, and returns whether it did.
 pub fn Trip.press(edit self, grip: Grip, time: F64) -> Bool {
-  claim result == old (@pour is none and @run.humps.size < @run.length and @run.soup > 0)
-  claim identical(
-    self,
-    if result { Trip { ..old self, pour: Pour { grip, started: time } } } else { old self },
-  )
+  claim result
+    == old (@following is none
+      and @pour?.grip != grip
+      and @run.humps.size < @run.length
+      and @run.soup > 0)
+  claim if not result { identical(self, old self) }
+  claim if result and old @pour is none {
+    identical(self, Trip { ..old self, pour: Pour { grip, started: time } })
+  }
 
-  if @pour is not none or not @run.can_cast() { return false }
-  @pour = Pour { grip, started: time }
+  // It doesn't disturb the hump that's being poured.
+  claim if result and old @pour is not none {
+    identical(self, Trip {
+      ..old self,
+      following: Following { pour: Pour { grip, started: time } },
+    })
+  }
+
+  if @following is not none or @is_held_by(grip) or not @run.can_cast() { return false }
+  pour = Pour { grip, started: time }
+  if @pour is none { @pour = pour } else { @following = Following { pour } }
   true
 }
 
@@ -88,8 +111,37 @@ spec fn is_timed(held: Int, elapsed: F64, longest: Int) -> Bool {
 
 pub fn Trip.is_held_by(self, grip: Grip) -> Bool { @pour?.grip == grip }
 
-// Closes the pour, and returns the hump that it cast. A tap casts none.
-pub fn Trip.release(edit self, time: F64) -> Hump? {
+// Whether this grip has the hold for the following hump, and hasn't let it go.
+pub fn Trip.is_followed_by(self, grip: Grip) -> Bool {
+  @following is some(next) and next.pour.grip == grip and next.ended is none
+}
+
+// Ends this grip's hold, and returns the humps that are cast. Humps go in the order of their
+// presses, so one whose hold ends first has to wait for the one before it.
+pub fn Trip.release(edit self, grip: Grip, time: F64) -> List<Hump> {
+  claim @run.humps == old @run.humps + result and identical(@delivery, old @delivery)
+  claim @run.ridden == old @run.ridden and @run.soup == old @run.soup
+  claim @run.length == old @run.length and @run.starting_soup == old @run.starting_soup
+
+  if @is_followed_by(grip) { @end_following(time) }
+  if not @is_held_by(grip) { return [] }
+  following_ended = @following?.ended
+  var humps = List<Hump>()
+  if @finish(time) is some(hump) { humps.push(hump) }
+  if following_ended is some(ended) and @finish(ended) is some(hump) { humps.push(hump) }
+  humps
+}
+
+// A tap makes way for another press at once.
+fn Trip.end_following(edit self, time: F64) {
+  next = @following else panic("there's a following hold")
+  is_tap = whole_milliseconds(time - next.pour.started, shortest_press) < shortest_press
+  @following = if is_tap { none } else { Following { ..next, ended: time } }
+}
+
+// Closes the pour, and returns the hump that it cast. A tap casts none. The following hold then
+// takes over, if there's road left for it.
+fn Trip.finish(edit self, time: F64) -> Hump? {
   spec held = old @held_at(time)
   claim (result is not none) == ((held else 0) >= 150)
   claim if result is some(hump) {
@@ -98,7 +150,8 @@ pub fn Trip.release(edit self, time: F64) -> Hump? {
     identical(@run, old @run)
   }
 
-  claim @pour is none and identical(@delivery, old @delivery)
+  claim identical(@pour, if @run.humps.size < @run.length { old @following?.pour } else { none })
+  claim @following is none and identical(@delivery, old @delivery)
   claim @run.ridden == old @run.ridden and @run.soup == old @run.soup
   claim @run.length == old @run.length and @run.starting_soup == old @run.starting_soup
 
@@ -115,15 +168,25 @@ pub fn Trip.release(edit self, time: F64) -> Hump? {
   }
 
   press = try @held_at(time)
-  @pour = none
-  if @run.cast(press) { @run.humps[@run.humps.size - 1] } else { none }
+  is_cast = @run.cast(press)
+  @pour = if @run.can_cast() { @following?.pour } else { none }
+  @following = none
+  if is_cast { @run.humps[@run.humps.size - 1] } else { none }
 }
 
-// Closes the pour without casting anything.
+// Closes both holds without casting anything.
 pub fn Trip.interrupt(edit self) {
-  claim identical(self, Trip { ..old self, pour: none })
+  claim identical(self, Trip { ..old self, pour: none, following: none })
 
   @pour = none
+  @following = none
+}
+
+// Cuts off the hold for the following hump, and leaves the pour alone.
+pub fn Trip.drop_following(edit self) {
+  claim identical(self, Trip { ..old self, following: none })
+
+  @following = none
 }
 
 // Rolls the cart onto the next hump, and returns that hump.
@@ -133,10 +196,16 @@ pub fn Trip.ride(edit self) -> Hump? {
   claim if result is some(hump) { hump == @run.humps[old @run.ridden] }
   claim @run.humps == old @run.humps and identical(@delivery, old @delivery)
 
-  // A spill doesn't disturb the next hold, unless it empties the bowl.
-  claim if @run.soup > 0 { identical(@pour, old @pour) }
+  // A spill doesn't disturb either hold, unless it empties the bowl.
+  claim if @run.soup > 0 {
+    identical(@pour, old @pour) and identical(@following, old @following)
+  }
 
   hump = @run.ride()
-  if @run.is_spilled() { @pour = none }
+  if @run.is_spilled() {
+    @pour = none
+    @following = none
+  }
+
   hump
 }
