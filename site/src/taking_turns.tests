@@ -1,6 +1,7 @@
 import test_tabs { BrowserTab, css, open_tab, role, wait }
 import ./helpers {
-  Ear, Thumb, cast_sides, muted_tab, news, numbers, open_game, pave, play_holds, soup,
+  Ear, Thumb, cast_sides, ending, hold, lead, muted_tab, news, numbers, open_game, open_rush, pave,
+  play_holds, progress, rush_holds, rush_link, soup,
 }
 import ./speaker { Speaker }
 
@@ -152,4 +153,58 @@ test "a canceled touch cuts off the hold after its own, and not the one before" 
     } else {
       "Spot on: to the millisecond"
     }
+}
+
+test "the lead runs down at its usual rate while two are held, at any frame rate" {
+  tab = open_rush(frame_rate: each(60, 2))
+  hold(tab, 1000, key: "f")
+  expect lead(tab) == "3.0 s"
+  wait(1800ms)
+  tab.key_down("f")
+  wait(900ms)
+  tab.key_down("j")
+  wait(100ms)
+  tab.key_up("f")
+  expect lead(tab) == "1.8 s"
+  wait(900ms)
+  tab.key_up("j")
+  expect lead(tab) == "2.5 s"
+}
+
+test "a whole rush can be played by taking turns" {
+  set_time_limit(240s)
+  tab = open_rush(frame_rate: 1)
+  for holds in rush_holds {
+    var turns = List<(Thumb, Int, Int)>(), start = 0
+    for hump, ideal in holds + holds + holds {
+      turns.push((if hump % 2 == 0 { f } else { j }, start, start + ideal))
+      start += ideal - 50
+    }
+
+    play_holds(tab, turns)
+    wait(5s)
+  }
+
+  wait(2s)
+  expect ending(tab) == "500 ml delivered" and tab.count(css(".result .earned")) == 3
+  expect tab.texts(css(".rush-score strong")) == ["75 of 75 humps, 500 ml left"]
+}
+
+test "a second hold isn't carried into the next leg" {
+  tab = open_rush(frame_rate: 2)
+  pave(tab, List.filled(11, 1000))
+  play_holds(tab, [(f, 0, 1000), (j, 950, 9000)])
+  expect progress(tab) == "Leg 2 of 6, the Triangle · 12 of 75 humps" and cast_sides(tab).is_empty()
+  expect lead(tab) == "3.0 s" and news(tab) == "New wheel: Hold to set off"
+}
+
+test "no hum takes over once the lead has run out" with Speaker = Ear {} {
+  tab = open_tab(rush_link)
+  tab.set_frame_rate(1)
+  tab.key_down("f")
+  wait(2900ms)
+  tab.key_down("j")
+  wait(101ms)
+  tab.key_up("f")
+  expect Speaker.hums.is_empty() and news(tab) == "Out of road: The cart caught up"
 }

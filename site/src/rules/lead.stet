@@ -56,10 +56,12 @@ pub fn Lead.pause(edit self, time: F64) {
   if @phase == :running { @enter(:paused, time) }
 }
 
-// Pauses it with what it had at `since`, so that the time from then on costs nothing.
-pub fn Lead.rewind(edit self) {
+// Pauses it, so that the time from this press on costs nothing. The press is earlier than `since`
+// if it came during the hump before.
+pub fn Lead.rewind(edit self, pressed: F64) {
   proved require @phase == :running
 
+  @left = min(@left + whole_milliseconds(@since - pressed, full_lead), full_lead)
   @phase = :paused
 }
 

@@ -6,7 +6,7 @@ import ./hump { Hump }
 import ./lead { Lead }
 import ./run { Bowlful, Run }
 import ./rush_wheels { wheels_for }
-import ./trip { Grip, Trip }
+import ./trip { Following, Grip, Pour, Trip, whole_milliseconds }
 import ./wheel { Wheel }
 
 pub const leg_count = 6
@@ -29,11 +29,9 @@ pub type Rush {
   // The bowl is never refilled, and loses nothing but what the humps that were ridden spill.
   claim @trip.run.starting_soup == 500 - @earlier.sum(spilled)
   claim @trip.run.soup == max(500 - @earlier.sum(spilled) - spilled(@trip.run), 0)
-  // The lead is stopped by a leg's last hump, and during a hold it counts from that press.
+  // The lead is stopped by a leg's last hump, and runs all through a hold.
   claim (@lead.phase == :stopped) == (@trip.run.humps.size == @trip.run.length)
-  claim if @trip.pour is some(pour) and @lead.phase != :spent {
-    @lead.phase == :running and identical(@lead.since, pour.started)
-  }
+  claim if @trip.pour is not none { @lead.phase is :running | :spent }
 
 spec fn spilled(run: Run) -> Int { run.humps[..run.ridden].sum(hump => hump.spill()) }
 
@@ -67,16 +65,29 @@ pub fn Rush.ridden(self) -> Int { @earlier.sum(run => run.ridden) + @trip.run.ri
 
 pub fn breather(leg: Size) -> Int { 600 - 100 * leg }
 
-// Opens a pour, and returns whether it did.
+// Opens a pour, or during one the hold for the following hump, and returns whether it did.
 pub fn Rush.press(edit self, grip: Grip, time: F64) -> Bool {
   claim result
-    == old (@trip.pour is none
+    == old (@trip.following is none
+      and @trip.pour?.grip != grip
       and @trip.run.can_cast()
       and not @lead.has_run_out(time)
       and not (@lead.phase == :waiting and time < @lead.since))
-  claim if result { @trip.pour is some(pour) and identical(pour.started, time) }
-  claim if result {
-    @lead.phase == :running and @lead.left == old @lead.left_at(time)
+  claim if result and old @trip.pour is none {
+    identical(@trip.pour, Pour { grip, started: time })
+      and @trip.following is none
+      and @lead.phase == :running
+      and @lead.left == old @lead.left_at(time)
+      and identical(@lead.since, time)
+  }
+
+  // A second press changes neither the pour nor the lead, which runs down as it would have.
+  claim if old @trip.pour is not none {
+    identical(@trip.pour, old @trip.pour) and identical(@lead, old @lead)
+  }
+
+  claim if result and old @trip.pour is not none {
+    identical(@trip.following, Following { pour: Pour { grip, started: time } })
   }
 
   claim identical(@trip.run, old @trip.run) and @leg() == old @leg()
@@ -90,9 +101,9 @@ pub fn Rush.press(edit self, grip: Grip, time: F64) -> Bool {
 
   // A press that began while the wheel was being changed may be reported only afterward.
   is_early = @lead.phase == :waiting and time < @lead.since
-  if is_early or @trip.pour is not none or not @trip.run.can_cast() { return false }
-  @lead.run(time)
-  @lead.phase == :running and @trip.press(grip, time)
+  if is_early or not @trip.run.can_cast() { return false }
+  if @trip.pour is none { @lead.run(time) }
+  not @lead.has_run_out(time) and @trip.press(grip, time)
 }
 
 // Ends this grip's hold, and returns the humps that are cast. One that's let go too late is never
@@ -127,6 +138,7 @@ pub fn Rush.release(edit self, grip: Grip, time: F64) -> List<Hump> {
   claim if old @trip.pour is some(pour)
       and pour.grip == grip
       and old @lead.left >= 2400 + 100 * @leg()
+      and identical(old @lead.since, pour.started)
       and time - pour.started == F64(old @trip.run.next_hold()) {
     result.first() is some(hump) and hump.held == hump.ideal and @lead.left == 3000
   }
@@ -165,10 +177,19 @@ pub fn Rush.interrupt(edit self, time: F64) {
   claim @lead.phase != :running and @lead.left >= old @lead.left_at(time)
   claim (@lead.phase == :spent) == old @lead.has_run_out(time)
 
-  // A hold that's cut off gives back the lead that there was at its press.
-  claim @lead.left == old (if @is_pouring(time) { @lead.left } else { @lead.left_at(time) })
+  // A hold that's cut off gives back the lead that there was at its press. If it took over from
+  // another, what that one earned is kept as well.
+  claim if not old @is_pouring(time) { @lead.left == old @lead.left_at(time) }
+  claim if old @is_pouring(time) and old @trip.pour is some(pour) {
+    @lead.left == old min(@lead.left + whole_milliseconds(@lead.since - pour.started, 3000), 3000)
+  }
 
-  if @is_pouring(time) { @lead.rewind() } else { @lead.pause(time) }
+  if @is_pouring(time) and @trip.pour is some(pour) {
+    @lead.rewind(pour.started)
+  } else {
+    @lead.pause(time)
+  }
+
   @trip.interrupt()
 }
 

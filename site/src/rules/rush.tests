@@ -93,3 +93,34 @@ test "a press from before the wheel was changed does nothing, even if it's repor
   expect not it.rush.press(space, 14999.0) and it.rush.lead.phase == :waiting
   expect it.rush.press(space, 15000.0)
 }
+
+const thumb = Grip.pointer(1)
+
+// The lead is 1,200 when Space is pressed at 2,800, and 300 when the thumb joins it at 3,700.
+fn with_two_held() -> Rush {
+  var it = player()
+  it.pour(0, 1000)
+  expect it.rush.press(space, 2800.0) and it.rush.press(thumb, 3700.0)
+  it.rush
+}
+
+test "an interruption gives back all the time of the holds that it cuts off" {
+  var rush = with_two_held()
+  is_first_cast = each(true, false)
+  if is_first_cast { expect rush.release(space, 3800.0).size == 1 }
+  rush.interrupt(3900.0)
+  expect rush.lead.left_at(60000.0) == if is_first_cast { 300 + 1600 } else { 1200 }
+}
+
+test "a second hold that ends first earns its lead when it's cast, if that's in time" {
+  (first_ends, humps, lead): (F64, Int, Int) = each((4000.0, 2, 3000), (4001.0, 0, 0))
+  var rush = with_two_held()
+  expect rush.release(thumb, 3900.0).is_empty() and rush.lead.left_at(3900.0) == 100
+  expect rush.release(space, first_ends).size == humps and rush.lead.left == lead
+}
+
+test "a second hold isn't cast once the lead has run out on the first" {
+  var rush = with_two_held()
+  expect rush.release(space, 4001.0).is_empty() and rush.release(thumb, 4700.0).is_empty()
+  expect rush.outcome(4700.0) == Outcome { ending: :out_of_road, humps: 1, soup: 500 }
+}
