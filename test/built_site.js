@@ -18,7 +18,8 @@ window.AudioContext = class extends OfflineAudioContext {
 };
 
 const text = (selector) => document.querySelector(selector)?.textContent;
-const space = (type) => new KeyboardEvent(type, { key: " ", bubbles: true, cancelable: true });
+const key = (type, name) => new KeyboardEvent(type, { key: name, bubbles: true, cancelable: true });
+const space = (type) => key(type, " ");
 
 async function drawAt(time) {
   clock = time;
@@ -57,10 +58,30 @@ async function playRush(game) {
   return { during_stall, after_stall, after_blur, saved: localStorage.getItem("square-wheels.rush-bests") };
 }
 
+// The first hump is spoiled, so that its thud is over soon and the second hum can be heard alone.
+async function takeTurns(game) {
+  await send(0, game, key("keydown", "f"));
+  await send(200, game, key("keydown", "j"));
+  await send(500, game, key("keyup", "f"));
+  await send(1300, game, key("keydown", "f"));
+  await send(1350, window, new FocusEvent("blur"));
+  await send(1380, game, key("keyup", "j"));
+  await send(1900, game, key("keyup", "f"));
+  const humps = text(".strip .count");
+  const sound = (await audio.startRendering()).getChannelData(0);
+  return {
+    humps,
+    hum_at_400_ms: pitch(between(sound, 375, 425)),
+    hum_at_1000_ms: pitch(between(sound, 975, 1025)),
+    loudness_after_blur: loudness(between(sound, 1450, 1850)),
+  };
+}
+
 async function play() {
   while (!document.querySelector("main")) await new Promise(realFrame);
   const game = document.querySelector("main");
   if (location.search.includes("rush")) return playRush(game);
+  if (location.hash === "#turns") return takeTurns(game);
 
   await send(0, game, space("keydown"));
   await send(400, game, space("keyup"));

@@ -72,6 +72,14 @@ assert is_pitch(report["second_hum_at_1000_ms"], 330)
 assert report["loudness_before_blur"] > 0.1
 assert report["loudness_after_blur"] < 0.001
 
+# J is pressed at 200 ms, and its hum takes over from F's at 500. A blur then cuts off two holds.
+report = play(KEYSTONE + "#turns")
+print(json.dumps(report, indent=2))
+assert report["humps"] == "1 of 16 humps"
+assert is_pitch(report["hum_at_400_ms"], 165 * 2**0.4)
+assert is_pitch(report["hum_at_1000_ms"], 165 * 2**0.8)
+assert report["loudness_after_blur"] < 0.001
+
 # The release at 4 s leaves 1.6 s of lead, of which 0.6 is left at 5 s and 0.4 at the blur.
 report = play("/?rush=2027-01-09")
 print(json.dumps(report, indent=2))

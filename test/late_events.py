@@ -13,7 +13,7 @@ import time
 
 import chromium
 
-# The same wheel as in site/src/helpers.tests. Its first side needs 400 ms.
+# The same wheel as in site/src/helpers.tests. Its first sides need 400 and 1180 ms.
 KEYSTONE = "/?wheel=-25.-100_25.-100_90.80_-60.70"
 
 
@@ -24,7 +24,7 @@ class Site(http.server.SimpleHTTPRequestHandler):
 
 class Tab:
     def __init__(self, browser):
-        self.browser, self.calls, self.session = browser, 0, {}
+        self.browser, self.calls, self.session, self.fingers = browser, 0, {}, {}
         target = self.call("Target.createTarget", url="about:blank")
         self.session = self.call("Target.attachToTarget", flatten=True, **target)
         self.call("Emulation.setFocusEmulationEnabled", enabled=True)
@@ -93,9 +93,15 @@ def mouse_with(other, bit, gap, selector, tab, is_down, at):
         send(type="mouseReleased", button="left", buttons=0, timestamp=at)
 
 
-def finger(selector, tab, is_down, at):
-    points = [tab.middle(selector)] if is_down else []
+def finger(selector, tab, is_down, at, number=0):
+    if is_down:
+        tab.fingers[number] = {**tab.middle(selector), "id": number}
+    points = list(tab.fingers.values()) if is_down else [tab.fingers.pop(number)]
     tab.call("Input.dispatchTouchEvent", type="touchStart" if is_down else "touchEnd", touchPoints=points, timestamp=at)
+
+
+def other_finger(selector, tab, is_down, at):
+    finger(selector, tab, is_down, at, number=1)
 
 
 def on(pointer, selector):
@@ -135,6 +141,23 @@ HOLDS = {
     },
 }
 
+# The second of each pair is pressed before the first is let go. What it lands on may be drawn
+# afresh when the first hump is cast, as the bubble and the wet hump are.
+TURNS = {
+    "F and then J": [functools.partial(key, "f", 70), functools.partial(key, "j", 74)],
+    "Space and then the mouse": [space, on(mouse, ".scene")],
+    "the mouse and then Space": [on(mouse, ".pedal"), space],
+    **{
+        f"a finger on {first} and then one on {second}": [on(finger, first), on(other_finger, second)]
+        for first, second in [
+            (".scene", ".callout"),
+            (".scene", ".pedal"),
+            (".pedal", ".wet"),
+            (".pedal strong", ".pedal small"),
+        ]
+    },
+}
+
 
 def tap(tab, press):
     now = time.time()
@@ -150,6 +173,20 @@ def verdict(tab, hold):
     hold(tab, False, now - 0.3)
     tab.draw()
     return tab.evaluate("document.querySelector('.stage [role=status]').textContent")
+
+
+def verdicts_in_turn(tab, first, second):
+    while tab.evaluate("performance.now()") < 2000:
+        time.sleep(0.05)
+    start = time.time() - 1.8
+    first(tab, True, start)
+    tab.draw()
+    second(tab, True, start + 0.35)
+    for thumb, end in [(first, 0.4), (second, 1.53)]:
+        tab.draw()
+        thumb(tab, False, start + end)
+        tab.draw()
+    return tab.evaluate("['.stage [role=status]', '.strip .count'].map(it => document.querySelector(it).textContent)")
 
 
 def verdict_on_leg_two(tab):
@@ -184,6 +221,11 @@ with chromium.running("--remote-debugging-pipe", stdin=subprocess.PIPE, stdout=s
         for press in taps:
             tap(tab, press)
         verdicts[name] = verdict(tab, hold)
+
+    for name, thumbs in TURNS.items():
+        tap(tab, restart)
+        verdicts[name], humps = verdicts_in_turn(tab, *thumbs)
+        assert humps == "2 of 16 humps", (name, humps)
 
     tab.visit(f"http://127.0.0.1:{server.server_port}/?rush=2027-01-09")
     verdicts["Space, on the second leg of a rush"] = verdict_on_leg_two(tab)
