@@ -15,6 +15,9 @@
   dominant-baseline: central;
 }
 
+/* A number takes a margin of its slice's color with it, as it crosses the trace or the handle. */
+.wheel-numbers .numeral { stroke: var(--side); stroke-width: 6; stroke-linejoin: round; paint-order: stroke }
+
 .chalk .outline { fill: #fff5; stroke: #fff; stroke-width: 3; stroke-dasharray: 8 6 }
 .wet ~ .chalk .outline { fill: none }
 .flag { fill: var(--side); stroke: var(--ink); stroke-width: 2.5; stroke-linejoin: round }

@@ -9,7 +9,7 @@ import ./paths
 import ./paver_picture { Paver }
 import ./road_picture { Chalk, SlabPicture, Trace, ground_depth }
 import ./spills { Puddle, Splash }
-import ./wheel_picture { SpareWheel, WheelPicture }
+import ./wheel_picture { SpareWheel, WheelNumbers, WheelSlices }
 import ../callout { CalloutPicture }
 import ../play
 import ../rules/point { Point }
@@ -24,6 +24,7 @@ live bubble_shift = (@road_end.x - play.cart.x - 70.0).clamp(0.0, @extra_width)
 live radius = play.delivery.wheel.radius()
 live ground = ground_depth(play.delivery.wheel)
 live pose = play.road.pose(play.cart.x)
+live at_axle = "translate({paths.coordinates(@pose.axle)})"
 live slabs = play.road.slabs.filter(slab => slab.end() > play.cart.x - horizon)
 live diner_x = play.road.expected_end(play.run.length) + 140.0
 live road_end = play.wet_slab?.surface(1.0) else play.road.next_ideal().surface(0.0)
@@ -52,6 +53,11 @@ pub view Scene() {
         <Trace slab={slab} up_to={slab.part_at(play.cart.x)}/>
       }
     </g>
+
+    // The wheel's numbers pass over the trace and the handle, which would hide them once a turn.
+    <g class="wheel-numbers" transform={@along_road} key={@leg} class.later-leg={@leg > 0}>
+      <g transform={@at_axle}><WheelNumbers wheel={play.road.wheel} turn={@pose.turn}/></g>
+    </g>
     <g class="cook-head" transform={at_cook}>
       <CookHead traveled={play.traveled} is_alarmed={@is_alarmed}/>
     </g>
@@ -61,8 +67,6 @@ pub view Scene() {
 
 // These are drawn in the road's own coordinates.
 view Roadworks() {
-  live at_axle = "translate({paths.coordinates(@pose.axle)})"
-
   <g
     class="diner"
     class.settling={not play.run.humps.is_empty()}
@@ -79,7 +83,7 @@ view Roadworks() {
   // The wheel goes behind the road, which hides any corner that digs into a hump.
   <g class="axle" transform={@at_axle}>
     <Mast radius={@radius}/>
-    <WheelPicture wheel={play.road.wheel} turn={@pose.turn}/>
+    <WheelSlices wheel={play.road.wheel} turn={@pose.turn}/>
   </g>
   for slab in @slabs { <SlabPicture slab={slab} ground={@ground}/> }
   if play.wet_slab is some(slab) {

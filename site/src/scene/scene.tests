@@ -77,7 +77,7 @@ test "a side has the same color and number on the wheel, the chalk, the paver, i
   tab = on_the_wedge()
   for hump, hold in [1060, 890, 710, 1060] {
     side = hump % 3 + 1
-    expect tab.texts(css(".scene .slice.side-{side} + text")) == ["{side}"]
+    expect tab.texts(css(".wheel-numbers .side-{side}")) == ["{side}"]
     expect tab.count(css(".chalk.side-{side}, .paver-place.side-{side}")) == 2
     expect tab.count(css(".strip li.side-{side}:nth-child({hump + 1})")) == 1
     tab.key_down("space")
@@ -121,12 +121,13 @@ test "an empty bowl stays on its cart, on the middle of the hump that emptied it
   expect numbers(tab, ".scene .axle", "transform")[0].is_near((F64(perfect) + 0.3) * 125.155, 0.01)
 }
 
-test "the trace reaches the axle, and only the cook's head and the bubble are painted after it" {
+test "the trace reaches the axle, and is under only the wheel's numbers, the cook's head and the bubble" {
   tab = open_game()
   tab.set_frame_rate(2)
   pave(tab, List.filled(each(1, 11), 1000) + [1200])
   wait(5s)
-  expect tab.count(css(".traces ~ :not(.cook-head, .callout), .scene :has(.traces) ~ *")) == 0
+  expect tab.count(css(".traces ~ :not(.wheel-numbers, .cook-head, .callout)")) == 0
+  expect tab.count(css(".scene :has(.traces) ~ *")) == 0
   expect tab.count(css(".traces ~ .cook-head .face")) == 1
   axle = numbers(tab, ".scene .axle", "transform")
   expect numbers(tab, ".traces g:last-child .trace", "d")[48..] == axle

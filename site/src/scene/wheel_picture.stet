@@ -2,26 +2,33 @@ import ./paths
 import ../rules/point { Point }
 import ../rules/wheel { Wheel }
 
-// A wheel with its axle at the origin. Each side has a slice in the color of its humps, and a
-// number that stays upright as the wheel turns.
+// A wheel with its axle at the origin.
 pub view WheelPicture(wheel: Wheel, turn: F64 = 0.0) {
+  <WheelSlices wheel={wheel} turn={turn}/>
+  <WheelNumbers wheel={wheel} turn={turn}/>
+}
+
+// Each side has a slice in the color of its humps.
+pub view WheelSlices(wheel: Wheel, turn: F64) {
   <g class="wheel" transform="rotate({turn.to_degrees().to_fixed(2)})">
     for side in 0..wheel.corners.size {
       (from, to) = wheel.ends(side)
-      label = paths.coordinates((from + to) * 0.34)
       <path
         class="slice side-{side + 1}"
         d="{paths.through([Point { x: 0.0, y: 0.0 }, from, to])} Z"
       />
-      <text
-        class="numeral"
-        transform="translate({label}) rotate({(-turn).to_degrees().to_fixed(2)})"
-      >
-        "{side + 1}"
-      </text>
     }
     <path class="rim" d={outline(wheel)}/>
   </g>
+}
+
+// Each slice has a number, which stays upright as the wheel turns.
+pub view WheelNumbers(wheel: Wheel, turn: F64) {
+  for side in 0..wheel.corners.size {
+    (from, to) = wheel.ends(side)
+    place = paths.coordinates(((from + to) * 0.34).turned(turn))
+    <text class="numeral side-{side + 1}" transform="translate({place})">"{side + 1}"</text>
+  }
 }
 
 // The next leg's wheel, which waits on a stand at the end of the road.
