@@ -133,6 +133,11 @@ pub fn Rush.release(edit self, grip: Grip, time: F64) -> List<Hump> {
   claim @trip.run.soup == old @trip.run.soup and @leg() == old @leg()
   claim if not result.is_empty() and old @trip.following is none { @trip.pour is none }
 
+  // Letting go of a second hold, or of a third press, leaves the lead running as it was.
+  claim if held is none {
+    identical(@lead, old @lead) and identical(@trip.pour, old @trip.pour)
+  }
+
   // After such a pause, an ideal hold is in time and fills the lead again. Each leg starts with a
   // full lead, so whoever goes on like that never runs out of road.
   claim if old @trip.pour is some(pour)
@@ -182,6 +187,7 @@ pub fn Rush.interrupt(edit self, time: F64) {
   claim if not old @is_pouring(time) { @lead.left == old @lead.left_at(time) }
   claim if old @is_pouring(time) and old @trip.pour is some(pour) {
     @lead.left == old min(@lead.left + whole_milliseconds(@lead.since - pour.started, 3000), 3000)
+      and (if identical(old @lead.since, pour.started) { @lead.left == old @lead.left })
   }
 
   if @is_pouring(time) and @trip.pour is some(pour) {

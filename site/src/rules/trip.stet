@@ -123,6 +123,45 @@ pub fn Trip.release(edit self, grip: Grip, time: F64) -> List<Hump> {
   claim @run.ridden == old @run.ridden and @run.soup == old @run.soup
   claim @run.length == old @run.length and @run.starting_soup == old @run.starting_soup
 
+  // No key or finger ends another's hold, so the release of a third press does nothing.
+  spec ends_pour = old @pour?.grip == grip
+  spec ends_following = old (@following?.pour.grip == grip and @following?.ended is none)
+  claim if not ends_pour { result.is_empty() and identical(@pour, old @pour) }
+  claim if not ends_pour and not ends_following { identical(self, old self) }
+
+  // A second hold that ends first keeps its own two times, unless it's a tap.
+  claim if ends_following and old @following is some(next) {
+    (if time - next.pour.started <= 149.0 { @following is none })
+      and (if time - next.pour.started >= 150.0 {
+        identical(@following, Following { pour: next.pour, ended: time })
+      })
+  }
+
+  // The pour is timed from its own press, whatever else is held.
+  spec held = old @held_at(time) else 0
+  claim if ends_pour and held >= 150 {
+    result.first() is some(hump) and hump.held == held and hump.ideal == old @ideal()
+  }
+
+  // A second hold that's still down takes over with the time of its own press.
+  spec has_road_left = old @run.humps.size + Int(held >= 150) < old @run.length
+  claim if ends_pour and (old @following?.ended is none or not has_road_left) {
+    result.size == Int(held >= 150)
+      and identical(@pour, if has_road_left { old @following?.pour } else { none })
+  }
+
+  // One that has ended is cast next, and is timed from its own press to its own release.
+  claim if ends_pour
+      and has_road_left
+      and old @following is some(next)
+      and next.ended is some(ended)
+      and ended - next.pour.started >= 150.0 {
+    result.size == Int(held >= 150) + 1
+      and result.last() is some(hump)
+      and is_timed(hump.held, ended - next.pour.started, hump.ideal * 3 / 2)
+      and @pour is none
+  }
+
   if @is_followed_by(grip) { @end_following(time) }
   if not @is_held_by(grip) { return [] }
   following_ended = @following?.ended
@@ -144,6 +183,7 @@ fn Trip.end_following(edit self, time: F64) {
 fn Trip.finish(edit self, time: F64) -> Hump? {
   spec held = old @held_at(time)
   claim (result is not none) == ((held else 0) >= 150)
+  claim if old @pour is some(pour) and time - pour.started >= 150.0 { result is not none }
   claim if result is some(hump) {
     hump.held == held and hump.ideal == old @ideal() and @run.humps == old @run.humps + [hump]
   } else {
