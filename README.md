@@ -31,11 +31,13 @@ site/src/rules, and says nothing of a call that panics. No proof says what the p
 - **A perfectly timed road never spills soup.** Soup is lost only to humps that the cart has reached.
   A hump spills if its hold is more than 40 ms out, and not otherwise. It spills 1 ml for each 3 ms
   past that, rounded up, so a closer hold never spills more.
-- **A hold is the time from the press to the release,** to the nearest millisecond, up to one and a
-  half times the next side's hold. Letting go within 40 ms of that side's hold always casts a hump
-  that spills nothing. A hold of under 150 ms, or an interrupted one, casts nothing. No pour is open
-  once the bowl is empty or the road is finished. Which events count as a press, a release or an
-  interruption is only tested.
+- **A hold is the time from its own press to its own release,** to the nearest millisecond, up to one
+  and a half times its side's hold. Letting go of a pour within 40 ms of that side's hold always casts
+  a hump that spills nothing. A hold of under 150 ms, or an interrupted one, casts nothing. No hold is
+  open once the bowl is empty or the road is finished. Which events count as a press, a release or an
+  interruption, and whose they are, is only tested.
+- **A second hold doesn't disturb the pour, and keeps its own times, whichever is let go first.** A
+  third press changes nothing, and nor does its release. An interruption closes both holds.
 - **The road is made of the humps that were judged.** Each of its slabs has the same side, ideal hold
   and actual hold as its hump, and takes its curve from that side of the trip's wheel. Where the slab
   then lies, and its shape, are only tested.
@@ -57,13 +59,15 @@ proved as well. That the page passes each event on to them, with its time, is on
 - **Each leg is three turns of its own wheel, from side 1, and only the errors of humps that were
   ridden spill soup.** The bowl is never refilled, and running out of road spills nothing itself.
 - The lead stays between 0 and 3 s, and runs down by the time that passes, to the nearest millisecond.
-  A hold of 150 ms or more casts its hump if it's let go by the lead's last millisecond, and not
+  A pour of 150 ms or more casts its hump if it's let go by the lead's last millisecond, and not
   after. The hump adds its side's ideal hold and its leg's breather. A leg's last hump stops the lead.
+  Pressing or letting go of a second hold during the pour doesn't change the lead.
 - **From a full lead, a pause of up to the breather and then an ideal hold cast an ideal hump, and
   leave the lead full again.** Each leg starts with a full lead. That 75 such humps deliver 500 ml is
-  tested, on generated dates.
+  tested, on generated dates. That ideal holds do so when they overlap is tested on one date.
 - **An interruption costs no soup and no lead.** It stops the lead, and a hold that it cuts off gives
-  back what there was at its press. It can't save a lead that had already run out.
+  back what there was at its press. One that had taken over gives back what there was then, and the
+  time that it had already been held, up to 3 s. It can't save a lead that had already run out.
 - If the lead runs out, and the humps that were cast are enough to empty the bowl, that's the ending
   instead. How many humps count once the lead has run out is only tested.
 - A date's wheels are the Square, the Triangle, and wheels of 3, 4, 5 and 6 sides whose holds are from
@@ -75,7 +79,7 @@ proved as well. That the page passes each event on to them, with its time, is on
 
 Three things are proved about the page itself:
 
-- **Only the key and pointer handlers open a pour or cast its hump,** and each passes on the time of
+- **Only the key and pointer handlers open a hold or cast its hump,** and each passes on the time of
   the event that it's given. That those are the player's own events, with their true times, is only
   tested.
 - **A hold is interrupted only by the task that watches for the player leaving, or by the function for
@@ -93,19 +97,25 @@ Three things are proved about the page itself:
 - **Every error jolts the cart.** Even a millisecond moves the axle and tilts the bowl.
 - **The hum climbs an octave a second for as long as the next side can be held,** and stops however
   the pour ends. Page tests listen in the speaker's place. test/built_site.py plays the built site in
-  Chromium, and measures the real hum's pitch and its silence after the window loses the focus.
-  Nothing checks that the sounds are pleasant.
+  Chromium, and measures the real hum's pitch, that of one that takes over, and the silence after the
+  window loses the focus. Nothing checks that the sounds are pleasant.
+- **Whoever lets go before pressing again gets what they got before there were two holds.** The claims
+  above say the same of a lone hold as they did, and the one-thumb model of a rush is unchanged. No
+  proof compares the two versions.
 - **A busy page doesn't lengthen a hold.** test/late_events.py gives Chromium keys, clicks and touches
-  that are already old, and test/built_site.py sends a release after later frames. A key needs the
-  focus to be in the game for that, and the game takes it when it opens or is clicked.
+  that are already old, alone and in turns, and test/built_site.py sends a release after later frames.
+  A key needs the focus to be in the game for that, and the game takes it when it opens or is clicked.
 - **Nor does a busy page cost lead.** A release that was in time counts even after a frame has shown
   the cart out of road. test/built_site.py sends one, and test/late_events.py plays into a second leg.
 - The cart is never past the hump that it has to stop on, or in a rush past the finished road. Every
   page test checks that at each frame.
 - In a rush the cart keeps rolling and never goes backward, and the next wheel comes within five
   seconds. Random rushes are compared with a plain model, at two frame rates, to each of the endings.
+  So are rushes with overlapping holds, at one frame rate.
 - On legs 1 and 6 the wheel, the bowl, the wet hump, the lead and the pedal are in view together, at
   three sizes of window. The trace passes under the cook's chin there, and with all eight wheels.
+- The wheel's numbers are painted over the trace and the handle, and keep to their slices through a
+  turn of the Square, the Potato and a leg 6, at two sizes of window. No test reads their pixels.
 - **The soup on the table is the soup that the result says was delivered.** Both show the same figure
   from the rules. Every page test checks that the bowl leaves only a cart that has delivered, and that
   it has landed before the result appears.
@@ -143,6 +153,8 @@ These were decided where the ticket was silent:
   wrong side. It leaves the hold before its own alone, and then the lead runs on.
 - If a hold is cut off after it has taken over, the lead goes back to what it was at that hold's
   press, plus what the hump before it has earned since, up to 3 s.
+- The cart follows as it always has. So if holds overlap by more than about half, the far end of the
+  wet hump can leave the picture on an upright phone.
 
 ## The lunch rush
 
@@ -159,7 +171,7 @@ These were decided where the ticket was silent:
 - A leg's last hump stops the lead. Presses do nothing until the cart has its next wheel, and then
   the rush waits for one. After leg 6 the soup is served, with the usual stars.
 - An interruption or a dialog stops the lead until the next press. If a hold was cut off, the lead
-  goes back to what it was at that press.
+  goes back to what it was at that press, and a hump that was finished since keeps what it earned.
 - Each date has a best: most humps, then most soup. All three endings count, and an unfinished rush
   doesn't. The rack's stars are untouched.
 - `?rush=2027-01-09` opens that date's rush, and wins over a wheel in the same link. Starting again
@@ -176,7 +188,8 @@ These were decided where the ticket was silent:
   it's the last, and serves nothing.
 - The axle's trace is drawn over the cart and the cook's body, so it shows all the way to the axle.
   He's tall enough for a level trace to pass under his chin, and one that's thrown higher goes behind
-  his head. The wheel's numbers are drawn over the trace and the handle, so they can always be read.
+  his head. The wheel's numbers are drawn over the trace and the handle, each with a margin of its
+  slice's color.
 - The speech bubble is whole or isn't shown. The picture slides aside to make room for the result,
   except on an upright phone, where the result goes over it. In a window that's up to 1,248 pixels
   wide, the hint goes as the picture slides, and the bubble goes when the result comes.

@@ -36,7 +36,7 @@ fn expect_in_view_through_leg(tab: BrowserTab, holds: [Int]) {
   wait(Duration.from_ms(holds[0]))
   tab.key_up("space")
 
-  // A paver that never pauses is as far ahead as it gets.
+  // A paver that never pauses is as far ahead as one thumb can get it.
   pave(tab, holds[1..])
   tab.key_down("space")
   wait(Duration.from_ms(holds[0]))
