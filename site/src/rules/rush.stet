@@ -138,6 +138,15 @@ pub fn Rush.release(edit self, grip: Grip, time: F64) -> List<Hump> {
     identical(@lead, old @lead) and identical(@trip.pour, old @trip.pour)
   }
 
+  // A second hold keeps its own times, as it does on any trip.
+  claim if old @trip.is_followed_by(grip) and is_in_time and @trip.following is some(next) {
+    identical(next.pour, old @trip.following?.pour) and identical(next.ended, time)
+  }
+
+  claim if held is not none and is_in_time and @trip.pour is not none {
+    identical(@trip.pour, old @trip.following?.pour)
+  }
+
   // After such a pause, an ideal hold is in time and fills the lead again. Each leg starts with a
   // full lead, so whoever goes on like that never runs out of road.
   claim if old @trip.pour is some(pour)
