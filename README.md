@@ -22,71 +22,71 @@ It's written in Stet, whose pages are experimental. It has been tried only in Ch
 
 ### Proved
 
-These hold for every wheel and every series of presses. Each proof stops at the values in
-site/src/rules, and says nothing of a call that panics. No proof says what the page draws.
+The proofs are about the rules in site/src/rules, and say nothing of a call that panics. What the page
+draws and saves is only tested. So is how it turns keys, clicks and touches into presses, releases and
+interruptions, apart from the three points at the end of this section.
+
+On every trip, with any wheel and any series of presses:
 
 - **Humps meet the wheel's sides in strict order, one to a side,** and each is judged against its own
-  side's hold, on the wheel that the delivery is for. Working that hold out from the side is only
-  tested.
+  side's ideal hold. Working that hold out from the side is only tested.
 - **A perfectly timed road never spills soup.** Soup is lost only to humps that the cart has reached.
   A hump spills if its hold is more than 40 ms out, and not otherwise. It spills 1 ml for each 3 ms
   past that, rounded up, so a closer hold never spills more.
 - **A hold is the time from its own press to its own release,** to the nearest millisecond, up to one
-  and a half times its side's hold. Letting go of a pour within 40 ms of that side's hold always casts
-  a hump that spills nothing. A hold of under 150 ms, or an interrupted one, casts nothing. No hold is
-  open once the bowl is empty or the road is finished. Which events count as a press, a release or an
-  interruption, and whose they are, is only tested.
-- **A second hold doesn't disturb the pour, and keeps its own times, whichever is let go first.** A
-  third press changes nothing, and nor does its release. An interruption closes both holds.
-- **The road is made of the humps that were judged.** Each of its slabs has the same side, ideal hold
-  and actual hold as its hump, and takes its curve from that side of the trip's wheel. Where the slab
-  then lies, and its shape, are only tested.
+  and a half times its side's ideal. Letting go of a pour within 40 ms of the ideal always casts a
+  hump that spills nothing. A hold of under 150 ms casts nothing. No hold is open once the bowl is
+  empty or the road is finished.
+- **A second hold doesn't disturb the pour, and keeps its own times, whichever is let go first.** Until
+  the first is let go, a third press changes nothing, and nor does its release.
+- **An interruption ends both holds, and casts neither.** Here that means leaving the tab or the
+  window, or a canceled touch of the finger that's pouring. A canceled touch of the second finger
+  drops only its own hold.
+- **The road is made of the humps that were judged.** Each piece of it has the same side, ideal hold
+  and actual hold as its hump. Where the piece lies, and its shape, are only tested.
 - The soup stays between 0 and 500 ml and never goes up. The loss that's listed for a hump is its own
   spill, or what was left in the bowl, and the losses add up to what's gone.
 - Soup is delivered only when the whole road has been laid and ridden. Any soup earns a star, 350 ml
   two, and 470 ml three.
-- **Every wheel, even one from a link, is convex and has its axle inside it.** Any three of its
-  corners, taken in order, turn left. The axle is at least 20 units inside each side, and no corner is
-  more than 130 from it. A check refuses other shapes as each is made, and it's proved against that
-  description, with which it shares no code. It refuses a shape only for a fault that the shape has.
-  For a side that's too short to time, that rests on the tested geometry.
-- Recording a delivery never lowers a best score, or changes another wheel's. Saving it, and under
-  which wheel's name, is only tested.
+- **Every wheel, even one from a link, is convex and has its axle inside it.** The axle is at least 20
+  units inside each side, and no corner is more than 130 from it. A shape is refused only for a fault
+  that it has, though working out whether a side is too short to time is only tested.
+- Recording a delivery never lowers a best score, or changes another wheel's.
 
 Each leg of a lunch rush is a trip, so those hold for it too, until its lead runs out. These are
-proved as well. That the page passes each event on to them, with its time, is only tested.
+proved as well:
 
 - **Each leg is three turns of its own wheel, from side 1, and only the errors of humps that were
   ridden spill soup.** The bowl is never refilled, and running out of road spills nothing itself.
-- The lead stays between 0 and 3 s, and runs down by the time that passes, to the nearest millisecond.
-  A pour of 150 ms or more casts its hump if it's let go by the lead's last millisecond, and not
-  after. The hump adds its side's ideal hold and its leg's breather. A leg's last hump stops the lead.
-  Pressing or letting go of a second hold during the pour doesn't change the lead.
+- The lead stays between 0 and 3 s. While it runs, it goes down by the time that passes, to the nearest
+  millisecond. A press starts it, and a leg's last hump stops it. **That it keeps running between
+  holds, and what a tap costs, are only tested.**
+- A pour of 150 ms or more casts its hump if it's let go by the lead's last millisecond, and not after.
+  The hump adds its side's ideal hold and its leg's breather to the lead. Pressing or letting go of a
+  second hold during the pour doesn't change the lead.
 - **From a full lead, a pause of up to the breather and then an ideal hold cast an ideal hump, and
   leave the lead full again.** Each leg starts with a full lead. That 75 such humps deliver 500 ml is
   tested, on generated dates. That ideal holds do so when they overlap is tested on one date.
-- **An interruption costs no soup and no lead.** It stops the lead, and a hold that it cuts off gives
-  back what there was at its press. One that had taken over gives back what there was then, and the
-  time that it had already been held, up to 3 s. It can't save a lead that had already run out.
-- If the lead runs out, and the humps that were cast are enough to empty the bowl, that's the ending
-  instead. How many humps count once the lead has run out is only tested.
-- A date's wheels are the Square, the Triangle, and wheels of 3, 4, 5 and 6 sides whose holds are from
-  500 to 1,400 ms and at least 50 apart. Shapes are drawn until one passes a check, and that check is
-  what's proved. That one is found, and that they change daily, is tested on samples, and was tried
-  once on every date from year 0 to 9999.
-- Recording a rush keeps the better score, by humps and then soup, and changes no other date's. When
-  it's recorded is only tested.
+- **An interruption costs no soup and no lead.** It stops the lead, and gives back the time of the
+  hold that it cuts off, up to a lead of 3 s. It counts from when the page hears of it, and can't save
+  a lead that has run out by then. A canceled touch of the second finger leaves the lead running.
+- If the lead runs out, but the humps that were cast are enough to empty the bowl, the rush ends with
+  an empty bowl instead. How many humps count once the lead has run out is only tested.
+- The wheels that are drawn for a date are the Square, the Triangle, and wheels of 3, 4, 5 and 6 sides
+  whose holds are from 500 to 1,400 ms and at least 50 apart. Shapes are drawn until one fits. That
+  one is found, and that they change daily, is tested on samples, and was tried once on every date
+  from year 0 to 9999. That a rush uses its date's wheels, the same for everyone, is only tested.
+- Recording a rush keeps the better score, by humps and then soup, and changes no other date's.
 
 Three things are proved about the page itself:
 
-- **Only the key and pointer handlers open a hold or cast its hump,** and each passes on the time of
-  the event that it's given. That those are the player's own events, with their true times, is only
-  tested.
-- **A hold is interrupted only by the task that watches for the player leaving, or by the function for
-  a canceled touch.** That nothing else calls that function is only tested. So is the rest of "nothing
-  takes back a hump": that only starting again or picking a wheel gives up the trip.
-- The task that watches for the player leaving waits both for the window to lose the focus and for
-  the tab to be hidden. That it then interrupts the hold is tested.
+- **Only the key and pointer handlers open a hold or cast its hump,** and each uses the time of the
+  event that it's given. That those are the player's own events, with their true times, is only tested.
+- **A hold is interrupted only by the code for leaving, or the code for a canceled touch.** That the
+  second runs only for a canceled touch is only tested. So is the rule that only starting again or
+  picking a wheel gives up a trip.
+- The code for leaving listens both for the window losing the focus and for the tab being hidden. That
+  it then interrupts the hold is only tested.
 
 ### Only tested
 
@@ -105,8 +105,9 @@ Three things are proved about the page itself:
 - **A busy page doesn't lengthen a hold.** test/late_events.py gives Chromium keys, clicks and touches
   that are already old, alone and in turns, and test/built_site.py sends a release after later frames.
   A key needs the focus to be in the game for that, and the game takes it when it opens or is clicked.
-- **Nor does a busy page cost lead.** A release that was in time counts even after a frame has shown
-  the cart out of road. test/built_site.py sends one, and test/late_events.py plays into a second leg.
+- **Nor does a release that's heard late cost lead.** If it was in time, it counts even after a frame
+  has shown the cart out of road. test/built_site.py sends one, and test/late_events.py plays into a
+  second leg.
 - The cart is never past the hump that it has to stop on, or in a rush past the finished road. Every
   page test checks that at each frame.
 - In a rush the cart keeps rolling and never goes backward, and the next wheel comes within five
