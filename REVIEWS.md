@@ -53,3 +53,58 @@ README.md names the first three as decisions or gaps.
 
 README.md also says that the wet hump can leave an upright phone's picture. With ideal holds on the
 Square, the Triangle and leg 1 it stayed in view at 390x844, even when two began almost together.
+
+## 9 January 2027, a second review of the same code (0bdd657)
+
+### What was tried
+
+It looked where the review above didn't, whose bug is still open. All of it was on the built site in
+Chromium, with emulated touch. Long games were played on a scripted clock.
+
+- The geometry as it's drawn: perfect trips on 40 homemade wheels of 3 to 8 sides. Each hold was within
+  5 ms of one that was worked out without catenaries, the axle stayed level, each side met its hump,
+  and 500 ml arrived. With one thumb the flag stayed in view at 360x640, there and in three whole rushes.
+- 5,000 random steps over the whole page, among them dialogs, the workshop and changes of wheel, with
+  frames of up to 5 s. Nothing panicked, no figure was NaN, and no wheel's best went down.
+- Six locales with other calendars or number formats, blocked and damaged storage, a refused clipboard,
+  plain HTTP, dark and high-contrast modes, and windows down to 320x256.
+- Double clicks, held keys, Back in the middle of a hold, a dialog that's open as the result appears,
+  sorting all 75 rows of Hump by hump, and a perfect Potato on a processor slowed six times.
+
+### Bugs
+
+**1. If the browser won't copy a wheel's link, the notice hides the link's end and can't be closed.**
+
+- Input: at 360x640 with touch, and the site's clipboard permission denied, open the workshop. Start
+  from 8 sides, and press Copy link.
+- Right answer: the notice is there to give the link in place of the clipboard, so all of the link can
+  be read. It never goes by itself, so it can be closed.
+- What it did: the link ran off the screen after about five of its eight corners, and the × was at
+  x = 517, off the screen too. The notice covered the workshop's buttons, so Pave its road did nothing.
+  Once a tap outside had closed the workshop, it covered the pedal, and a hold there poured nothing.
+  It was still there after a swipe, 30 s and a change of wheel. The picture does still pour.
+- The × is also off the screen with 6 sides at 360x640 and 390x844, and with 8 at 1280x800. There a
+  second Copy link adds a second notice.
+
+### For the owner to decide
+
+README.md names the first as a decision.
+
+1. **A finished rush can go unrecorded.** At `?rush=2027-01-09`, cast all 75 humps ideally, and press R
+   or reload 0.5 s after the last. No best is saved, since the cart has ridden only 74. At 1.5 s it is.
+2. **A swipe that's meant to scroll the workshop reshapes its wheel, with no undo.** At 360x640 the
+   holds are below the fold. Swipe up from (295, 325), which is blank and outside the ring. Nothing
+   scrolls, and the wheel slides 30 units off its axle and is saved over the only copy.
+3. **A slow double tap can discard the workshop's wheel.** At 393x727, "Discard my wheel" appears just
+   where "6 sides" was. With a shaped wheel, two taps 0.4 s apart lose it. At 0.25 s it's kept.
+4. **A double tap can spend a rush's lead.** At 360x640, pause with How to play, and double-tap Close.
+   The second tap lands on the pedal, and the rush runs out unless play goes on at once. A double click
+   on Try again starts the lead too.
+5. **One stray key loses a rush or its result.** R is just above F, and starts again without asking,
+   even during a hold. And Space, pressed in rhythm once the result has appeared, presses Try again:
+   hold it for 1,000 ms seven times, with pauses of 1,000 ms.
+6. **In a short window that's under 576 pixels wide, starting a trip scrolls the picture away.** At
+   568x320, a small phone on its side, pick the Triangle. The pedal is in view, but the wheel, the bowl
+   and the flag aren't. Scrolling back lasts only until the next start. It's fine at 576x320.
+7. **In high-contrast mode the soup's bar is always empty, and the list of holds doesn't mark the next
+   side.** The figure in ml is still right.
