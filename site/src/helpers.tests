@@ -119,6 +119,12 @@ pub fn lift(tab: BrowserTab, thumb: Thumb) {
   }
 }
 
+// Puts a finger on a point of the window, whatever is there.
+pub fn touch_at(tab: BrowserTab, x: F64, y: F64) {
+  page = tab.bounding_box(css("body"))
+  tab.finger_down(css("body"), x - page.x, y - page.y)
+}
+
 // Each hold goes from one time to another, in milliseconds from now. They may overlap.
 pub fn play_holds(tab: BrowserTab, holds: [(Thumb, Int, Int)]) {
   events = holds.flat_map(((thumb, from, to)) => [(from, true, thumb), (to, false, thumb)])
