@@ -3,78 +3,19 @@
 page test's events are never late, and one that a script makes takes another path than a person's.
 So this sends real input through Chromium's DevTools, stamped with times that have already gone by."""
 import functools
-import http.server
 import json
-import os
-import signal
-import subprocess
-import threading
 import time
 
-import chromium
+from devtools import enter, escape, finger, key, mouse, on, open_tab, restart, space, tap, workshop
 
 # The same wheel as in site/src/helpers.tests. Its first sides need 400 and 1180 ms.
 KEYSTONE = "/?wheel=-25.-100_25.-100_90.80_-60.70"
-
-
-class Site(http.server.SimpleHTTPRequestHandler):
-    def log_message(self, *args):
-        pass
-
-
-class Tab:
-    def __init__(self, browser):
-        self.browser, self.calls, self.session, self.fingers = browser, 0, {}, {}
-        target = self.call("Target.createTarget", url="about:blank")
-        self.session = self.call("Target.attachToTarget", flatten=True, **target)
-        self.call("Emulation.setFocusEmulationEnabled", enabled=True)
-        self.call("Emulation.setDeviceMetricsOverride", width=1280, height=800, deviceScaleFactor=1, mobile=False)
-
-    def call(self, method, **params):
-        self.calls += 1
-        message = {"id": self.calls, "method": method, "params": params, **self.session}
-        self.browser.stdin.write(json.dumps(message).encode() + b"\0")
-        self.browser.stdin.flush()
-        while True:
-            reply = json.loads(b"".join(iter(lambda: self.browser.stdout.read(1) or b"\0", b"\0")))
-            if reply.get("id") == self.calls:
-                assert "error" not in reply, reply
-                return reply["result"]
-
-    def evaluate(self, code):
-        return self.call("Runtime.evaluate", expression=code, awaitPromise=True, returnByValue=True)["result"].get("value")
-
-    def draw(self):
-        self.evaluate("new Promise(done => requestAnimationFrame(() => requestAnimationFrame(done)))")
-
-    def visit(self, address):
-        self.evaluate("window.is_old = true")
-        self.call("Page.navigate", url=address)
-
-        # No event can be stamped earlier than the page's start.
-        while not self.evaluate("!window.is_old && !!document.querySelector('main') && performance.now() > 1000"):
-            time.sleep(0.05)
-
-    def middle(self, selector):
-        box = self.evaluate(f"document.querySelector({json.dumps(selector)}).getBoundingClientRect().toJSON()")
-        return {"x": box["x"] + box["width"] / 2, "y": box["y"] + box["height"] / 2}
-
-
-# Each of these presses something or lets it go, at a time in seconds.
-def key(name, code, tab, is_down, at):
-    kind = "keyDown" if is_down else "keyUp"
-    tab.call("Input.dispatchKeyEvent", type=kind, key=name, windowsVirtualKeyCode=code, timestamp=at)
 
 
 def changing_key(pressed, released, place, tab, is_down, at):
     """A key such as Shift goes down during the hold, and changes its letter."""
     kind, name = ("keyDown", pressed) if is_down else ("keyUp", released)
     tab.call("Input.dispatchKeyEvent", type=kind, key=name, code=place, timestamp=at)
-
-
-def mouse(selector, tab, is_down, at):
-    kind = "mousePressed" if is_down else "mouseReleased"
-    tab.call("Input.dispatchMouseEvent", type=kind, button="left", clickCount=1, timestamp=at, **tab.middle(selector))
 
 
 def mouse_with(other, bit, gap, selector, tab, is_down, at):
@@ -93,26 +34,9 @@ def mouse_with(other, bit, gap, selector, tab, is_down, at):
         send(type="mouseReleased", button="left", buttons=0, timestamp=at)
 
 
-def finger(selector, tab, is_down, at, number=0):
-    if is_down:
-        tab.fingers[number] = {**tab.middle(selector), "id": number}
-    points = list(tab.fingers.values()) if is_down else [tab.fingers.pop(number)]
-    tab.call("Input.dispatchTouchEvent", type="touchStart" if is_down else "touchEnd", touchPoints=points, timestamp=at)
-
-
 def other_finger(selector, tab, is_down, at):
     finger(selector, tab, is_down, at, number=1)
 
-
-def on(pointer, selector):
-    return functools.partial(pointer, selector)
-
-
-space = functools.partial(key, " ", 32)
-enter = functools.partial(key, "Enter", 13)
-escape = functools.partial(key, "Escape", 27)
-restart = functools.partial(key, "r", 82)
-workshop = functools.partial(key, "w", 87)
 
 # Each way to hold, after the taps that lead up to it. The way that a key takes to the page depends
 # on where those have left the focus, and a pointer's depends on what it lands on.
@@ -159,13 +83,6 @@ TURNS = {
 }
 
 
-def tap(tab, press):
-    now = time.time()
-    press(tab, True, now)
-    press(tab, False, now)
-    tab.draw()
-
-
 def verdict(tab, hold):
     now = time.time()
     hold(tab, True, now - 0.7)
@@ -209,15 +126,10 @@ def verdict_on_leg_two(tab):
     return tab.evaluate("document.querySelector('.stage [role=status]').textContent")
 
 
-signal.signal(signal.SIGALRM, signal.default_int_handler)
-signal.alarm(240)
-server = http.server.ThreadingHTTPServer(("127.0.0.1", 0), functools.partial(Site, directory=os.environ["SITE"]))
-threading.Thread(target=server.serve_forever, daemon=True).start()
 verdicts = {}
-with chromium.running("--remote-debugging-pipe", stdin=subprocess.PIPE, stdout=subprocess.PIPE) as browser:
-    tab = Tab(browser)
+with open_tab() as tab:
     for name, (*taps, hold) in HOLDS.items():
-        tab.visit(f"http://127.0.0.1:{server.server_port}{KEYSTONE}")
+        tab.visit(KEYSTONE)
         for press in taps:
             tap(tab, press)
         verdicts[name] = verdict(tab, hold)
@@ -227,7 +139,7 @@ with chromium.running("--remote-debugging-pipe", stdin=subprocess.PIPE, stdout=s
         verdicts[name], humps = verdicts_in_turn(tab, *thumbs)
         assert humps == "2 of 16 humps", (name, humps)
 
-    tab.visit(f"http://127.0.0.1:{server.server_port}/?rush=2027-01-09")
+    tab.visit("/?rush=2027-01-09")
     verdicts["Space, on the second leg of a rush"] = verdict_on_leg_two(tab)
 
 print(json.dumps(verdicts, indent=2))
