@@ -69,7 +69,8 @@ def open_tab():
 # Each of these presses something or lets it go, at a time in seconds.
 def key(name, code, tab, is_down, at):
     kind = "keyDown" if is_down else "keyUp"
-    tab.call("Input.dispatchKeyEvent", type=kind, key=name, windowsVirtualKeyCode=code, timestamp=at)
+    text = {13: "\r", 32: " "}.get(code, "")  # Without its text, Enter presses no button.
+    tab.call("Input.dispatchKeyEvent", type=kind, key=name, text=text, windowsVirtualKeyCode=code, timestamp=at)
 
 
 def mouse(selector, tab, is_down, at):
