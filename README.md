@@ -120,6 +120,9 @@ Three things are proved about the page itself:
 - **The soup on the table is the soup that the result says was delivered.** Both show the same figure
   from the rules. Every page test checks that the bowl leaves only a cart that has delivered, and that
   it has landed before the result appears.
+- **The result stays until the player chooses to leave it.** A press that began before it appeared
+  never presses one of its buttons, and one that begins on a button works at once. Fingers are tried
+  on every button, and test/early_presses.py sends keys, clicks and touches that are heard late.
 - Each dialog opens at its top at six sizes of window, and nothing covers the speech bubble at 66.
 - When the chalk runs out, and the advice after a trip.
 - All else that the page does: keys, mouse and touch, saving, links, and the figures and drawings that

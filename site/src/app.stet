@@ -40,6 +40,7 @@ view Page() {
       else => toolbar.key_down(event)
     }}
     on.keyup={controls.key_up(event)}
+    on.pointerup={result_card.note_lift(event)}
   >
     <header class="bar">
       <h1>"A Road for Square Wheels"</h1>

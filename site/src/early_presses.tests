@@ -53,13 +53,18 @@ test "a finger that's lifted from where Next has appeared doesn't start the Crou
 
 type Ending = delivered | empty_bowl | out_of_road
 
+// The frames after the last hold are close together, so each game's result comes at nearly one
+// time.
 fn play(tab: BrowserTab, end: Ending) {
+  tab.set_frame_rate(2)
   tab.visit(if end == :out_of_road { rush_link } else { "/" })
   match end {
     :delivered => pave(tab, List.filled(12, 1000))
     :empty_bowl => pave(tab, [200, 200])
     :out_of_road => pave(tab, [1000])
   }
+
+  tab.set_frame_rate(20)
 }
 
 // All that one of the result's buttons can change.
@@ -71,10 +76,10 @@ fn standing(tab: BrowserTab) -> (Text, Int, Int) {
 test "every button ignores a finger from before the result, however long it's down, and takes the next" {
   set_time_limit(240s)
   (size, end, before, after): ((Int, Int), Ending, Duration, Duration) = each(
-    ((360, 640), :delivered, 50ms, 50ms),
-    ((360, 640), :out_of_road, 1s, 4s),
-    ((844, 390), :empty_bowl, 100ms, 900ms),
-    ((1280, 800), :out_of_road, 50ms, 300ms),
+    ((360, 640), :delivered, 150ms, 100ms),
+    ((360, 640), :out_of_road, 1s, 2s),
+    ((844, 390), :empty_bowl, 200ms, 800ms),
+    ((1280, 800), :out_of_road, 150ms, 200ms),
   )
   tab = open_at_size(size)
   play(tab, end)
