@@ -87,6 +87,14 @@ pub fn lead(tab: BrowserTab) -> Text { tab.texts(css(".lead strong")).join("") }
 pub fn progress(tab: BrowserTab) -> Text { tab.texts(css(".progress")).join("") }
 pub fn ending(tab: BrowserTab) -> Text { tab.texts(css(".result h2")).join("") }
 
+pub fn saved_bests(tab: BrowserTab) -> Text? { tab.stored(:local, "square-wheels.bests") }
+pub fn saved_rushes(tab: BrowserTab) -> Text? { tab.stored(:local, "square-wheels.rush-bests") }
+
+// What's saved if the only best rush is this one, on the link's date.
+pub fn only_rush(humps: Int, soup: Int) -> Text {
+  "\{\"scores\":\{\"2027-01-09\":\{\"humps\":{humps},\"soup\":{soup}\}\}\}"
+}
+
 pub fn hold(tab: BrowserTab, milliseconds: Int, key: Str = "space") {
   tab.key_down(key)
   wait(Duration.from_ms(milliseconds))

@@ -2,7 +2,7 @@
 // hum with a model that's written from README.md. The model calls none of the game's code.
 import random
 import test_tabs { BrowserTab, css, open_tab, wait }
-import ./helpers { Ear, keystone_holds, keystone_link, news, soup }
+import ./helpers { Ear, keystone_holds, keystone_link, news, saved_bests, soup }
 import ./speaker { Speaker }
 
 with test_tabs, Speaker = Ear {}
@@ -155,7 +155,7 @@ fn expect_agreement(tab: BrowserTab, model: Model) {
 // Each session is two whole trips, which a generated list of steps would seldom be long enough for.
 test "the page agrees with a plain model, whatever is pressed" {
   set_time_limit(240s)
-  var rng = random.new(each(0..4)), model = Model {}, trips = 0
+  var rng = random.new(each(0..4)), model = Model {}, trips = 0, best = 0
   tab = open_tab(keystone_link)
   tab.set_frame_rate(1000 / frame)
   tab.focus(css(".pedal"))
@@ -163,6 +163,9 @@ test "the page agrees with a plain model, whatever is pressed" {
     take_step(tab, edit model, random_step(rng.below(30), rng.below(1300)))
     expect_agreement(tab, model)
     left = max(500 - model.spilled(), 0)
+    if model.errors.size == 16 { best = max(best, left) }
+    saved = "\{\"soup\":\{\"{keystone_link.cut('=').1 else ""}\":{best}\}\}"
+    expect saved_bests(tab) == if best > 0 { some(saved) } else { none }
     if left == 0 or model.errors.size == 16 {
       wait(6s)
       expect soup(tab) == "{left} ml"

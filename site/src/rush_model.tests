@@ -2,7 +2,9 @@
 // model that's written from README.md. The model calls none of the game's code, and has no frames.
 import random { Rng }
 import test_tabs { BrowserTab, css, wait }
-import ./helpers { ending, hold, lead, numbers, open_rush, play_holds, rush_holds }
+import ./helpers {
+  ending, hold, lead, numbers, only_rush, open_rush, play_holds, rush_holds, saved_rushes,
+}
 
 with test_tabs
 
@@ -85,6 +87,15 @@ fn expect_same_lead(tab: BrowserTab, model: Model) {
   }
 }
 
+// A score is saved by the release that settles it. Running out of road needs no release.
+fn expect_same_best(tab: BrowserTab, model: Model) {
+  if not model.is_ended() {
+    expect saved_rushes(tab) is none
+  } else if model.lead >= 0 {
+    expect saved_rushes(tab) == only_rush(model.humps, model.soup)
+  }
+}
+
 fn change_wheel_if_due(edit model: Model) {
   if model.is_leg_done() {
     wait(5s)
@@ -106,6 +117,7 @@ test "a rush agrees with a plain model, at any frame rate, and its cart never go
     before = cart_place(tab)
     take_step(tab, edit model, edit rng, sloppiness, dawdling)
     expect cart_place(tab) >= before
+    expect_same_best(tab, model)
   }
 
   wait(9s)
@@ -113,6 +125,7 @@ test "a rush agrees with a plain model, at any frame rate, and its cart never go
   expect (model.soup == 0, model.lead < 0)
     == (expected == "The bowl is empty", expected == "Out of road")
   expect tab.texts(css(".rush-score strong")) == ["{model.humps} of 75 humps, {model.soup} ml left"]
+  expect saved_rushes(tab) == only_rush(model.humps, model.soup)
 }
 
 // J is pressed at any time during F's hold, and may end before it or be cut off after it.
@@ -162,8 +175,10 @@ test "a rush agrees with the model when two thumbs take turns" {
     wait(Duration.from_ms(pause))
     model.pass(pause)
     take_turns(tab, edit model, edit rng)
+    expect_same_best(tab, model)
   }
 
   wait(9s)
   expect tab.texts(css(".rush-score strong")) == ["{model.humps} of 75 humps, {model.soup} ml left"]
+  expect saved_rushes(tab) == only_rush(model.humps, model.soup)
 }
