@@ -48,6 +48,8 @@ On every trip, with any wheel and any series of presses:
   spill, or what was left in the bowl, and the losses add up to what's gone.
 - Soup is delivered only when the whole road has been laid and ridden. Any soup earns a star, 350 ml
   two, and 470 ml three.
+- **A trip's score is settled by its last hump,** and is the soup that the cart then delivers, with
+  the spills still to come. There's none before that, or if the bowl would empty.
 - **Every wheel, even one from a link, is convex and has its axle inside it.** The axle is at least 20
   units inside each side, and no corner is more than 130 from it. A shape is refused only for a fault
   that it has, though working out whether a side is too short to time is only tested.
@@ -76,6 +78,9 @@ proved as well:
   whose holds are from 500 to 1,400 ms and at least 50 apart. Shapes are drawn until one fits. That
   one is found, and that they change daily, is tested on samples, and was tried once on every date
   from year 0 to 9999. That a rush uses its date's wheels, the same for everyone, is only tested.
+- **A rush's score is settled by its last hump, by the hump that will empty the bowl, or by the lead's
+  running out,** and not before. One that a hump has settled is the score that the rush ends with,
+  however many more humps are cast.
 - Recording a rush keeps the better score, by humps and then soup, and changes no other date's.
 
 Three things are proved about the page itself:
@@ -120,6 +125,9 @@ Three things are proved about the page itself:
 - **The soup on the table is the soup that the result says was delivered.** Both show the same figure
   from the rules. Every page test checks that the bowl leaves only a cart that has delivered, and that
   it has landed before the result appears.
+- **A settled score is saved at once, and nothing else is.** Drawn trips and rushes are left at drawn
+  times, by starting again, starting something else, reloading and closing the tab. The plain models
+  check what's saved after every step.
 - **The result stays until the player chooses to leave it.** A press that began before it appeared
   never presses one of its buttons, and one that begins on a button works at once. Fingers are tried
   on every button, and test/early_presses.py sends keys, clicks and touches that are heard late.
@@ -176,8 +184,8 @@ These were decided where the ticket was silent:
   the rush waits for one. After leg 6 the soup is served, with the usual stars.
 - An interruption or a dialog stops the lead until the next press. If a hold was cut off, the lead
   goes back to what it was at that press, and a hump that was finished since keeps what it earned.
-- Each date has a best: most humps, then most soup. All three endings count, and an unfinished rush
-  doesn't. The rack's stars are untouched.
+- Each date has a best: most humps, then most soup. All three endings count, and a rush that's given
+  up before its score is settled doesn't. The rack's stars are untouched.
 - `?rush=2027-01-09` opens that date's rush, and wins over a wheel in the same link. Starting again
   keeps the date, and the Lunch rush button always starts today's, by the player's own calendar.
 
@@ -201,8 +209,9 @@ These were decided where the ticket was silent:
   that runs out. So a hump that's still ahead of a paused cart spills nothing until play goes on.
 - A tap starts the lead as any press does. Before a leg's first press, and between legs, there's
   nothing to pause. The lead is shown to the nearest tenth of a second.
-- A rush that's out of road counts even if the player starts again before its result appears. The
-  other two endings count once the cart has ridden the hump that decides them.
+- A score counts from the release that settles it, so the rack's stars can change before the cart has
+  made its last spills. Those, the serving and the result wait for the cart. A rush that's out of
+  road counts even if the player leaves before its result appears.
 - The Lunch rush button is the last on the rack, and works during a hold, as picking a wheel does.
   The strip under the picture shows just the leg that's under way.
 - A date in a link is written as 2027-01-09, and may be in the future. One that's impossible leaves

@@ -13,7 +13,6 @@ import ./rules/lead { full_lead }
 import ./rules/road { Road, Slab }
 import ./rules/run { Run }
 import ./rules/rush { Rush }
-import ./rules/rush_bests { Score }
 import ./rules/score { stars_for }
 import ./rules/serving { Serving }
 import ./rules/trip { Grip, Trip }
@@ -128,7 +127,7 @@ pub fn restart() {
 }
 
 fn set_out(take next: Game) {
-  record_ended_rush(window.performance.now())
+  record_if_settled(window.performance.now())
   @game = next
   @cart = starting_cart(@game)
   @earlier_distance = 0.0
@@ -179,17 +178,33 @@ fn interrupt(time: F64) {
   @game.interrupt(time)
 }
 
+// Whether the events so far have settled the score. In a rush, the latest one set the lead.
+live is_settled = if @rush is some(rush) {
+  rush.settled_score(rush.lead.since) is not none
+} else {
+  @run.soup_to_deliver() is not none
+}
+
+// A score is saved as soon as it's settled, since the player may not wait for the cart.
+task record_score {
+  run while @is_settled
+
+  record_if_settled(@latest_frame)
+}
+
 // A frame alone can't be sure that the road has run out, since a release may be on its way. That's
 // settled by an event that came too late, by the result's appearing, or by starting something else.
 task record_running_out {
-  run while @phase == :spent or (@is_out_of_road and @is_over)
+  run while @is_out_of_road and @is_over
 
-  record_ended_rush(@latest_frame)
+  record_if_settled(@latest_frame)
 }
 
-fn record_ended_rush(time: F64) {
-  if @rush is some(rush) and rush.outcome(time) is some(ended) {
-    progress.record_rush(rush.date, Score { humps: ended.humps, soup: ended.soup })
+fn record_if_settled(time: F64) {
+  if @rush is some(rush) {
+    if rush.settled_score(time) is some(score) { progress.record_rush(rush.date, score) }
+  } else if @run.soup_to_deliver() is some(soup) {
+    progress.record(@delivery.id(), soup)
   }
 }
 
@@ -277,9 +292,5 @@ fn ride_next_hump() {
   @jolts.push(Jolt { number: @run.ridden, hump, loss, x: @cart.x })
   sound.splash(loss)
   if @run.is_spilled() { sound.stop_hum() }
-  if @is_delivered or @run.is_spilled() { record_ended_rush(@latest_frame) }
-  if @is_delivered {
-    if @rush is none { progress.record(@delivery.id(), @run.soup) }
-    sound.fanfare(@stars)
-  }
+  if @is_delivered { sound.fanfare(@stars) }
 }

@@ -1,5 +1,5 @@
 import test_tabs { BrowserTab, css, wait }
-import ./helpers { cast_sides, hold, muted_tab, news, numbers, open_game, pave, soup }
+import ./helpers { cast_sides, muted_tab, news, numbers, open_game, pave, soup }
 
 with test_tabs
 
@@ -90,13 +90,15 @@ test "two tabs that are played at once keep each other's bests" {
   }
 }
 
-test "a trip that's abandoned on its last hump records nothing" {
+test "a trip that's abandoned while its last hump is being poured records nothing" {
   tab = open_game()
   tab.set_frame_rate(2)
   pave(tab, List.filled(11, 1000))
   wait(4s)
-  hold(tab, 1000)
+  tab.key_down("space")
+  wait(1s)
   tab.press("r")
+  tab.key_up("space")
   wait(4s)
   expect tab.stored(:local, "square-wheels.bests") is none
 }

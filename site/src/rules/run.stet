@@ -29,6 +29,8 @@ pub type Run {
   // Soup is lost to the humps that were ridden, and to nothing else.
   claim @soup == max(@starting_soup - @humps[..@ridden].sum(hump => hump.spill()), 0)
   claim 0 <= @soup <= 500
+  // The cart goes no further than the hump that empties the bowl.
+  claim @ridden == 0 or @humps[..@ridden - 1].sum(hump => hump.spill()) < @starting_soup
   // A perfectly timed road never spills soup.
   claim if @humps.all(hump => hump.held == hump.ideal) { @soup == @starting_soup }
 
@@ -99,6 +101,28 @@ pub fn Run.ride(edit self) -> Hump? {
   hump
 }
 
+// The run as it will be once the cart has caught up with the paver, or has emptied its bowl.
+pub fn Run.caught_up(self) -> Run {
+  claim identical(result, Run { ..self, ridden: result.ridden, soup: result.soup })
+  claim result.soup == max(@starting_soup - @humps.sum(hump => hump.spill()), 0)
+  claim result.ridden == @humps.size or result.soup == 0
+
+  var run = self
+  while run.ride() is not none {}
+  run
+}
+
+// The soup that the diner will get, from when the last hump is cast. It's none if she'll get none.
+pub fn Run.soup_to_deliver(self) -> Int? {
+  spec left = @starting_soup - @humps.sum(hump => hump.spill())
+  claim (result is not none) == (@humps.size == @length and left > 0)
+  claim if result is some(soup) { soup == left }
+  claim if @is_delivered() { result == @soup }
+
+  run = @caught_up()
+  if run.is_delivered() { run.soup } else { none }
+}
+
 // The soup that each ridden hump cost. The one that empties the bowl costs only what was left.
 pub fn Run.losses(self) -> List<Int> {
   claim result.size == @ridden and result.sum() == @starting_soup - @soup
@@ -120,4 +144,32 @@ pub fn Run.losses(self) -> List<Int> {
   }
 
   losses
+}
+
+// More humps can only spill more, and make no difference to where a bowl has emptied.
+pub proof fn empties_at_one_hump(run: Run, longer: Run) {
+  require longer.starting_soup == run.starting_soup and longer.humps.size >= run.humps.size
+  require longer.humps[..run.humps.size] == run.humps
+
+  claim longer.humps.sum(hump => hump.spill()) >= run.humps.sum(hump => hump.spill())
+  claim if run.soup == 0 and longer.soup == 0 { longer.ridden == run.ridden }
+
+  spills_add_up(longer.humps, run.humps.size, longer.humps.size)
+  if run.soup == 0 and longer.soup == 0 {
+    if longer.ridden > run.ridden {
+      spills_add_up(longer.humps, run.ridden, longer.ridden - 1)
+      prove longer.humps[..run.ridden] == run.humps[..run.ridden]
+    } else if longer.ridden < run.ridden {
+      spills_add_up(run.humps, longer.ridden, run.ridden - 1)
+      prove longer.humps[..longer.ridden] == run.humps[..longer.ridden]
+    }
+  }
+}
+
+proof fn spills_add_up(humps: [Hump], fewer: Int, more: Int) {
+  require 0 <= fewer <= more <= humps.size
+
+  claim humps[..fewer].sum(hump => hump.spill()) <= humps[..more].sum(hump => hump.spill())
+
+  if fewer < more { spills_add_up(humps, fewer, more - 1) }
 }

@@ -4,7 +4,8 @@ import time { Date }
 import ./delivery { Delivery }
 import ./hump { Hump }
 import ./lead { Lead }
-import ./run { Bowlful, Run }
+import ./run { Bowlful, Run, empties_at_one_hump }
+import ./rush_bests { Score }
 import ./rush_wheels { wheels_for }
 import ./trip { Following, Grip, Pour, Trip, whole_milliseconds }
 import ./wheel { Wheel }
@@ -260,8 +261,7 @@ pub fn Rush.outcome(self, time: F64) -> Outcome? {
   }
 
   is_out = @lead.has_run_out(time)
-  var run = @trip.run
-  while is_out and run.ride() is not none {}
+  run = if is_out { @trip.run.caught_up() } else { @trip.run }
   is_served = run.is_delivered() and @leg() == leg_count - 1
   if not (is_out or is_served or run.is_spilled()) { return none }
   Outcome {
@@ -269,4 +269,43 @@ pub fn Rush.outcome(self, time: F64) -> Outcome? {
     humps: @earlier.sum(it => it.ridden) + run.ridden,
     soup: run.soup,
   }
+}
+
+// The score that the rush is bound to end with, however far behind the cart is. It's none while the
+// player can still change it.
+pub fn Rush.settled_score(self, time: F64) -> Score? {
+  spec left = @trip.run.starting_soup - @trip.run.humps.sum(hump => hump.spill())
+  spec is_paved = @leg() == 5 and @trip.run.humps.size == @trip.run.length
+  claim (result is not none) == (left <= 0 or is_paved or @lead.has_run_out(time))
+  claim if result is some(score) {
+    score.soup == max(left, 0)
+      and score.humps == @ridden() - @trip.run.ridden + @trip.run.caught_up().ridden
+  }
+
+  claim if @outcome(time) is some(it) { result == Score { humps: it.humps, soup: it.soup } }
+
+  run = @trip.run.caught_up()
+  is_served = run.is_delivered() and @leg() == leg_count - 1
+  if not (@lead.has_run_out(time) or is_served or run.is_spilled()) { return none }
+  Score { humps: @earlier.sum(it => it.ridden) + run.ridden, soup: run.soup }
+}
+
+// A score that's settled by a release is the one that waiting gives, even if more humps are cast.
+pub proof fn waiting_gives_the_settled_score(now: Rush, later: Rush, time: F64, later_time: F64) {
+  require now.settled_score(time) is not none and not now.lead.has_run_out(time)
+  require identical(later.earlier, now.earlier) and later.trip.run.length == now.trip.run.length
+  require later.trip.run.humps.size >= now.trip.run.humps.size
+  require later.trip.run.humps[..now.trip.run.humps.size] == now.trip.run.humps
+
+  claim if later.outcome(later_time) is some(it) {
+    now.settled_score(time) == Score { humps: it.humps, soup: it.soup }
+  }
+
+  (run, longer) = (now.trip.run.caught_up(), later.trip.run.caught_up())
+  prove longer.starting_soup == run.starting_soup
+  empties_at_one_hump(run, longer)
+  prove run.soup == 0 or longer.humps == run.humps
+  prove longer.soup == run.soup
+  prove longer.ridden == run.ridden
+  prove later.settled_score(later_time) == now.settled_score(time)
 }
