@@ -1,8 +1,8 @@
 import clock { FakeClock }
 import test_tabs { BrowserTab, css, open_blank_tab, open_tab, wait }
 import ./helpers {
-  cast_sides, hold, keystone_link, muted_tab, open_game, open_keystone, pave, pave_legs, progress,
-  rush_holds, rush_link,
+  cast_sides, hold, keystone_link, muted_tab, news, open_at_size, open_game, open_keystone, pave,
+  pave_legs, progress, rush_holds, rush_link, touch_at,
 }
 
 with test_tabs
@@ -103,6 +103,18 @@ test "an impossible date gets a warning, and is otherwise ignored" {
   expect tab.is_visible(bad_date) and tab.texts(css("h2")) == ["Homemade"]
   tab.click("Wedge")
   expect tab.address() == "/"
+}
+
+test "on a phone, the pedal pours while that warning shows" {
+  set_time_limit(120s)
+  tab = open_at_size((360, 640))
+  tab.visit("/?rush=2027-02-30")
+  pedal = tab.bounding_box(css(".pedal"))
+  touch_at(tab, pedal.x + pedal.width / 2.0, pedal.y + pedal.height / 2.0)
+  wait(1s)
+  tab.finger_up()
+  expect tab.is_visible(bad_date) and cast_sides(tab) == ["1"]
+  expect news(tab) == "Spot on: to the millisecond"
 }
 
 test "a date wins over a wheel, even one that can't roll, and both stay until a wheel is picked" {
