@@ -43,16 +43,26 @@ pub view ResultCard() {
     }
     <div class="row">
       if @next is some(next) {
-        <button class="primary" autofocus on.click={if is_meant(event) { play.start(next) }}>"Next: {next.name}"</button>
-        <button on.click={if is_meant(event) { play.restart() }}>"Try again"</button>
+        <button class="primary" autofocus on.click={if is_meant(event) { play.start(next) }}>
+          "Next: {next.name}"
+        </button>
+        <button on.click={if is_meant(event) { play.restart() }}>
+          "Try again"
+        </button>
       } else {
-        <button class="primary" autofocus on.click={if is_meant(event) { play.restart() }}>"Try again"</button>
+        <button class="primary" autofocus on.click={if is_meant(event) { play.restart() }}>
+          "Try again"
+        </button>
       }
       if play.rush is some(rush) {
-        <button on.click={if is_meant(event) { link.copy_rush(rush.date) }}>"Copy link"</button>
+        <button on.click={if is_meant(event) { link.copy_rush(rush.date) }}>
+          "Copy link"
+        </button>
       }
     </div>
-    <button class="link" on.click={if is_meant(event) { @shows_log = true }}>"Hump by hump"</button>
+    <button class="link" on.click={if is_meant(event) { @shows_log = true }}>
+      "Hump by hump"
+    </button>
   </section>
   if @shows_log {
     <HumpLog legs={play.legs} shows_leg={play.rush is not none} on.close={@shows_log = false}/>
