@@ -131,6 +131,9 @@ Three things are proved about the page itself:
 - **The result stays until the player chooses to leave it.** A press that began before it appeared
   never presses one of its buttons, and one that begins on a button works at once. Fingers are tried
   on every button, and test/early_presses.py sends keys, clicks and touches that are heard late.
+- **Every notice is whole on the screen, with its ×, and clear of the pedal and of the buttons at each
+  dialog's foot.** test/notices.py refuses the clipboard, selects the link that's shown instead, and
+  tries six sizes of window, down to 320x256.
 - Each dialog opens at its top at six sizes of window, and nothing covers the speech bubble at 66.
 - When the chalk runs out, and the advice after a trip.
 - All else that the page does: keys, mouse and touch, saving, links, and the figures and drawings that
@@ -233,6 +236,8 @@ These were decided where the ticket was silent:
   gains no step. Starting the same trip again keeps the link.
 - The workshop keeps one wheel, and asks before it replaces one that was shaped by hand. The arrow
   keys move a corner by four units, or by one with Shift.
+- Notices are at the top, and in a small window they cover the rack until they go. The one that says
+  whether a link was copied replaces any others, a bad link's warnings included.
 - Every dialog opens at its top. Its buttons stay in view at its foot, and one of them has the focus.
 - Any soup delivered earns a star, 350 ml two, and 470 ml three. Every wheel is open from the start,
   and the page opens at the first that hasn't been delivered.

@@ -261,6 +261,17 @@ dialog > :is(footer, .confirm-buttons) {
 /* Anything else that takes the focus is scrolled clear of that row. */
 dialog:has(> :not(footer, .confirm-buttons):focus-within) { scroll-padding-bottom: 7rem }
 
+/* The notices, which keep to the top since the pedal and the dialogs' buttons are at the foot */
+
+.toasts { --toasts-inset: 0 0 auto; width: min(36rem, 100% - 1rem); margin-inline: auto }
+.toast { overflow-wrap: anywhere }
+.toast button:empty { display: none }
+
+/* A large window has room for them in the sky, clear of the rack. */
+@media (min-width: 62.01rem) and (min-height: 44rem) {
+  .toasts { --toasts-inset: 4rem 0 auto }
+}
+
 /* The workshop */
 
 dialog.workshop { width: min(58rem, 100vw - 1rem); max-width: none }

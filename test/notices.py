@@ -101,7 +101,7 @@ def selected_by_dragging(tab):
 
 
 def show_every_notice(tab):
-    """Each is shown on top of those before it, and none goes by itself while it's being measured."""
+    """Each is shown while the one before is still there, and none goes by itself while it's being measured."""
     tab.evaluate(f"localStorage.setItem('square-wheels.draft', JSON.stringify('{LONG_WHEEL}'))")
     tab.call("Page.enable")
     tab.call("Page.addScriptToEvaluateOnNewDocument", source="""
@@ -116,13 +116,20 @@ def show_every_notice(tab):
         set_clipboard(tab, setting)
         tap(tab, workshop)
         click(tab, COPY_LINK)
-        copies = [text for text in texts(tab, ".toast span") if not text.startswith("That link")]
+        copies = texts(tab, ".toast span")
         assert len(copies) == 1 and copies[0].endswith(link if setting == "denied" else "this wheel."), copies
-        assert set(texts(tab, ".toast button")) == {"×"}
+        assert tab.evaluate("[...document.querySelectorAll('.toast button')].filter(it => it.checkVisibility()).length") == 1
         if setting == "denied":
             assert selected_by_dragging(tab).endswith(link) and texts(tab, "dialog h2") == ["Wheel workshop"]
         tap(tab, escape)
         check_every_place(tab)
+
+    for _ in range(2):
+        verdict_on_pedal(tab, 0.2)
+    while not texts(tab, ".result"):
+        time.sleep(0.1)
+    click(tab, ".result .link")
+    check_every_size(tab, ".hump-log footer button")
 
 
 with open_tab() as tab:

@@ -23,14 +23,21 @@ pub fn forget_link() {
   window.history.replace_state(window.history.state, "", "{page}{rest}{fragment}")
 }
 
+// Only a toast that has a button goes when its caller is stopped. This one's is blank, and hidden.
+action notify(text: Text, kind: toasts.Kind, duration: Duration = 5s) {
+  overlap if running
+
+  _ = await toasts.show_with_button(text, "", kind: kind, duration: duration)
+}
+
 task report_bad_link {
   if linked_date() is not none { return }
   if router.query("rush") is not none {
-    toasts.show("That link's date isn't on the calendar, so it has no lunch rush.", kind: :warning)
+    notify("That link's date isn't on the calendar, so it has no lunch rush.", :warning)
   }
 
   if router.query("wheel") is not none and linked_wheel() is none {
-    toasts.show("That link's wheel can't roll, so here's one of ours.", kind: :warning)
+    notify("That link's wheel can't roll, so here's one of ours.", :warning)
   }
 }
 
@@ -41,9 +48,13 @@ action copy_link(query: Text, subject: Text) {
   skip if running
 
   link = "{window.location.origin}{window.location.pathname}?{query}"
-  if await Clipboard.write(link) {
-    toasts.show("Link copied. Whoever opens it gets {subject}.", kind: :success)
+  is_copied = await Clipboard.write(link)
+
+  // Its notice replaces any others, since a small window has no room for them beside a long link.
+  notify.stop()
+  if is_copied {
+    notify("Link copied. Whoever opens it gets {subject}.", :success)
   } else {
-    toasts.show("The browser wouldn't copy it. The link is {link}", kind: :error, duration: 0s)
+    notify("The browser wouldn't copy it. The link is {link}", :error, duration: 0s)
   }
 }
