@@ -1,4 +1,5 @@
 // The wheel is reshaped only by a press that takes hold of it. Any other swipe scrolls.
+import random
 import test_tabs { BrowserTab, css }
 import ../helpers { numbers, open_at_size }
 
@@ -32,4 +33,67 @@ test "a swipe from outside the ring, or from between it and the wheel, scrolls t
   tab.reload()
   tab.click("Workshop")
   expect corners(tab) == shape
+}
+
+type Grab = nothing | corner | whole
+
+// What a press should take hold of, from the corners as they're drawn. It's on the wheel if a line
+// from it to the right crosses just one side.
+fn grab_at(shape: [F64], x: F64, y: F64) -> Grab {
+  var crossings = 0
+  for i in 0..shape.size by 2 {
+    (x1, y1) = (shape[i], shape[i + 1])
+    (x2, y2) = (shape[(i + 2) % shape.size], shape[(i + 3) % shape.size])
+    if (x - x1).hypot(y - y1) <= 24.0 { return :corner }
+    if (y1 > y) != (y2 > y) and x < x1 + (x2 - x1) * (y - y1) / (y2 - y1) { crossings += 1 }
+  }
+
+  if crossings == 1 { :whole } else { :nothing }
+}
+
+// A press lands on a whole pixel, and the rim is 3 units thick, so a point by an edge proves
+// nothing.
+fn is_clearly(grab: Grab, shape: [F64], x: F64, y: F64) -> Bool {
+  [(3.0, 0.0), (-3.0, 0.0), (0.0, 3.0), (0.0, -3.0)].all(
+    ((dx, dy)) => grab_at(shape, x + dx, y + dy) == grab
+  )
+}
+
+// Each of these wheels has room to slide up, and so has each of its corners.
+test "a drag from anywhere moves just what it took hold of, and a finger scrolls if that's nothing" {
+  set_time_limit(240s)
+  code = each("-62.-52_104.-52_-2.60", "-88.-62_104.-48_66.38_-22.86")
+  is_finger = each(true, false)
+  var rng = random.new(code.size + Int(is_finger))
+  tab = open_on_phone(3)
+  for grab in [Grab.nothing, :corner, :whole].flat_map(it => [it; 5]) {
+    tab.press("escape")
+    tab.store(:local, "square-wheels.draft", "\"{code}\"")
+    tab.press("w")
+    (shape, top) = (corners(tab), board_top(tab))
+    var x = 999.0, y = 999.0
+    while x == 999.0 or not is_clearly(grab, shape, x, y) {
+      x = F64(rng.between(-145, 145))
+      y = F64(rng.between(-145, 145))
+    }
+
+    if is_finger {
+      swipe_up(tab, x, y, 60.0)
+    } else {
+      tab.point_at(css(".board svg"), x, y)
+      tab.pointer_down()
+      tab.point_at(css(".board svg"), x, y - 60.0)
+      tab.pointer_up()
+    }
+
+    after = corners(tab)
+    moved = List.filled_by(shape.size, i => after[i] != shape[i]).count(it => it)
+    expect moved == match grab {
+      :nothing => 0
+      :corner => 1
+      :whole => shape.size / 2
+    }
+
+    expect (board_top(tab) < top) == (is_finger and grab == :nothing)
+  }
 }
