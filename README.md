@@ -134,6 +134,9 @@ Three things are proved about the page itself:
 - **Every notice is whole on the screen, with its ×, and clear of the pedal and of the buttons at each
   dialog's foot.** test/notices.py refuses the clipboard, selects the link that's shown instead, and
   tries six sizes of window, down to 320x256.
+- **The workshop's wheel is reshaped only by a player who takes hold of it,** by a press on it or
+  within 24 units of a corner, or by the arrow keys. From anywhere else a swipe scrolls, and a drag of
+  the mouse does nothing. Drags from drawn points are compared with a plain model.
 - Each dialog opens at its top at six sizes of window, and nothing covers the speech bubble at 66.
 - When the chalk runs out, and the advice after a trip.
 - All else that the page does: keys, mouse and touch, saving, links, and the figures and drawings that

@@ -277,13 +277,14 @@ dialog:has(> :not(footer, .confirm-buttons):focus-within) { scroll-padding-botto
 dialog.workshop { width: min(58rem, 100vw - 1rem); max-width: none }
 .bench { display: grid; grid-template-columns: minmax(0, 5fr) minmax(0, 6fr); gap: 1.5rem }
 .bench .stack { grid-template-columns: minmax(0, 1fr); align-content: start }
-.board svg { display: block; width: 100%; touch-action: none; user-select: none; cursor: move }
+.board svg { display: block; width: 100%; user-select: none }
 .board p { min-height: 1.5em; margin: 0; text-align: center }
 .board .key-hint { visibility: hidden; font-size: 0.85rem }
 .board:has(:focus-visible) .key-hint { visibility: visible }
 .board .ring { fill: #fff; stroke: #b5a590; stroke-width: 1.5; stroke-dasharray: 4 5 }
 .board .hub { fill: var(--ink) }
 .board .whole { fill: transparent }
+.board :is(.whole, .hub) { cursor: move }
 .board .corner { fill: #fff; stroke: var(--ink); stroke-width: 2.5; cursor: grab }
 .board .corner:hover { fill: var(--gold) }
 .board :focus { outline: none }

@@ -4,6 +4,12 @@ import math { tau }
 import ./point { Point }
 import ./wheel { Coordinate, Corner, Fault, Wheel, fewest_corners, most_corners }
 
+// A press that's this near a corner takes hold of it.
+const corner_reach = 24.0
+
+// The rim is drawn this far past each side.
+const rim_reach = 1.5
+
 // What can be taken hold of: one corner, or the whole wheel, which slides over its axle.
 pub type Handle = corner(Size) | body
 
@@ -19,6 +25,19 @@ pub fn regular(sides: Int) -> Wheel {
   })
 
   Wheel(corners) catch _ { panic("a regular polygon is a wheel") }
+}
+
+// What a press at this point takes hold of, if anything.
+pub fn handle_at(wheel: Wheel, point: Point) -> Handle? {
+  distances = wheel.corners.map(corner => (corner.point() - point).length())
+  nearest = distances.find_where(it => it <= corner_reach and it == distances.min())
+  if nearest is some(i) { return :corner(i) }
+  for side in 0..wheel.corners.size {
+    (from, to) = wheel.ends(side)
+    if (point - from).cross(to - from) > rim_reach * (to - from).length() { return none }
+  }
+
+  :body
 }
 
 // The whole wheel is held by its first corner.

@@ -4,6 +4,20 @@ test "there's a regular wheel for each number of sides" {
   expect code_of(regular(4)) == "-71.-71_71.-71_71.71_-71.71"
 }
 
+test "a press takes a corner from 24 away, and the wheel up to the outside of its rim" {
+  (x, y, expected): (F64, F64, Handle?) = each(
+    (95.0, 71.0, Handle.corner(2)),
+    (95.1, 71.0, none),
+    (47.0, 71.0, Handle.corner(2)),
+    (46.9, 71.0, Handle.body),
+    (0.0, 0.0, Handle.body),
+    (0.0, -72.5, Handle.body),
+    (0.0, -72.6, none),
+    (-72.6, 0.0, none),
+  )
+  expect handle_at(regular(4), Point { x, y }) == expected
+}
+
 test "a corner goes where it's taken, and the others stay" {
   moved = move(regular(4), :corner(2), Point { x: 40.2, y: 89.7 })
   expect code_of(moved.wheel) == "-71.-71_71.-71_40.90_-71.71" and moved.fault is none

@@ -1,13 +1,10 @@
 // The drawing board, on which a wheel's corners are dragged about. The axle is fixed in its middle.
-import ../rules/design { Handle, Moved, move, place_of }
+import ../rules/design { Handle, Moved, handle_at, move, place_of }
 import ../rules/point { Point }
 import ../rules/wheel { Wheel, largest_radius }
 import ../scene/wheel_picture { WheelPicture, outline }
 
 const half_size = 150.0
-
-// A press that's this near a corner takes hold of it.
-const corner_reach = 24.0
 
 const key_step = 4.0
 
@@ -34,7 +31,7 @@ pub view Board(wheel: Wheel, on.reshape: Wheel) {
   fn pick_up(event: PointerEvent) {
     if event.button != 0 or @drag is not none { return }
     point = point_under(event)
-    handle = handle_near(wheel, point)
+    handle = handle_at(wheel, point) else return
     @drag = Drag { pointer: event.id, handle, offset: place_of(wheel, handle) - point }
   }
 
@@ -66,6 +63,9 @@ pub view Board(wheel: Wheel, on.reshape: Wheel) {
       on.pointermove={follow(event)}
       on.pointerup={put_down(event)}
       on.pointercancel={put_down(event)}
+
+      // A finger scrolls unless it has taken hold. No touch-action could follow a corner's reach.
+      on.touchmove={if @drag is not none { event.prevent_default() }}
     >
       <circle class="ring" r={largest_radius}/>
       <WheelPicture wheel={wheel}/>
@@ -101,12 +101,6 @@ pub view Board(wheel: Wheel, on.reshape: Wheel) {
 fn point_under(event: PointerEvent) -> Point {
   scale = 2.0 * half_size / event.width
   Point { x: event.x * scale - half_size, y: half_size - event.y * scale }
-}
-
-fn handle_near(wheel: Wheel, point: Point) -> Handle {
-  distances = wheel.corners.map(corner => (corner.point() - point).length())
-  nearest = distances.find_where(it => it <= corner_reach and it == distances.min())
-  if nearest is some(i) { :corner(i) } else { :body }
 }
 
 table arrow(key: Str) -> Point? {
