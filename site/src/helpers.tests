@@ -1,4 +1,4 @@
-import test_tabs { BrowserTab, css, open_blank_tab, wait }
+import test_tabs { BoundingBox, BrowserTab, css, open_blank_tab, wait }
 import ./speaker { Note, Speaker }
 
 // What a player would hear: the hums that are sounding now, and every ring so far.
@@ -162,6 +162,11 @@ pub fn numbers(tab: BrowserTab, selector: Str, name: Str) -> List<F64> {
 }
 
 pub fn soup(tab: BrowserTab) -> Text { tab.texts(css(".gauge strong")).join("") }
+
+pub fn is_inside(box: BoundingBox, frame: BoundingBox) -> Bool {
+  frame.x <= box.x <= frame.x + frame.width - box.width
+    and frame.y <= box.y <= frame.y + frame.height - box.height
+}
 
 pub fn is_trace_below_face(tab: BrowserTab) -> Bool {
   face = tab.bounding_box(css(".face"))

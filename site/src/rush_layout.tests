@@ -1,14 +1,9 @@
 import test_tabs { BoundingBox, BrowserTab, css, wait }
-import ./helpers { is_trace_below_face, lead, open_at_size, pave, progress, rush_holds, rush_link }
+import ./helpers { is_inside, is_trace_below_face, lead, open_at_size, pave, progress, rush_holds, rush_link }
 
 with test_tabs
 
 const sizes = [(1280, 800), (360, 640), (844, 390)]
-
-fn is_inside(box: BoundingBox, frame: BoundingBox) -> Bool {
-  frame.x <= box.x <= frame.x + frame.width - box.width
-    and frame.y <= box.y <= frame.y + frame.height - box.height
-}
 
 fn expect_all_in_view(tab: BrowserTab) {
   for (width, height) in sizes {
