@@ -137,7 +137,9 @@ Three things are proved about the page itself:
 - **The workshop's wheel is reshaped only by a player who takes hold of it,** by a press on it or
   within 24 units of a corner, or by the arrow keys. From anywhere else a swipe scrolls, and a drag of
   the mouse does nothing. Drags from drawn points are compared with a plain model.
-- Each dialog opens at its top at six sizes of window, and nothing covers the speech bubble at 66.
+- **Starting a trip brings the picture into view, and the pedal too if there's room for both.** That's
+  tried at 48 sizes of window. At 568x320 both fit without scrolling.
+- Each dialog opens at its top at six sizes of window, and nothing covers the speech bubble at 78.
 - When the chalk runs out, and the advice after a trip.
 - All else that the page does: keys, mouse and touch, saving, links, and the figures and drawings that
   it shows. Perfect trips are played on every lopsided wheel, and on one whose first side is very
@@ -208,6 +210,8 @@ These were decided where the ticket was silent:
   He's tall enough for a level trace to pass under his chin, and one that's thrown higher goes behind
   his head. The wheel's numbers are drawn over the trace and the handle, each with a margin of its
   slice's color.
+- A short window that's from 528 to 575 pixels wide is laid out as a phone on its side, without the
+  title. A narrower one is laid out as an upright phone, and scrolls.
 - The speech bubble is whole or isn't shown. The picture slides aside to make room for the result,
   except on an upright phone, where the result goes over it. In a window that's up to 1,248 pixels
   wide, the hint goes as the picture slides, and the bubble goes when the result comes.

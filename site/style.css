@@ -28,7 +28,7 @@
 
 .game {
   display: grid;
-  grid-template: auto minmax(17rem, 1fr) auto / minmax(0, 1fr);
+  grid-template: auto minmax(min(17rem, 100dvh), 1fr) auto / minmax(0, 1fr);
   min-height: 100dvh;
   color: var(--ink);
   background: var(--soil);
@@ -230,6 +230,7 @@
   color: var(--ink);
   background: var(--gold);
   box-shadow: 0 5px #b57e12;
+  scroll-margin-bottom: 5px;
   line-height: 1.25;
   text-align: center;
 }
@@ -316,7 +317,7 @@ dialog.workshop { width: min(58rem, 100vw - 1rem); max-width: none }
 }
 
 /* A phone that's upright. */
-@media (max-width: 44rem) and (min-height: 32.01rem), (max-width: 35.99rem) {
+@media (max-width: 44rem) and (min-height: 32.01rem), (max-width: 32.99rem) {
   .bar h1 { flex: 1; font-size: 1.05rem }
   .tools { gap: 0 }
   .heads-up { inset: 0; padding: 0.5rem 0.75rem }
@@ -368,7 +369,7 @@ dialog.workshop { width: min(58rem, 100vw - 1rem); max-width: none }
 }
 
 /* A phone on its side has no height to spare. */
-@media (max-height: 32rem) and (min-width: 36rem) {
+@media (max-height: 32rem) and (min-width: 33rem) {
   .game { grid-template-rows: auto minmax(11rem, 1fr) auto }
   .bar { flex-wrap: nowrap; padding-block: 0.1rem }
   .bar h1 { font-size: 0.95rem }
@@ -390,4 +391,16 @@ dialog.workshop { width: min(58rem, 100vw - 1rem); max-width: none }
   .pedal { min-height: 2.4rem }
   .board svg { max-width: max(100dvh - 11.5rem, 10rem); margin-inline: auto }
   .preview { max-width: max(177dvh - 24.5rem, 12rem); margin-inline: auto }
+}
+
+/* A small one has no room for the title either. */
+@media (max-height: 32rem) and (min-width: 33rem) and (max-width: 35.99rem) {
+  .game { grid-template-rows: auto minmax(10.5rem, 1fr) auto }
+  .bar h1 { position: absolute; clip-path: inset(50%) }
+  .heads-up hgroup { max-width: 11rem; font-size: 0.8rem }
+  .gauge { min-width: 9rem }
+  .dashboard { column-gap: 0.5rem; padding-inline: 0.5rem }
+  .sides { gap: 0.15rem }
+  .sides :is(small, strong), .workshop .sides strong { font-size: 0.7rem }
+  .bench { grid-template-columns: minmax(0, 1fr) minmax(0, 2fr); gap: 0.75rem }
 }

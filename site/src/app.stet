@@ -47,7 +47,7 @@ view Page() {
       <WheelRack/>
       <Toolbar/>
     </header>
-    <div class="stage sky-{play.delivery.sky.name}" class.decided={play.is_decided}>
+    <div id="stage" class="stage sky-{play.delivery.sky.name}" class.decided={play.is_decided}>
       <HoldArea class="hold-area"><Scene/></HoldArea>
       <HeadsUp/>
       <CalloutStatus/>

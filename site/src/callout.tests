@@ -16,7 +16,7 @@ test "at 1280x800 the result covers neither the diner's bubble nor her soup" {
 // Tries common sizes, and those on each side of the style sheet's limits.
 fn sizes_that_cut_the_bubble(tab: BrowserTab) -> List<(Int, Int)> {
   var sizes = List<(Int, Int)>()
-  for width in [320, 360, 480, 575, 576, 705, 844, 1249, 1280, 1920, 2560] {
+  for width in [320, 360, 480, 527, 528, 575, 576, 705, 844, 1249, 1280, 1920, 2560] {
     for height in [280, 390, 513, 640, 800, 1440] {
       tab.resize(width, height)
       if not tab.is_visible(css(".callout")) { continue }

@@ -137,6 +137,10 @@ fn set_out(take next: Game) {
   @news = :nothing_yet
   sound.stop_hum()
   Window.focus("pedal")
+
+  // If there's no room for both, the picture wins, since it pours too.
+  Window.scroll_into_view("pedal")
+  Window.scroll_into_view("stage")
 }
 
 pub fn press(grip: Grip, time: F64) {

@@ -43,7 +43,7 @@ test "at any size, a start has the picture in view, and the pedal if there's roo
   tab.click(each("Potato", "Lunch rush"))
 
   // These are common sizes, and those on each side of the style sheet's limits.
-  for width in [320, 360, 479, 480, 568, 576, 705, 1280] {
+  for width in [320, 360, 527, 528, 568, 576, 705, 1280] {
     for height in [180, 256, 320, 480, 513, 640] {
       tab.resize(width, height)
       tab.press("r")
