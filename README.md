@@ -249,6 +249,19 @@ These were decided where the ticket was silent:
 - Any soup delivered earns a star, 350 ml two, and 470 ml three. Every wheel is open from the start,
   and the page opens at the first that hasn't been delivered.
 
+## Known limits
+
+REVIEWS.md has an input for each of these.
+
+- R starts again without asking, even during a hold, and it's just above F. A Space that's pressed in
+  rhythm after the result has appeared presses its first button.
+- A double tap on a dialog's Close, or a double click on Try again, can start a rush's lead.
+- A slow double tap on a number of sides can land on "Discard my wheel".
+- Leaving a page that has stalled can cost a rush, since the page hears of it only after the stall.
+- If one release casts two humps, the bubble speaks only of the second, even if the first spills.
+- F and J go by their letters, so on some layouts the keys in their places pour nothing.
+- In high-contrast mode the soup's bar is empty, and the list of holds doesn't mark the next side.
+
 ## The code
 
 site/src/rules has the rules and the geometry, with no vars or views, and its trip.stet leads from a
