@@ -154,14 +154,11 @@ pub proof fn empties_at_one_hump(run: Run, longer: Run) {
   claim longer.humps.sum(hump => hump.spill()) >= run.humps.sum(hump => hump.spill())
   claim if run.soup == 0 and longer.soup == 0 { longer.ridden == run.ridden }
 
-  spills_add_up(longer.humps, run.humps.size, longer.humps.size)
   if run.soup == 0 and longer.soup == 0 {
     if longer.ridden > run.ridden {
       spills_add_up(longer.humps, run.ridden, longer.ridden - 1)
-      prove longer.humps[..run.ridden] == run.humps[..run.ridden]
     } else if longer.ridden < run.ridden {
       spills_add_up(run.humps, longer.ridden, run.ridden - 1)
-      prove longer.humps[..longer.ridden] == run.humps[..longer.ridden]
     }
   }
 }

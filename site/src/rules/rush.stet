@@ -302,10 +302,6 @@ pub proof fn waiting_gives_the_settled_score(now: Rush, later: Rush, time: F64, 
   }
 
   (run, longer) = (now.trip.run.caught_up(), later.trip.run.caught_up())
-  prove longer.starting_soup == run.starting_soup
   empties_at_one_hump(run, longer)
-  prove run.soup == 0 or longer.humps == run.humps
-  prove longer.soup == run.soup
-  prove longer.ridden == run.ridden
   prove later.settled_score(later_time) == now.settled_score(time)
 }
