@@ -125,9 +125,9 @@ Three things are proved about the page itself:
 - **The soup on the table is the soup that the result says was delivered.** Both show the same figure
   from the rules. Every page test checks that the bowl leaves only a cart that has delivered, and that
   it has landed before the result appears.
-- **A settled score is saved at once, and nothing else is.** Drawn trips and rushes are left at drawn
-  times, by starting again, starting something else, reloading and closing the tab. The plain models
-  check what's saved after every step.
+- **A settled score is saved however soon the player leaves, and no other is.** Generated trips and
+  rushes are left at random times, by starting again, starting something else, reloading and closing
+  the tab. The plain models check that the release that settles a score saves it.
 - **The result stays until the player chooses to leave it.** A press that began before it appeared
   never presses one of its buttons, and one that begins on a button works at once. Fingers are tried
   on every button, and test/early_presses.py sends keys, clicks and touches that are heard late.
@@ -136,7 +136,7 @@ Three things are proved about the page itself:
   tries six sizes of window, down to 320x256.
 - **The workshop's wheel is reshaped only by a player who takes hold of it,** by a press on it or
   within 24 units of a corner, or by the arrow keys. From anywhere else a swipe scrolls, and a drag of
-  the mouse does nothing. Drags from drawn points are compared with a plain model.
+  the mouse does nothing. Drags from random points are compared with a plain model.
 - **Starting a trip brings the picture into view, and the pedal too if there's room for both.** That's
   tried at 48 sizes of window. At 568x320 both fit without scrolling.
 - Each dialog opens at its top at six sizes of window, and nothing covers the speech bubble at 78.
@@ -211,7 +211,7 @@ These were decided where the ticket was silent:
   his head. The wheel's numbers are drawn over the trace and the handle, each with a margin of its
   slice's color.
 - A short window that's from 528 to 575 pixels wide is laid out as a phone on its side, without the
-  title. A narrower one is laid out as an upright phone, and scrolls.
+  title. A narrower one is laid out as an upright phone, and scrolls. The page itself opens at its top.
 - The speech bubble is whole or isn't shown. The picture slides aside to make room for the result,
   except on an upright phone, where the result goes over it. In a window that's up to 1,248 pixels
   wide, the hint goes as the picture slides, and the bubble goes when the result comes.
