@@ -1,5 +1,7 @@
 import test_tabs { BoundingBox, BrowserTab, css, wait }
-import ./helpers { is_inside, is_trace_below_face, lead, open_at_size, pave, progress, rush_holds, rush_link }
+import ./helpers {
+  is_inside, is_trace_below_face, lead, open_at_size, pave, progress, rush_holds, rush_link,
+}
 
 with test_tabs
 

@@ -63,7 +63,6 @@ pub view Board(wheel: Wheel, on.reshape: Wheel) {
       on.pointermove={follow(event)}
       on.pointerup={put_down(event)}
       on.pointercancel={put_down(event)}
-
       // A finger scrolls unless it has taken hold. No touch-action could follow a corner's reach.
       on.touchmove={if @drag is not none { event.prevent_default() }}
     >
