@@ -1,5 +1,8 @@
 import test_tabs { BrowserTab, becomes_true, css, wait }
-import ./helpers { attribute, cast_sides, hold, numbers, open_game, pave, soup }
+import ./helpers {
+  attribute, cart_place, cast_sides, curve_end, hold, numbers, open_game, pave, soup,
+  square_hump_width,
+}
 
 with test_tabs
 
@@ -28,7 +31,7 @@ test "on a perfectly timed road the axle and the bowl stay level on every frame"
   )
 
   // The cart has come to the middle of the fifth hump.
-  expect numbers(tab, ".scene .axle", "transform")[0].is_near(4.5 * 125.155, 0.01)
+  expect cart_place(tab).is_near(4.5 * square_hump_width, 0.01)
 }
 
 test "a small error jolts the cart and spills nothing" {
@@ -59,7 +62,7 @@ test "a long hump lifts the axle and its trace, and spills when the cart gets th
 
   // The hump's 29.41 of height has grown by 1.19 squared, and SVG's y points down.
   expect numbers(tab, ".scene .axle", "transform")[1] == -12.24
-  expect numbers(tab, ".traces g:last-child .trace", "d")[48..] == [74.47, -12.24]
+  expect numbers(tab, ".traces g:last-child .trace", "d")[curve_end..] == [74.47, -12.24]
 }
 
 test "the bowl can run dry in the middle of a hold, which then casts nothing" {

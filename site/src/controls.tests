@@ -1,6 +1,9 @@
 import random
 import test_tabs { css, wait }
-import ./helpers { Ear, cast_sides, hold, muted_tab, news, numbers, open_game, pave, soup }
+import ./helpers {
+  Ear, cast_sides, curve_end, hold, news, numbers, open_game, open_with_touch, pave, soup,
+  square_hump_width,
+}
 import ./speaker { Speaker }
 
 with test_tabs
@@ -31,10 +34,9 @@ test "the hump grows while it's held, toward a flag at the ideal hump's end" {
   tab.key_down("space")
   wait(500ms)
 
-  // The path's last curve point is the hump's far end, and the square's hump is 125.15 wide.
-  expect numbers(tab, ".wet path", "d")[48].is_near(62.6, 2.5)
-  expect numbers(tab, ".paver-place", "transform")[0].is_near(62.6, 2.5)
-  expect numbers(tab, ".flag", "transform")[0].is_near(125.15, 0.01)
+  expect numbers(tab, ".wet path", "d")[curve_end].is_near(square_hump_width / 2.0, 2.5)
+  expect numbers(tab, ".paver-place", "transform")[0].is_near(square_hump_width / 2.0, 2.5)
+  expect numbers(tab, ".flag", "transform")[0].is_near(square_hump_width, 0.01)
   expect cast_sides(tab).is_empty()
 }
 
@@ -142,9 +144,7 @@ test "leaving the tab is free even when the hold was already too long" {
 
 test "a second finger doesn't end the first one's hold, and a canceled touch casts nothing" {
   set_time_limit(120s)
-  tab = muted_tab()
-  tab.add_touch_screen()
-  tab.visit("/")
+  tab = open_with_touch()
   tab.finger_down(css(".pedal"), 20.0, 20.0)
   wait(300ms)
   tab.finger_down(css(".scene"), 100.0, -100.0, finger: 2)
@@ -186,7 +186,7 @@ test "a new hump starts from nothing, at the end of the last one" {
   tab = open_game()
   hold(tab, 1000)
   tab.key_down("space")
-  expect numbers(tab, ".paver-place", "transform")[0].is_near(125.15, 0.01)
+  expect numbers(tab, ".paver-place", "transform")[0].is_near(square_hump_width, 0.01)
 }
 
 test "a canceled touch doesn't interrupt a key's hold" {

@@ -4,7 +4,7 @@ import ./helpers { open_at_size, pave }
 with test_tabs
 
 // Whether all of this is inside the dialog's edges, and clear of its buttons.
-fn is_in_view(tab: BrowserTab, dialog: Str, part: Str) -> Bool {
+fn is_in_dialog(tab: BrowserTab, dialog: Str, part: Str) -> Bool {
   frame = tab.bounding_box(css(dialog))
   bottom = min(frame.y + frame.height, tab.bounding_box(css("{dialog} footer")).y)
   tab.bounding_boxes(css("{dialog} {part}")).all(box => frame.y <= box.y <= bottom - box.height)
@@ -14,11 +14,11 @@ test "on a phone, the workshop opens on its whole wheel, and the help on how to 
   set_time_limit(120s)
   tab = open_at_size(each((360, 640), (844, 390)))
   tab.click("Workshop")
-  expect tab.count(css(".corner")) == 5 and is_in_view(tab, ".workshop", ":is(h2, .corner)")
+  expect tab.count(css(".corner")) == 5 and is_in_dialog(tab, ".workshop", ":is(h2, .corner)")
   tab.click("Close")
   tab.click("How to play")
   expect tab.texts(css(".help strong")) == ["hold to pour a hump, and let go to finish it."]
-  expect is_in_view(tab, ".help", ":is(h2, strong)")
+  expect is_in_dialog(tab, ".help", ":is(h2, strong)")
 }
 
 // The heading is where it is before any scrolling, and the button that Enter would press shows.
@@ -60,7 +60,7 @@ test "Tab brings each of the workshop's controls into view" {
   tab.focus("Whole wheel")
   for _ in 0..11 {
     tab.press("tab")
-    expect is_in_view(tab, ".workshop", ":focus")
+    expect is_in_dialog(tab, ".workshop", ":focus")
   }
 
   expect tab.is_focused("8 sides")

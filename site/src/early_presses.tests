@@ -1,6 +1,6 @@
 // Presses that are under way as the result appears.
 import test_tabs { BrowserTab, css, role, wait }
-import ./helpers { ending, open_at_size, pave, progress, rush_link, touch_at }
+import ./helpers { bests_slot, ending, open_at_size, pave, progress, rush_link, touch_at }
 
 with test_tabs
 
@@ -87,7 +87,7 @@ test "every button ignores a finger from before the result, however long it's do
   untouched = standing(tab)
   for button in tab.bounding_boxes(css(".result button")) {
     (x, y) = (button.x + button.width / 2.0, button.y + button.height / 2.0)
-    tab.store(:local, "square-wheels.bests", none)
+    tab.store(:local, bests_slot, none)
     play(tab, end)
     wait(delay - before)
     expect tab.count(css(".result")) == 0

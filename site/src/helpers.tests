@@ -27,6 +27,14 @@ pub fn open_game() -> BrowserTab {
   tab
 }
 
+// A page has to be given its touch screen before it loads.
+pub fn open_with_touch(address: Str = "/") -> BrowserTab {
+  tab = muted_tab()
+  tab.add_touch_screen()
+  tab.visit(address)
+  tab
+}
+
 // For tests of the layout. A style's transitions keep real time and not the test's, so they're off.
 pub fn open_at_size(size: (Int, Int)) -> BrowserTab {
   tab = open_game()
@@ -87,12 +95,38 @@ pub fn lead(tab: BrowserTab) -> Text { tab.texts(css(".lead strong")).join("") }
 pub fn progress(tab: BrowserTab) -> Text { tab.texts(css(".progress")).join("") }
 pub fn ending(tab: BrowserTab) -> Text { tab.texts(css(".result h2")).join("") }
 
-pub fn saved_bests(tab: BrowserTab) -> Text? { tab.stored(:local, "square-wheels.bests") }
-pub fn saved_rushes(tab: BrowserTab) -> Text? { tab.stored(:local, "square-wheels.rush-bests") }
+pub const bests_slot = "square-wheels.bests"
+pub const rushes_slot = "square-wheels.rush-bests"
+pub const draft_slot = "square-wheels.draft"
+
+pub fn saved_bests(tab: BrowserTab) -> Text? { tab.stored(:local, bests_slot) }
+pub fn saved_rushes(tab: BrowserTab) -> Text? { tab.stored(:local, rushes_slot) }
+
+// What's saved if these are the best rushes. Each is a date, its humps and its soup.
+pub fn rushes(bests: [(Str, Int, Int)]) -> Text {
+  entries = bests.map(((date, humps, soup)) => "\"{date}\":\{\"humps\":{humps},\"soup\":{soup}\}")
+  "\{\"scores\":\{{entries.join(",")}\}\}"
+}
 
 // What's saved if the only best rush is this one, on the link's date.
-pub fn only_rush(humps: Int, soup: Int) -> Text {
-  "\{\"scores\":\{\"2027-01-09\":\{\"humps\":{humps},\"soup\":{soup}\}\}\}"
+pub fn only_rush(humps: Int, soup: Int) -> Text { rushes([("2027-01-09", humps, soup)]) }
+
+// The ways to leave a trip or a rush.
+pub type Exit = restart | wheel | todays_rush | workshop | reload | close | hide
+
+pub fn leave(tab: BrowserTab, exit: Exit) {
+  match exit {
+    :restart => tab.press("r")
+    :wheel => tab.click("Wedge")
+    :todays_rush => tab.click("Lunch rush")
+    :workshop => {
+      tab.press("w")
+      tab.click("Pave its road")
+    }
+    :reload => tab.reload()
+    :close => tab.close()
+    :hide => tab.hide()
+  }
 }
 
 pub fn hold(tab: BrowserTab, milliseconds: Int, key: Str = "space") {
@@ -160,6 +194,19 @@ pub fn numbers(tab: BrowserTab, selector: Str, name: Str) -> List<F64> {
   text = attribute(tab, selector, name).replace("(", " ").replace(")", " ").replace("px", " ")
   text.words().list().filter_map(word => word.to_float())
 }
+
+// A curve across a hump is drawn through 25 points, so its far end starts at this one of a path's
+// numbers.
+pub const curve_end = 2 * 24
+
+// The width of the Square's ideal hump, which is 2 asinh(1) times half of its side of 142.
+pub const square_hump_width = 125.155
+
+// How far along the road the axle is.
+pub fn cart_place(tab: BrowserTab) -> F64 { numbers(tab, ".scene .axle", "transform")[0] }
+
+// The x and y of each corner of the workshop's wheel.
+pub fn corners(tab: BrowserTab) -> List<F64> { numbers(tab, ".board .rim", "d") }
 
 pub fn soup(tab: BrowserTab) -> Text { tab.texts(css(".gauge strong")).join("") }
 

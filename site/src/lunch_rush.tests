@@ -1,7 +1,7 @@
 import test_tabs { BrowserTab, becomes_true, css, wait }
 import ./helpers {
-  cast_sides, ending, hold, lead, news, numbers, open_rush, pave, pave_legs, pave_with_pauses,
-  progress, rush_holds, soup,
+  cart_place, cast_sides, ending, hold, lead, news, numbers, open_rush, pave, pave_legs,
+  pave_with_pauses, progress, rush_holds, soup, square_hump_width,
 }
 
 with test_tabs
@@ -56,7 +56,7 @@ test "long pauses use up the lead, and the hump that it runs out in isn't cast" 
 
   // The bowl is still on its tray, and the cart at the end of the fourth hump.
   expect numbers(tab, ".bowl", "transform")[..2] == [0.0, -118.41]
-  expect cart_place(tab).is_near(4.0 * 125.155, 0.01)
+  expect cart_place(tab).is_near(4.0 * square_hump_width, 0.01)
 }
 
 test "a release at the lead's last millisecond is in time, and a later one isn't, at any frame rate" {
@@ -79,19 +79,17 @@ test "humps that empty the bowl are the ending, even if the lead runs out before
   expect progress(tab).ends_with("· 2 of 75 humps")
 }
 
-fn cart_place(tab: BrowserTab) -> F64 { numbers(tab, ".scene .axle", "transform")[0] }
-
 test "the cart never stands still while the lead runs, and is nearer the paver as that shrinks" {
   tab = open_rush(frame_rate: 10)
   pave(tab, [1000, 1400, 700])
   var last = cart_place(tab)
   for _ in 0..29 {
     wait(100ms)
-    expect last < cart_place(tab) < 3.1 * 125.155
+    expect last < cart_place(tab) < 3.1 * square_hump_width
     last = cart_place(tab)
   }
 
-  expect 3.1 * 125.155 - last < 15.0
+  expect 3.1 * square_hump_width - last < 15.0
 }
 
 test "the next wheel comes within five seconds, even after the longest humps at a frame a second" {

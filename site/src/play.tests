@@ -1,6 +1,6 @@
 import test_tabs { css, wait }
 import ./helpers {
-  cast_sides, hold, keystone_holds, news, numbers, open_game, open_keystone, pave, soup,
+  cart_place, cast_sides, hold, keystone_holds, news, numbers, open_game, open_keystone, pave, soup,
 }
 
 with test_tabs
@@ -80,7 +80,7 @@ test "a new trip's cart rolls in from the start, and so meets its first hump on 
   tab.set_frame_rate(4)
   pave(tab, [1000, 1000, 1000])
   tab.press("r")
-  expect numbers(tab, ".scene .axle", "transform")[0] == -330.0
+  expect cart_place(tab) == -330.0
 }
 
 test "a cart that catches up after a hidden tab isn't drawn past the hump that emptied its bowl" {
@@ -91,7 +91,7 @@ test "a cart that catches up after a hidden tab isn't drawn past the hump that e
 
   // That's the middle of the second hump, and each of them is 25.03 wide.
   always(
-    () => numbers(tab, ".scene .axle", "transform")[0] <= 37.55,
+    () => cart_place(tab) <= 37.55,
     () => {
       tab.show()
       wait(3s)

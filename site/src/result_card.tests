@@ -1,5 +1,5 @@
 import test_tabs { css, wait }
-import ./helpers { attribute, cast_sides, hold, news, numbers, open_game, pave, soup }
+import ./helpers { attribute, cart_place, cast_sides, hold, news, open_game, pave, soup }
 
 with test_tabs
 
@@ -42,7 +42,7 @@ test "an empty bowl can only be tried again, which starts afresh" {
   expect tab.texts(css(".strip .loss")) == ["−254", "−246"]
 
   // The cart stops on the hump that emptied it, and each of them is 25.03 wide.
-  expect numbers(tab, ".scene .axle", "transform")[0] == 37.55
+  expect cart_place(tab) == 37.55
 
   tab.press("space")
   expect soup(tab) == "500 ml" and cast_sides(tab).is_empty() and tab.count(css(".puddle")) == 0

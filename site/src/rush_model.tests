@@ -3,7 +3,7 @@
 import random { Rng }
 import test_tabs { BrowserTab, css, wait }
 import ./helpers {
-  ending, hold, lead, numbers, only_rush, open_rush, play_holds, rush_holds, saved_rushes,
+  cart_place, ending, hold, lead, only_rush, open_rush, play_holds, rush_holds, saved_rushes,
 }
 
 with test_tabs
@@ -102,8 +102,6 @@ fn change_wheel_if_due(edit model: Model) {
     model = Model { leg: model.leg + 1, humps: model.humps, soup: model.soup }
   }
 }
-
-fn cart_place(tab: BrowserTab) -> F64 { numbers(tab, ".scene .axle", "transform")[0] }
 
 // With this seed the three players are served, run out of road, and empty the bowl.
 test "a rush agrees with a plain model, at any frame rate, and its cart never goes backward" {

@@ -1,6 +1,6 @@
 import test_tabs { BrowserTab, css, open_tab, role, wait }
 import ./helpers {
-  Ear, cast_sides, ending, hold, lead, muted_tab, news, numbers, open_rush, pave, progress,
+  Ear, cast_sides, ending, hold, lead, news, numbers, open_rush, open_with_touch, pave, progress,
   rush_link, soup,
 }
 import ./speaker { Speaker }
@@ -66,9 +66,7 @@ test "between holds, each kind of pause stops the lead where it is, and the cart
 
 test "a canceled touch gives back its lead too" {
   set_time_limit(120s)
-  tab = muted_tab()
-  tab.add_touch_screen()
-  tab.visit(rush_link)
+  tab = open_with_touch(rush_link)
   tab.set_frame_rate(2)
   hold(tab, 1000)
   wait(700ms)

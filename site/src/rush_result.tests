@@ -1,12 +1,11 @@
 import test_tabs { BrowserTab, css, wait }
 import ./helpers {
-  ending, hold, muted_tab, numbers, open_rush, pave, pave_legs, pave_with_pauses, progress,
-  rush_holds, rush_link, soup,
+  Exit, ending, hold, leave, muted_tab, numbers, only_rush, open_game, open_rush, pave, pave_legs,
+  pave_with_pauses, progress, rush_holds, rush_link, rushes, rushes_slot, saved_bests, saved_rushes,
+  soup,
 }
 
 with test_tabs
-
-const slot = "square-wheels.rush-bests"
 
 fn score(tab: BrowserTab) -> Text { tab.texts(css(".rush-score")).join("") }
 fn best(tab: BrowserTab) -> Text { tab.texts(css(".rush-best")).join("") }
@@ -51,8 +50,7 @@ test "a best is most humps and then most soup, and each date has its own" {
   tab.visit("/?rush=2027-01-10")
   run_out_after(tab, [1000])
   expect best(tab) == "Best for this date: 1 hump and 500 ml."
-  expect tab.stored(:local, slot)
-    == `{"scores":{"2027-01-09":{"humps":2,"soup":0},"2027-01-10":{"humps":1,"soup":500}}}`
+  expect saved_rushes(tab) == rushes([("2027-01-09", 2, 0), ("2027-01-10", 1, 500)])
 }
 
 test "one bowl lasts all six legs, and is served with the usual stars" {
@@ -77,26 +75,17 @@ test "one bowl lasts all six legs, and is served with the usual stars" {
   tab.reload()
   run_out_after(tab, [1000])
   expect best(tab) == "Best for this date: 75 humps and 446 ml."
-  expect tab.count(css(".rack .earned")) == 0 and tab.stored(:local, "square-wheels.bests") is none
+  expect tab.count(css(".rack .earned")) == 0 and saved_bests(tab) is none
 }
-
-type Exit = restart | wheel | todays_rush | leave
 
 test "a rush that's given up is recorded if its lead had run out, and not otherwise" {
   is_out = each(false, true)
   tab = open_rush(frame_rate: 1)
   pave(tab, [1000, 1100])
   wait(if is_out { 3001ms } else { 3000ms })
-  match each(Exit.all) {
-    :restart => tab.press("r")
-    :wheel => tab.click("Wedge")
-    :todays_rush => tab.click("Lunch rush")
-    :leave => tab.hide()
-  }
-
+  leave(tab, each(Exit.all))
   wait(10s)
-  expected = `{"scores":{"2027-01-09":{"humps":2,"soup":480}}}`
-  expect tab.stored(:local, slot) == if is_out { some(expected) } else { none }
+  expect saved_rushes(open_game()) == if is_out { some(only_rush(2, 480)) } else { none }
 }
 
 test "a finished leg isn't a finished rush" {
@@ -114,13 +103,12 @@ test "two tabs that rush at once keep each other's bests" {
   hold(first, 1000)
   hold(second, 1100)
   wait(8s)
-  expect first.stored(:local, slot)
-    == `{"scores":{"2027-01-09":{"humps":1,"soup":500},"2027-01-10":{"humps":1,"soup":480}}}`
+  expect saved_rushes(first) == rushes([("2027-01-09", 1, 500), ("2027-01-10", 1, 480)])
 }
 
 test "saved text that can't be read counts as no bests" {
   tab = muted_tab()
-  tab.store(:local, slot, "soup")
+  tab.store(:local, rushes_slot, "soup")
   tab.visit(rush_link)
   tab.set_frame_rate(2)
   run_out_after(tab, [1000])

@@ -2,8 +2,8 @@
 import random
 import test_tabs { BrowserTab, css, wait }
 import ./helpers {
-  ending, only_rush, open_game, open_rush, pave, pave_legs, pave_with_pauses, rush_holds,
-  saved_bests, saved_rushes, soup,
+  Exit, ending, leave, only_rush, open_game, open_rush, pave, pave_legs, pave_with_pauses,
+  rush_holds, saved_bests, saved_rushes, soup,
 }
 
 with test_tabs
@@ -45,22 +45,6 @@ test "a finished road that would empty the bowl earns nothing" {
   tab.click("Crouton")
   wait(5s)
   expect saved_bests(tab) is none and tab.count(css(".rack .earned")) == 0
-}
-
-type Exit = restart | wheel | todays_rush | workshop | reload | close
-
-fn leave(tab: BrowserTab, exit: Exit) {
-  match exit {
-    :restart => tab.press("r")
-    :wheel => tab.click("Wedge")
-    :todays_rush => tab.click("Lunch rush")
-    :workshop => {
-      tab.press("w")
-      tab.click("Pave its road")
-    }
-    :reload => tab.reload()
-    :close => tab.close()
-  }
 }
 
 // The Square's humps that a cart would ride, and the soup that it would have left.

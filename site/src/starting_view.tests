@@ -6,7 +6,7 @@ with test_tabs
 
 const picture = ".axle .rim, .glass, .flag"
 
-fn is_in_view(tab: BrowserTab, size: (Int, Int), parts: Str) -> Bool {
+fn is_in_window(tab: BrowserTab, size: (Int, Int), parts: Str) -> Bool {
   window = BoundingBox { x: 0.0, y: 0.0, width: F64(size.0), height: F64(size.1) }
   tab.bounding_boxes(css(parts)).all(box => is_inside(box, window))
 }
@@ -17,7 +17,7 @@ test "on a small phone on its side, each start has the picture and the pedal in 
   for button in ["Triangle", "Start again", "Lunch rush"] {
     tab.click(button)
     wait(3s)
-    expect is_in_view(tab, (568, 320), "{picture}, .pedal, .lead, .rack, .tools")
+    expect is_in_window(tab, (568, 320), "{picture}, .pedal, .lead, .rack, .tools")
   }
 }
 
@@ -26,14 +26,14 @@ test "in a window that's too small for both, a start has the picture in view" {
   tab = open_at_size((320, 256))
   tab.click("Triangle")
   wait(3s)
-  expect is_in_view(tab, (320, 256), picture)
+  expect is_in_window(tab, (320, 256), picture)
 }
 
 // The pedal has to be in view too, unless the window is shorter than the way down to it.
 fn expect_ready_to_play(tab: BrowserTab, size: (Int, Int)) {
   (stage, pedal) = (tab.bounding_box(css(".stage")), tab.bounding_box(css(".pedal")))
-  expect is_in_view(tab, size, "{picture}, .lead, .gauge") and tab.is_focused(css(".pedal"))
-  expect is_in_view(tab, size, ".pedal") or pedal.y + pedal.height - stage.y > F64(size.1)
+  expect is_in_window(tab, size, "{picture}, .lead, .gauge") and tab.is_focused(css(".pedal"))
+  expect is_in_window(tab, size, ".pedal") or pedal.y + pedal.height - stage.y > F64(size.1)
   expect not tab.overflows_horizontally(css("html"))
 }
 

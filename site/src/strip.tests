@@ -1,5 +1,5 @@
 import test_tabs { css, wait }
-import ./helpers { numbers, open_game, pave }
+import ./helpers { curve_end, numbers, open_game, pave }
 
 with test_tabs
 
@@ -20,7 +20,7 @@ test "the trace rises over a long hump, dips over a short one, and stops where t
   // The axle is 6.18 high and then 9.15 low, and each is drawn at 24 tanh(5 y / 24).
   middle = [1, 2, 3].map(n => numbers(tab, ".strip li:nth-child({n}) .trace", "d")[25])
   expect middle == [-20.6, 0.0, 22.96]
-  expect numbers(tab, ".strip li:nth-child(4) .trace", "d")[48..] == [50.0, 0.0]
+  expect numbers(tab, ".strip li:nth-child(4) .trace", "d")[curve_end..] == [50.0, 0.0]
 }
 
 test "a delivered trip's last cell is traced from edge to edge" {
@@ -29,6 +29,6 @@ test "a delivered trip's last cell is traced from edge to edge" {
   pave(tab, List.filled(11, 1000) + [1200])
   wait(4s)
   trace = numbers(tab, ".strip li:nth-child(12) .trace", "d")
-  expect trace[..2] == [0.0, 0.0] and trace[48..] == [100.0, 0.0]
+  expect trace[..2] == [0.0, 0.0] and trace[curve_end..] == [100.0, 0.0]
   expect tab.texts(css(".strip li:nth-child(12) .loss")) == ["−54"]
 }

@@ -1,7 +1,7 @@
 import test_tabs { BrowserTab, css, open_tab, role, wait }
 import ./helpers {
-  Ear, Thumb, cast_sides, ending, hold, lead, muted_tab, news, numbers, open_game, open_rush, pave,
-  play_holds, progress, rush_holds, rush_link, soup,
+  Ear, Thumb, cast_sides, curve_end, ending, hold, lead, news, numbers, open_game, open_rush,
+  open_with_touch, pave, play_holds, progress, rush_holds, rush_link, soup,
 }
 import ./speaker { Speaker }
 
@@ -37,9 +37,7 @@ test "two keys can take turns, or a key and the mouse" {
 
 test "two fingers can take turns, on the picture or the pedal" {
   set_time_limit(120s)
-  tab = muted_tab()
-  tab.add_touch_screen()
-  tab.visit("/")
+  tab = open_with_touch()
   (first, second) = each((".scene", ".scene"), (".scene", ".pedal"), (".pedal", ".pedal"))
   expect_three_ideal_humps_on_the_wedge(tab, :finger(first, 1), :finger(second, 2))
 }
@@ -62,7 +60,7 @@ test "the second hold's wet hump and hum take over, as far along as it has been 
 
   // The paver casts a unit in 8 ms, and a frame is up to 10 ms old.
   wet = numbers(tab, ".wet path", "d")
-  expect (wet[48] - wet[0]).is_near(400.0 / 8.0, 1.5)
+  expect (wet[curve_end] - wet[0]).is_near(400.0 / 8.0, 1.5)
 
   // It had been held for 260 ms when its hum began, and can be for 1,335.
   hum = Speaker.hums[0]
@@ -135,9 +133,7 @@ test "a bowl that empties takes both holds with it" {
 test "a canceled touch cuts off the hold after its own, and not the one before" {
   set_time_limit(120s)
   is_touch_first = each(true, false)
-  tab = muted_tab()
-  tab.add_touch_screen()
-  tab.visit("/")
+  tab = open_with_touch()
   tab.set_frame_rate(4)
   if not is_touch_first { tab.key_down("f") }
   tab.finger_down(css(".pedal"), 20.0, 20.0)

@@ -1,6 +1,7 @@
 import test_tabs { BoundingBox, BrowserTab, css, wait }
 import ./helpers {
-  hold, is_trace_below_face, numbers, open_at_size, pave_legs, progress, rush_holds, rush_link,
+  curve_end, hold, is_trace_below_face, numbers, open_at_size, pave_legs, progress, rush_holds,
+  rush_link,
 }
 
 with test_tabs
@@ -15,7 +16,7 @@ fn expect_numbers_on_top(tab: BrowserTab, sides: Int) {
   expect tab.texts(css(":has(.hub) ~ .traces ~ .wheel-numbers text"))
     == List.filled_by(sides, side => "{side + 1}")
   expect tab.count(css(".wheel-numbers ~ :not(.cook-head, .callout)")) == 0
-  expect numbers(tab, ".traces g:last-child .trace", "d")[48..]
+  expect numbers(tab, ".traces g:last-child .trace", "d")[curve_end..]
     == numbers(tab, ".scene .axle", "transform")
 
   for (width, height) in [(1280, 800), (360, 640)] {

@@ -1,5 +1,7 @@
 import test_tabs { BrowserTab, css, wait }
-import ./helpers { cast_sides, muted_tab, news, numbers, open_game, pave, soup }
+import ./helpers {
+  bests_slot, cast_sides, muted_tab, news, numbers, open_game, pave, saved_bests, soup,
+}
 
 with test_tabs
 
@@ -24,7 +26,7 @@ test "a wheel keeps its best delivery through a worse one and a reload" {
 
 test "the page opens at the first delivery that hasn't been made" {
   tab = muted_tab()
-  tab.store(:local, "square-wheels.bests", `{"soup":{"Square":500,"Crouton":12,"Samosa":400}}`)
+  tab.store(:local, bests_slot, `{"soup":{"Square":500,"Crouton":12,"Samosa":400}}`)
   tab.visit("/")
   expect tab.texts(css("h2")) == ["Triangle"]
   expect tab.texts(css(".sides strong")) == ["1.18 s", "1.18 s", "1.18 s"]
@@ -32,7 +34,7 @@ test "the page opens at the first delivery that hasn't been made" {
 
 test "saved text that can't be read counts as no deliveries" {
   tab = muted_tab()
-  tab.store(:local, "square-wheels.bests", "soup")
+  tab.store(:local, bests_slot, "soup")
   tab.visit("/")
   expect tab.texts(css("h2")) == ["Square"]
 }
@@ -100,5 +102,5 @@ test "a trip that's abandoned while its last hump is being poured records nothin
   tab.press("r")
   tab.key_up("space")
   wait(4s)
-  expect tab.stored(:local, "square-wheels.bests") is none
+  expect saved_bests(tab) is none
 }

@@ -1,5 +1,6 @@
 import math
 import random
+import ../helpers { square_hump_width }
 import ./delivery { deliveries }
 import ./wheel { Corner }
 
@@ -82,10 +83,10 @@ test "even a millisecond's error moves the axle, up for a long hump and down for
 test "a square's hump that's a tenth too long lifts the axle by 21% of the hump's height" {
   road = road_for(deliveries[0].wheel, [1100, 1000])
   expect road.slab(0).start.is_near(0.0, 1e-9)
-  expect road.pose(0.55 * 125.155).axle.y.is_near(0.21 * 29.409, 0.001)
-  expect road.pose(1.6 * 125.155).axle.y.is_near(0.0, 1e-9)
-  expect road.end().is_near(2.1 * 125.155, 0.01)
-  expect road.expected_end(12).is_near(12.1 * 125.155, 0.01)
+  expect road.pose(0.55 * square_hump_width).axle.y.is_near(0.21 * 29.409, 0.001)
+  expect road.pose(1.6 * square_hump_width).axle.y.is_near(0.0, 1e-9)
+  expect road.end().is_near(2.1 * square_hump_width, 0.01)
+  expect road.expected_end(12).is_near(12.1 * square_hump_width, 0.01)
 }
 
 test "even the narrowest humps make a lead-in that's long enough to start on" {

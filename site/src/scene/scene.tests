@@ -1,6 +1,7 @@
 import test_tabs { BrowserTab, css, wait }
 import ../helpers {
-  is_trace_below_face, keystone_holds, numbers, open_at_size, open_game, open_keystone, pave,
+  cart_place, curve_end, is_trace_below_face, keystone_holds, numbers, open_at_size, open_game,
+  open_keystone, pave, square_hump_width,
 }
 import ../rules/delivery { deliveries }
 import ../rules/point { Point }
@@ -51,7 +52,7 @@ test "a puddle lies under the hump that made it" {
   tab.set_frame_rate(4)
   pave(tab, [1000, 1200, 1000])
   wait(4s)
-  expect numbers(tab, ".spills > g", "transform")[0].is_near(1.6 * 125.155, 0.01)
+  expect numbers(tab, ".spills > g", "transform")[0].is_near(1.6 * square_hump_width, 0.01)
 }
 
 test "the customer sits just past the end of the road, wherever that turns out to be" {
@@ -59,7 +60,7 @@ test "the customer sits just past the end of the road, wherever that turns out t
   tab = open_game()
   tab.set_frame_rate(4)
   pave(tab, [1300, 1300])
-  expect numbers(tab, ".diner", "style")[0].is_near(12.6 * 125.155 + 140.0, 0.1)
+  expect numbers(tab, ".diner", "style")[0].is_near(12.6 * square_hump_width + 140.0, 0.1)
 }
 
 test "the wheel and the holds that are shown are the ones that the trip is judged by" {
@@ -118,7 +119,7 @@ test "an empty bowl stays on its cart, on the middle of the hump that emptied it
   pave(tab, List.filled(perfect, 1000) + [200, 200])
   always(() => is_bowl_on_the_cart(tab), () => wait(8s))
   expect tab.is_visible("The bowl is empty") and tab.texts(css(".strip .loss")) == ["−254", "−246"]
-  expect numbers(tab, ".scene .axle", "transform")[0].is_near((F64(perfect) + 0.3) * 125.155, 0.01)
+  expect cart_place(tab).is_near((F64(perfect) + 0.3) * square_hump_width, 0.01)
 }
 
 test "the trace reaches the axle, and is under only the wheel's numbers, the cook's head and the bubble" {
@@ -130,7 +131,7 @@ test "the trace reaches the axle, and is under only the wheel's numbers, the coo
   expect tab.count(css(".scene :has(.traces) ~ *")) == 0
   expect tab.count(css(".traces ~ .cook-head .face")) == 1
   axle = numbers(tab, ".scene .axle", "transform")
-  expect numbers(tab, ".traces g:last-child .trace", "d")[48..] == axle
+  expect numbers(tab, ".traces g:last-child .trace", "d")[curve_end..] == axle
 }
 
 test "on an ideal road the trace passes under the cook's chin, with any wheel" {

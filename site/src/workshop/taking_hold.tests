@@ -1,7 +1,7 @@
 // The wheel is reshaped only by a press that takes hold of it. Any other swipe scrolls.
 import random
 import test_tabs { BrowserTab, css }
-import ../helpers { numbers, open_at_size }
+import ../helpers { corners, draft_slot, open_at_size }
 
 with test_tabs
 
@@ -12,7 +12,6 @@ fn open_on_phone(sides: Int) -> BrowserTab {
   tab
 }
 
-fn corners(tab: BrowserTab) -> List<F64> { numbers(tab, ".board .rim", "d") }
 fn board_top(tab: BrowserTab) -> F64 { tab.bounding_box(css(".board svg")).y }
 
 // Points are in the board's own units, with y pointing down.
@@ -68,7 +67,7 @@ test "a drag from anywhere moves just what it took hold of, and a finger scrolls
   tab = open_on_phone(3)
   for grab in [Grab.nothing, :corner, :whole].flat_map(it => [it; 5]) {
     tab.press("escape")
-    tab.store(:local, "square-wheels.draft", "\"{code}\"")
+    tab.store(:local, draft_slot, "\"{code}\"")
     tab.press("w")
     (shape, top) = (corners(tab), board_top(tab))
     var x = 999.0, y = 999.0

@@ -1,5 +1,5 @@
 import test_tabs { BrowserTab, css, role, wait }
-import ../helpers { numbers, open_game, pave }
+import ../helpers { corners, numbers, open_game, pave, saved_bests }
 
 with test_tabs
 
@@ -11,7 +11,6 @@ fn open_workshop() -> BrowserTab {
   tab
 }
 
-fn corners(tab: BrowserTab) -> List<F64> { numbers(tab, ".board .rim", "d") }
 fn holds(tab: BrowserTab) -> List<Text> { tab.texts(css(".workshop .sides strong")) }
 
 fn drag(tab: BrowserTab, from: (F64, F64), to: (F64, F64)) {
@@ -68,7 +67,7 @@ test "a wheel is kept through a reload, and can be paved for without earning the
   wait(4s)
   expect tab.is_visible("500 ml delivered") and tab.count(css(".rack .earned")) == 0
   expect tab.texts(css(".result .row button")) == ["Try again"]
-  expect tab.stored(:local, "square-wheels.bests") == `{"soup":{"-71.-51_71.-51_71.91_-71.91":500}}`
+  expect saved_bests(tab) == `{"soup":{"-71.-51_71.-51_71.91_-71.91":500}}`
 }
 
 test "closing the workshop leaves the trip as it was" {
