@@ -45,7 +45,7 @@ test "at any size, during a trip and after it, the bubble is whole or isn't show
   expect sizes_that_cut_the_bubble(tab) == []
 }
 
-test "so it is in a rush, with a full lead, with none, and with the result" {
+test "a rush's bubble is whole or isn't shown, with a full lead, with none, and with the result" {
   set_time_limit(240s)
   (humps, time): (Int, Duration) = each((0, 0s), (1, 4s), (1, 7s))
   tab = open_at_size((1280, 800))

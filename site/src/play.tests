@@ -20,7 +20,7 @@ test "a perfect road spills nothing on a wheel whose first side is short" {
 }
 
 // The holds were worked out apart from this code.
-test "nor on any of the rack's lopsided wheels" {
+test "a perfect road spills nothing on any of the rack's lopsided wheels" {
   set_time_limit(120s)
   (name, turns, holds): (Str, Int, List<Int>) = each(
     ("Samosa", 5, [1200, 840, 840]),

@@ -61,7 +61,7 @@ test "a key that's still down when the result appears doesn't dismiss it" {
   expect tab.is_visible("The bowl is empty")
 }
 
-test "nor does an Enter that was holding the pedal" {
+test "an Enter that was holding the pedal when the result appeared doesn't dismiss it" {
   tab = open_game()
   tab.set_frame_rate(4)
   pave(tab, [200, 200])

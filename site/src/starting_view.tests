@@ -53,7 +53,7 @@ test "at any size, a start has the picture in view, and the pedal if there's roo
   }
 }
 
-test "so does a start from the workshop or the result" {
+test "a start from the workshop or the result has the picture in view, and the pedal if it fits" {
   set_time_limit(240s)
   size = each((320, 256), (320, 480), (568, 320))
   tab = open_at_size(size)

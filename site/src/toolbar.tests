@@ -77,7 +77,8 @@ test "no key but R takes back a hump or opens a dialog, even if it's still down 
   }
 }
 
-test "nor does any button of the toolbar but Start again" with Speaker = Ear {} {
+test "no button of the toolbar but Start again takes back a hump or opens a dialog during a hold"
+    with Speaker = Ear {} {
   is_clicked = each(true, false)
   tab = open_game()
   tab.set_frame_rate(1)

@@ -48,7 +48,7 @@ test "the wheel's numbers turn with their slices, over the trace and the handle"
   expect_numbers_on_top_through_a_turn(tab, holds)
 }
 
-test "so do those of a rush's last wheel" {
+test "the numbers of a rush's last wheel turn with their slices, over the trace and the handle" {
   set_time_limit(600s)
   tab = open_at_size((360, 640))
   tab.visit(rush_link)

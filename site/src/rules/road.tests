@@ -55,7 +55,9 @@ fn wheel_from(seed: u32) -> Wheel {
   }
 }
 
-test "so does any other wheel" (seed: u32) { expect_true_rolling(wheel_from(seed)) }
+test "on a perfect road, any wheel rolls without slipping and its axle stays level" (seed: u32) {
+  expect_true_rolling(wheel_from(seed))
+}
 
 test "the road and the wheel's motion have no gaps, however bad the humps are" (
   seed: u32,

@@ -18,7 +18,7 @@ test "any date has the Square, the Triangle and four wheels with fair holds" (da
   expect_fair_wheels(date)
 }
 
-test "so do the first and last dates that a link can have, and a leap day" {
+test "the first and last dates that a link can have, and a leap day, have wheels with fair holds" {
   expect_fair_wheels(day(each("0000-01-01", "1969-12-31", "2028-02-29", "9999-12-31")))
 }
 
