@@ -101,17 +101,17 @@ Three things are proved about the page itself:
   side meets the road without slipping, and that the axle stays level.
 - **Every error jolts the cart.** Even a millisecond moves the axle and tilts the bowl.
 - **The hum climbs an octave a second for as long as the next side can be held,** and stops however
-  the pour ends. Page tests listen in the speaker's place. test/built_site.py plays the built site in
+  the pour ends. Page tests listen in the speaker's place. test/sound_and_stalls.py plays the built site in
   Chromium, and measures the real hum's pitch, that of one that takes over, and the silence after the
   window loses the focus. Nothing checks that the sounds are pleasant.
 - **Whoever lets go before pressing again gets what they got before there were two holds.** The claims
   above say the same of a lone hold as they did, and the one-thumb model of a rush is unchanged. No
   proof compares the two versions.
 - **A busy page doesn't lengthen a hold.** test/late_events.py gives Chromium keys, clicks and touches
-  that are already old, alone and in turns, and test/built_site.py sends a release after later frames.
+  that are already old, alone and in turns, and test/sound_and_stalls.py sends a release after later frames.
   A key needs the focus to be in the game for that, and the game takes it when it opens or is clicked.
 - **Nor does a release that's heard late cost lead.** If it was in time, it counts even after a frame
-  has shown the cart out of road. test/built_site.py sends one, and test/late_events.py plays into a
+  has shown the cart out of road. test/sound_and_stalls.py sends one, and test/late_events.py plays into a
   second leg.
 - The cart is never past the hump that it has to stop on, or in a rush past the finished road. Every
   page test checks that at each frame.

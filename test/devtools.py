@@ -1,4 +1,4 @@
-"""Sends real input to the built site, through Chromium's DevTools, for the scripts beside this file."""
+"""Serves the built site and drives it through Chromium's DevTools, for the scripts beside this file."""
 import contextlib
 import functools
 import http.server
@@ -10,6 +10,10 @@ import threading
 import time
 
 import chromium
+
+# The same wheel as in site/src/helpers.tests. Its sides need 400, 1180, 1040 and 1010 ms.
+KEYSTONE = "/?wheel=-25.-100_25.-100_90.80_-60.70"
+RUSH = "/?rush=2027-01-09"
 
 
 class Site(http.server.SimpleHTTPRequestHandler):
@@ -37,7 +41,21 @@ class Tab:
                 return reply["result"]
 
     def evaluate(self, code):
-        return self.call("Runtime.evaluate", expression=code, awaitPromise=True, returnByValue=True)["result"].get("value")
+        reply = self.call("Runtime.evaluate", expression=code, awaitPromise=True, returnByValue=True)
+        assert "exceptionDetails" not in reply, reply
+        return reply["result"].get("value")
+
+    def run_before_each_page(self, code):
+        self.call("Page.enable")
+        self.call("Page.addScriptToEvaluateOnNewDocument", source=code)
+
+    def texts(self, selector):
+        return self.evaluate(f"[...document.querySelectorAll({json.dumps(selector)})].map(it => it.textContent)")
+
+    def news(self):
+        """What the speech bubble says."""
+        [text] = self.texts(".stage [role=status]")
+        return text
 
     def resize(self, width, height):
         self.call("Emulation.setDeviceMetricsOverride", width=width, height=height, deviceScaleFactor=1, mobile=False)
@@ -45,13 +63,15 @@ class Tab:
     def draw(self):
         self.evaluate("new Promise(done => requestAnimationFrame(() => requestAnimationFrame(done)))")
 
-    def visit(self, address):
+    def wait_until(self, condition):
+        while not self.evaluate(condition):
+            time.sleep(0.05)
+
+    def visit(self, address, age=1000):
+        """Waits until the page is `age` milliseconds old, since no event can be stamped earlier than its start."""
         self.evaluate("window.is_old = true")
         self.call("Page.navigate", url=self.origin + address)
-
-        # No event can be stamped earlier than the page's start.
-        while not self.evaluate("!window.is_old && !!document.querySelector('main') && performance.now() > 1000"):
-            time.sleep(0.05)
+        self.wait_until(f"!window.is_old && !!document.querySelector('main') && performance.now() >= {age}")
 
     def middle(self, selector):
         box = self.evaluate(f"document.querySelector({json.dumps(selector)}).getBoundingClientRect().toJSON()")

@@ -15,7 +15,7 @@ PRESSES = {
 
 
 def has_result(tab):
-    return tab.evaluate("!!document.querySelector('.result')")
+    return bool(tab.texts(".result"))
 
 
 def empty_the_bowl(tab):

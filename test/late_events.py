@@ -6,10 +6,7 @@ import functools
 import json
 import time
 
-from devtools import enter, escape, finger, key, mouse, on, open_tab, restart, space, tap, workshop
-
-# The same wheel as in site/src/helpers.tests. Its first sides need 400 and 1180 ms.
-KEYSTONE = "/?wheel=-25.-100_25.-100_90.80_-60.70"
+from devtools import KEYSTONE, RUSH, enter, escape, finger, key, mouse, on, open_tab, restart, space, tap, workshop
 
 
 def changing_key(pressed, released, place, tab, is_down, at):
@@ -89,12 +86,11 @@ def verdict(tab, hold):
     tab.draw()
     hold(tab, False, now - 0.3)
     tab.draw()
-    return tab.evaluate("document.querySelector('.stage [role=status]').textContent")
+    return tab.news()
 
 
 def verdicts_in_turn(tab, first, second):
-    while tab.evaluate("performance.now()") < 2000:
-        time.sleep(0.05)
+    tab.wait_until("performance.now() >= 2000")
     start = time.time() - 1.8
     first(tab, True, start)
     tab.draw()
@@ -103,7 +99,7 @@ def verdicts_in_turn(tab, first, second):
         tab.draw()
         thumb(tab, False, start + end)
         tab.draw()
-    return tab.evaluate("['.stage [role=status]', '.strip .count'].map(it => document.querySelector(it).textContent)")
+    return tab.news(), tab.texts(".strip .count")
 
 
 def verdict_on_leg_two(tab):
@@ -114,7 +110,7 @@ def verdict_on_leg_two(tab):
         space(tab, True, start + hump)
         time.sleep(max(start + hump + 1 - time.time(), 0))
         space(tab, False, start + hump + 1)
-    while "Leg 2" not in tab.evaluate("document.querySelector('.progress').textContent"):
+    while "Leg 2" not in tab.texts(".progress")[0]:
         time.sleep(0.1)
 
     time.sleep(1.5)
@@ -123,7 +119,7 @@ def verdict_on_leg_two(tab):
     tab.draw()
     space(tab, False, now - 0.22)
     tab.draw()
-    return tab.evaluate("document.querySelector('.stage [role=status]').textContent")
+    return tab.news()
 
 
 verdicts = {}
@@ -137,9 +133,9 @@ with open_tab() as tab:
     for name, thumbs in TURNS.items():
         tap(tab, restart)
         verdicts[name], humps = verdicts_in_turn(tab, *thumbs)
-        assert humps == "2 of 16 humps", (name, humps)
+        assert humps == ["2 of 16 humps"], (name, humps)
 
-    tab.visit("/?rush=2027-01-09")
+    tab.visit(RUSH)
     verdicts["Space, on the second leg of a rush"] = verdict_on_leg_two(tab)
 
 print(json.dumps(verdicts, indent=2))

@@ -22,10 +22,6 @@ def click(tab, selector):
     time.sleep(0.6)  # Any sooner, and the next click might be taken for half of a double one.
 
 
-def texts(tab, selector):
-    return tab.evaluate(f"[...document.querySelectorAll({selector!r})].map(it => it.textContent)")
-
-
 def cut_off(tab):
     """The notices that have a line of text, or their ×, outside their own box or the window."""
     return tab.evaluate("""[...document.querySelectorAll('.toast')].filter(notice => {
@@ -44,7 +40,7 @@ def verdict_on_pedal(tab, seconds):
     finger(".pedal", tab, True, now - seconds)
     finger(".pedal", tab, False, now)
     tab.draw()
-    return texts(tab, ".stage [role=status]")
+    return tab.news()
 
 
 def copy_twice_and_pave(tab):
@@ -52,14 +48,14 @@ def copy_twice_and_pave(tab):
     tap(tab, workshop)
     for button in ['[aria-label="8 sides"]', COPY_LINK, COPY_LINK]:
         click(tab, button)
-    assert texts(tab, ".toast span") == [f"The browser wouldn't copy it. The link is {tab.origin}{EIGHT_CORNERS}"]
+    assert tab.texts(".toast span") == [f"The browser wouldn't copy it. The link is {tab.origin}{EIGHT_CORNERS}"]
     assert cut_off(tab) == []
 
     click(tab, ".workshop .primary")
-    assert texts(tab, "h2") == ["Homemade"] and len(texts(tab, ".toast")) == 1
-    assert verdict_on_pedal(tab, 0.59) == ["Spot on: to the millisecond"]
+    assert tab.texts("h2") == ["Homemade"] and len(tab.texts(".toast")) == 1
+    assert verdict_on_pedal(tab, 0.59) == "Spot on: to the millisecond"
     click(tab, ".toast-dismiss")
-    assert texts(tab, ".toast") == []
+    assert tab.texts(".toast") == []
 
 
 def covered(tab, selector):
@@ -70,7 +66,7 @@ def covered(tab, selector):
 
 
 def check_every_size(tab, buttons):
-    assert texts(tab, ".toast") and texts(tab, buttons)
+    assert tab.texts(".toast") and tab.texts(buttons)
     for size in SIZES:
         tab.resize(*size)
         tab.evaluate("scrollTo(0, 9999)")  # That brings the pedal as high as it goes.
@@ -103,30 +99,29 @@ def selected_by_dragging(tab):
 def show_every_notice(tab):
     """Each is shown while the one before is still there, and none goes by itself while it's being measured."""
     tab.evaluate(f"localStorage.setItem('square-wheels.draft', JSON.stringify('{LONG_WHEEL}'))")
-    tab.call("Page.enable")
-    tab.call("Page.addScriptToEvaluateOnNewDocument", source="""
+    tab.run_before_each_page("""
         const later = setTimeout;
         window.setTimeout = (run, delay, ...rest) => later(run, delay > 1000 ? 1e6 : delay, ...rest)""")
     tab.visit("/?rush=2027-02-30&wheel=1.2_3")
     check_every_place(tab)
-    assert len(texts(tab, ".toast")) == 2
+    assert len(tab.texts(".toast")) == 2
 
     link = f"{tab.origin}/?wheel={LONG_WHEEL}"
     for setting in ["denied", "granted", "granted", "denied"]:
         set_clipboard(tab, setting)
         tap(tab, workshop)
         click(tab, COPY_LINK)
-        copies = texts(tab, ".toast span")
+        copies = tab.texts(".toast span")
         assert len(copies) == 1 and copies[0].endswith(link if setting == "denied" else "this wheel."), copies
         assert tab.evaluate("[...document.querySelectorAll('.toast button')].filter(it => it.checkVisibility()).length") == 1
         if setting == "denied":
-            assert selected_by_dragging(tab).endswith(link) and texts(tab, "dialog h2") == ["Wheel workshop"]
+            assert selected_by_dragging(tab).endswith(link) and tab.texts("dialog h2") == ["Wheel workshop"]
         tap(tab, escape)
         check_every_place(tab)
 
     for _ in range(2):
         verdict_on_pedal(tab, 0.2)
-    while not texts(tab, ".result"):
+    while not tab.texts(".result"):
         time.sleep(0.1)
     click(tab, ".result .link")
     check_every_size(tab, ".hump-log footer button")

@@ -1,5 +1,5 @@
-// The player for built_site.py. It runs before the page does, and puts events, frames and sound on
-// a clock of its own, so that nothing depends on how fast the machine is.
+// The scenarios of sound_and_stalls.py. This runs before the page does, and puts events, frames and
+// sound on a clock of its own, so that nothing depends on how fast the machine is.
 const rate = 44100;
 let clock = 0;
 let audio;
@@ -18,6 +18,7 @@ window.AudioContext = class extends OfflineAudioContext {
 };
 
 const text = (selector) => document.querySelector(selector)?.textContent;
+const news = () => text(".stage [role=status]");
 const key = (type, name) => new KeyboardEvent(type, { key: name, bubbles: true, cancelable: true });
 const space = (type) => key(type, " ");
 
@@ -41,25 +42,40 @@ function pitch(samples) {
   return ((rises.length - 1) * rate) / (rises.at(-1) - rises[0]);
 }
 
-// The page stalls, and draws the cart out of road before it hears of a release that was in time.
-async function playRush(game) {
+async function oneThumb(game) {
   await send(0, game, space("keydown"));
-  await send(1000, game, space("keyup"));
-  await send(3000, game, space("keydown"));
-  await drawAt(5000);
-  const during_stall = text(".lead strong");
-  await send(4000, game, space("keyup"));
-  const after_stall = [text(".stage [role=status]"), text(".lead strong")];
+  await send(400, game, space("keyup"));
+  const after_release = news();
 
-  // The window loses the focus without being hidden.
-  await send(5200, window, new FocusEvent("blur"));
-  await drawAt(60000);
-  const after_blur = [text(".stage [role=status]"), text(".lead strong")];
-  return { during_stall, after_stall, after_blur, saved: localStorage.getItem("square-wheels.rush-bests") };
+  // The second hold is let go in another window, so no keyup ever comes.
+  await send(1000, game, space("keydown"));
+  await send(2100, window, new FocusEvent("blur"));
+  await send(3900, window, new FocusEvent("focus"));
+  const after_blur = news();
+  const humps = text(".strip .count");
+
+  // The page stalls, and hears of a perfect release only after it has drawn some later frames.
+  await send(5000, game, space("keydown"));
+  await drawAt(7000);
+  await send(6180, game, space("keyup"));
+  const after_stall = news();
+
+  const sound = (await audio.startRendering()).getChannelData(0);
+  return {
+    after_release,
+    after_blur,
+    humps,
+    after_stall,
+    first_hum_at_300_ms: pitch(between(sound, 275, 325)),
+    ring: pitch(between(sound, 440, 470)),
+    second_hum_at_1000_ms: pitch(between(sound, 1975, 2025)),
+    loudness_before_blur: loudness(between(sound, 2050, 2100)),
+    loudness_after_blur: loudness(between(sound, 2200, 4000)),
+  };
 }
 
 // The first hump is spoiled, so that its thud is over soon and the second hum can be heard alone.
-async function takeTurns(game) {
+async function twoThumbs(game) {
   await send(0, game, key("keydown", "f"));
   await send(200, game, key("keydown", "j"));
   await send(500, game, key("keyup", "f"));
@@ -77,44 +93,19 @@ async function takeTurns(game) {
   };
 }
 
-async function play() {
-  while (!document.querySelector("main")) await new Promise(realFrame);
-  const game = document.querySelector("main");
-  if (location.search.includes("rush")) return playRush(game);
-  if (location.hash === "#turns") return takeTurns(game);
-
+// The page stalls, and draws the cart out of road before it hears of a release that was in time.
+async function stalledRush(game) {
   await send(0, game, space("keydown"));
-  await send(400, game, space("keyup"));
-  const after_release = text(".stage [role=status]");
+  await send(1000, game, space("keyup"));
+  await send(3000, game, space("keydown"));
+  await drawAt(5000);
+  const during_stall = text(".lead strong");
+  await send(4000, game, space("keyup"));
+  const after_stall = [news(), text(".lead strong")];
 
-  // The second hold is let go in another window, so no keyup ever comes.
-  await send(1000, game, space("keydown"));
-  await send(2100, window, new FocusEvent("blur"));
-  await send(3900, window, new FocusEvent("focus"));
-  const after_blur = text(".stage [role=status]");
-  const humps = text(".strip .count");
-
-  // The page stalls, and hears of a perfect release only after it has drawn some later frames.
-  await send(5000, game, space("keydown"));
-  await drawAt(7000);
-  await send(6180, game, space("keyup"));
-  const after_stall = text(".stage [role=status]");
-
-  const sound = (await audio.startRendering()).getChannelData(0);
-  return {
-    after_release,
-    after_blur,
-    humps,
-    after_stall,
-    first_hum_at_300_ms: pitch(between(sound, 275, 325)),
-    ring: pitch(between(sound, 440, 470)),
-    second_hum_at_1000_ms: pitch(between(sound, 1975, 2025)),
-    loudness_before_blur: loudness(between(sound, 2050, 2100)),
-    loudness_after_blur: loudness(between(sound, 2200, 4000)),
-  };
+  // The window loses the focus without being hidden.
+  await send(5200, window, new FocusEvent("blur"));
+  await drawAt(60000);
+  const after_blur = [news(), text(".lead strong")];
+  return { during_stall, after_stall, after_blur, saved: localStorage.getItem("square-wheels.rush-bests") };
 }
-
-// The page's content policy allows pictures from its own site, and no other request.
-play()
-  .catch((error) => ({ error: String(error) }))
-  .then((report) => (new Image().src = `/report?${encodeURIComponent(JSON.stringify(report))}`));
