@@ -1,7 +1,7 @@
 import random
 import test_tabs { css, wait }
 import ./helpers {
-  Ear, cast_sides, curve_end, hold, news, numbers, open_game, open_with_touch, pave, soup,
+  Ear, cast_sides, curve_end, hold, news, numbers, open_game, open_with_touch, pave, put_down, soup,
   square_hump_width,
 }
 import ./speaker { Speaker }
@@ -157,6 +157,16 @@ test "a second finger doesn't end the first one's hold, and a canceled touch cas
   wait(500ms)
   tab.cancel_touch()
   expect news(tab) == "Interrupted: Pour that one again" and cast_sides(tab) == ["1"]
+}
+
+test "a finger on the picture that's canceled casts nothing, and says so" {
+  set_time_limit(120s)
+  tab = open_with_touch()
+  put_down(tab, :finger(".scene", 1))
+  wait(500ms)
+  tab.cancel_touch()
+  expect news(tab) == "Interrupted: Pour that one again"
+  expect cast_sides(tab).is_empty() and tab.count(css(".wet")) == 0
 }
 
 test "Enter's release is heard even if the focus has left the pedal" {

@@ -130,6 +130,19 @@ test "each leg shows its own holds, starts on side 1, and is chalked for two tur
   expect ending(tab) == "500 ml delivered" and tab.count(css(".result .earned")) == 3
 }
 
+test "in a leg's last turn the chalk comes back for a side that spilled, and for no other" {
+  tab = open_rush(frame_rate: 2)
+  var chalked = List<Int>()
+  for hump in 1..=12 {
+    if tab.count(css(".chalk")) > 0 { chalked.push(hump) }
+    hold(tab, if hump == 6 { 1100 } else { 1000 })
+  }
+
+  expect chalked == [1, 2, 3, 4, 5, 6, 7, 8, 10]
+  wait(5s)
+  expect progress(tab).starts_with("Leg 2 of 6") and soup(tab) == "480 ml"
+}
+
 test "the pedal keeps the focus from one leg to the next, so Enter can go on holding it" {
   set_time_limit(120s)
   tab = open_rush(frame_rate: 2)

@@ -1,5 +1,5 @@
 import test_tabs { css, wait }
-import ./helpers { attribute, cart_place, cast_sides, hold, news, open_game, pave, soup }
+import ./helpers { attribute, cart_place, cast_sides, hold, muted_tab, news, open_game, pave, soup }
 
 with test_tabs
 
@@ -30,6 +30,19 @@ test "a rough road earns fewer stars, and is told what went wrong" {
     "Your best with this wheel. The next star is at 470 ml.",
   ]
   expect tab.count(css(".result .earned")) == 2
+}
+
+test "a linked square keeps a best of its own, and earns the rack's Square no stars" {
+  tab = muted_tab()
+  tab.visit("/?wheel=-71.-71_71.-71_71.71_-71.71")
+  tab.set_frame_rate(2)
+  pave(tab, List.filled(16, 1000))
+  wait(6s)
+  tab.click("Try again")
+  pave(tab, List.filled(15, 1000) + [1200])
+  wait(6s)
+  expect tab.is_visible("446 ml delivered") and tab.is_visible("Your best is 500 ml.")
+  expect tab.count(css(".result .earned")) == 2 and tab.count(css(".rack .earned")) == 0
 }
 
 test "an empty bowl can only be tried again, which starts afresh" {

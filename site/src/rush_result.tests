@@ -1,8 +1,8 @@
 import test_tabs { BrowserTab, css, wait }
 import ./helpers {
-  Exit, ending, hold, leave, muted_tab, numbers, only_rush, open_game, open_rush, pave, pave_legs,
-  pave_with_pauses, progress, rush_holds, rush_link, rushes, rushes_slot, saved_bests, saved_rushes,
-  soup,
+  Exit, ending, hold, leave, muted_tab, news, numbers, only_rush, open_game, open_rush, pave,
+  pave_legs, pave_with_pauses, progress, rush_holds, rush_link, rushes, rushes_slot, saved_bests,
+  saved_rushes, soup,
 }
 
 with test_tabs
@@ -30,6 +30,16 @@ test "running out of road counts, and an empty bowl after fewer humps doesn't be
   expect ending(tab) == "The bowl is empty" and tab.texts(css(".strip .loss")) == ["−254", "−246"]
   expect score(tab) == "Lunch rush of 2027-01-09 2 of 75 humps, 0 ml left"
   expect best(tab) == "Best for this date: 4 humps and 500 ml."
+}
+
+test "a cart that's out of road stands for a second and a half before the result appears" {
+  tab = open_rush(frame_rate: 60)
+  hold(tab, 1000)
+  wait(4400ms)
+  expect news(tab) == "Out of road: The cart caught up" and tab.count(css(".result")) == 0
+  wait(300ms)
+  expect ending(tab) == "Out of road"
+  expect score(tab) == "Lunch rush of 2027-01-09 1 of 75 humps, 500 ml left"
 }
 
 test "a best is most humps and then most soup, and each date has its own" {

@@ -3,7 +3,7 @@ import random
 import test_tabs { BrowserTab, css, wait }
 import ./helpers {
   Exit, ending, leave, only_rush, open_game, open_rush, pave, pave_legs, pave_with_pauses,
-  rush_holds, saved_bests, saved_rushes, soup,
+  play_holds, rush_holds, saved_bests, saved_rushes, soup,
 }
 
 with test_tabs
@@ -25,6 +25,17 @@ test "a rush counts from the hump that will empty its bowl, and not before" {
   wait(100ms)
   tab.press("r")
   expect saved_rushes(tab) == expected
+}
+
+test "a second hold that's let go first settles nothing until the first is let go too" {
+  is_let_go = each(false, true)
+  tab = open_rush()
+  tab.key_down("f")
+  play_holds(tab, [(:key("j"), 20, 180)])
+  wait(20ms)
+  if is_let_go { tab.key_up("f") }
+  tab.press("r")
+  expect saved_rushes(tab) == if is_let_go { some(only_rush(2, 0)) } else { none }
 }
 
 test "picking another wheel at once keeps the Square's stars, less the spill that was to come" {

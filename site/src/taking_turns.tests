@@ -1,7 +1,7 @@
 import test_tabs { BrowserTab, css, open_tab, role, wait }
 import ./helpers {
   Ear, Thumb, cast_sides, curve_end, ending, hold, lead, news, numbers, open_game, open_rush,
-  open_with_touch, pave, play_holds, progress, rush_holds, rush_link, soup,
+  open_with_touch, pave, play_holds, progress, put_down, rush_holds, rush_link, soup,
 }
 import ./speaker { Speaker }
 
@@ -149,6 +149,23 @@ test "a canceled touch cuts off the hold after its own, and not the one before" 
     } else {
       "Spot on: to the millisecond"
     }
+}
+
+test "a canceled second touch leaves a rush's pour alone, and its lead running" {
+  set_time_limit(120s)
+  tab = open_with_touch(rush_link)
+  tab.set_frame_rate(10)
+  tab.key_down("f")
+  wait(950ms)
+  put_down(tab, :finger(".scene", 1))
+  wait(30ms)
+  tab.cancel_touch()
+  wait(20ms)
+  tab.key_up("f")
+  expect news(tab) == "Spot on: to the millisecond" and tab.count(css(".wet")) == 0
+  wait(1s)
+  expect news(tab) == "Spot on: to the millisecond" and tab.count(css(".wet")) == 0
+  expect cast_sides(tab) == ["1"] and lead(tab) == "2.0 s"
 }
 
 test "the lead runs down at its usual rate while two are held, at any frame rate" {

@@ -1,7 +1,7 @@
 import test_tabs { BrowserTab, css, wait }
 import ../helpers {
-  cart_place, curve_end, is_trace_below_face, keystone_holds, numbers, open_at_size, open_game,
-  open_keystone, pave, square_hump_width,
+  attribute, cart_place, curve_end, is_trace_below_face, keystone_holds, numbers, open_at_size,
+  open_game, open_keystone, open_rush, pave, progress, square_hump_width,
 }
 import ../rules/delivery { deliveries }
 import ../rules/point { Point }
@@ -148,4 +148,26 @@ test "on an ideal road the trace passes under the cook's chin, with any wheel" {
   // No wheel has a higher axle than one that reaches the workshop's ring.
   tab.visit("/?wheel=-97.-56_97.-56_0.130")
   expect tab.texts(css("h2")) == ["Homemade"] and is_trace_below_face(tab)
+}
+
+fn hills(tab: BrowserTab) -> List<Text> {
+  ["far", "near"].map(layer => attribute(tab, ".scene > :has(.{layer}-hills)", "transform"))
+}
+
+test "the hills stay where they are as a rush's wheel is changed, and go back when it starts again" {
+  set_time_limit(120s)
+  tab = open_rush(frame_rate: 60)
+  at_first = hills(tab)
+  pave(tab, List.filled(12, 1000))
+
+  // No wait is as long as a frame, so none is missed.
+  var on_leg_one = hills(tab)
+  while progress(tab).starts_with("Leg 1") {
+    on_leg_one = hills(tab)
+    wait(16ms)
+  }
+
+  expect hills(tab) == on_leg_one and on_leg_one != at_first
+  tab.press("r")
+  expect hills(tab) == at_first
 }

@@ -1,5 +1,5 @@
 import test_tabs { BrowserTab, css, role, wait }
-import ../helpers { corners, numbers, open_game, pave, saved_bests }
+import ../helpers { corners, draft_slot, muted_tab, numbers, open_game, pave, saved_bests }
 
 with test_tabs
 
@@ -84,6 +84,17 @@ test "the workshop still works if the browser can't save" {
   tab.set_storage_full(true)
   tab.click("6 sides")
   expect holds(tab).size == 6
+}
+
+test "a saved wheel that can't be read, or can't roll, gives way quietly to the regular five sides" {
+  tab = muted_tab()
+  tab.store(:local, draft_slot, each("soup", "1.2_3", `"1.2_3"`))
+  tab.visit("/")
+  tab.click("Workshop")
+  expect holds(tab) == ["0.88 s", "0.87 s", "0.87 s", "0.87 s", "0.87 s"]
+  expect tab.count(css(".toast")) == 0 and tab.count(role(:alert)) == 0
+  tab.click("4 sides")
+  expect tab.count(css("dialog")) == 1 and holds(tab) == ["1.00 s", "1.00 s", "1.00 s", "1.00 s"]
 }
 
 test "each arrow key moves a corner its own way, and other keys leave it" {
