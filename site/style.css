@@ -266,6 +266,8 @@ dialog:has(> :not(footer, .confirm-buttons):focus-within) { scroll-padding-botto
 
 .toasts { --toasts-inset: 0 0 auto; width: min(36rem, 100% - 1rem); margin-inline: auto }
 .toast { overflow-wrap: anywhere }
+
+/* Stet can withdraw only a toast that has a button, so link.stet gives each of ours a blank one. */
 .toast button:empty { display: none }
 
 /* A large window has room for them in the sky, clear of the rack. */

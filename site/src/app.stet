@@ -21,7 +21,8 @@ with Speaker = WebAudio {}
 claim never uses Trip.press except [controls.key_down, controls.pointer_down]
 claim never uses Trip.release except [controls.key_up, controls.pointer_up]
 
-// Nothing in the game takes back a hump that's being poured. Only the browser can cut a hold off.
+// A trip goes on without one of its holds only if the browser has cut that off. The player can give
+// a hold up too, but only with the whole trip, by starting again or starting another.
 claim never uses Trip.interrupt except [play.watch_for_leaving, play.lose_grip]
 claim never uses Trip.drop_following except [play.lose_grip]
 

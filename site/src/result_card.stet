@@ -1,10 +1,10 @@
 // How the trip went, and where to go next.
 import browser
-import icons { Icon }
 import ./hump_log { HumpLog }
 import ./link
 import ./play
 import ./progress
+import ./rating { Rating }
 import ./rules/rush { Rush }
 import ./rules/score { soup_for_three_stars, soup_for_two_stars, worst_habit }
 
@@ -32,7 +32,7 @@ pub view ResultCard() {
     on.pointerdown={@pressed_by = if event.time_stamp < @appeared { none } else { event.id }}
     on.keydown={if event.time_stamp < @appeared { event.prevent_default() }}
   >
-    <Stars count={play.stars}/>
+    <Rating stars={play.stars}/>
     <h2>{ending()}</h2>
     if play.rush is some(rush) { <RushScore rush={rush}/> }
     <p class="advice">{advice()}</p>
@@ -107,12 +107,4 @@ fn advice() -> Text {
   timing = if habit.is_early { "early" } else { "late" }
   leg = if play.rush is none { "" } else { " of leg {habit.leg + 1}" }
   "Letting go {timing} on side {habit.side + 1}{leg} cost the most: {habit.loss} ml."
-}
-
-pub view Stars(count: Int) {
-  <span class="rating" role="img" aria-label="{count} of 3 stars">
-    for star in 0..3 {
-      <span class.earned={star < count}><Icon name={icons.star}/></span>
-    }
-  </span>
 }

@@ -3,7 +3,7 @@
 import icons { Icon }
 import ./play
 import ./progress
-import ./result_card { Stars }
+import ./rating { Rating }
 import ./rules/delivery { deliveries }
 import ./rules/score { stars_for }
 import ./scene/wheel_picture { outline }
@@ -24,7 +24,7 @@ pub view WheelRack() {
           <path d={outline(delivery.wheel)}/>
           <circle r="13"/>
         </svg>
-        <Stars count={stars_for(best)}/>
+        <Rating stars={stars_for(best)}/>
       </button>
     }
     <button

@@ -5,5 +5,5 @@ pub fn seconds(milliseconds: Int) -> Text { "{(F64(milliseconds) / 1000.0).to_fi
 
 pub fn timing(hump: Hump) -> Text {
   if hump.error() == 0 { return "to the millisecond" }
-  "{hump.jolt()} ms {if hump.error() < 0 { "early" } else { "late" }}"
+  "{hump.error_size()} ms {if hump.error() < 0 { "early" } else { "late" }}"
 }

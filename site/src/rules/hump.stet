@@ -28,7 +28,7 @@ pub fn longest_hold(ideal: Hold) -> Held { ideal * 3 / 2 }
 // This is negative for a hump that was let go too soon.
 pub fn Hump.error(self) -> Int { @held - @ideal }
 
-pub fn Hump.jolt(self) -> Int {
+pub fn Hump.error_size(self) -> Int {
   claim (result == 0) == (@held == @ideal)
   claim result >= 0
 
@@ -42,7 +42,7 @@ pub fn Hump.spill(self) -> Int {
   // Each 3 ms past the 40, or part of 3, spills a milliliter.
   claim if result > 0 { 3 * result - 3 < (@held - @ideal).abs() - 40 <= 3 * result }
 
-  max(@jolt() - forgiven_error, 0).ceil_div(error_per_milliliter)
+  max(@error_size() - forgiven_error, 0).ceil_div(error_per_milliliter)
 }
 
 pub fn Hump.verdict(self) -> Verdict {
@@ -50,9 +50,9 @@ pub fn Hump.verdict(self) -> Verdict {
   claim if result == :short { @held < @ideal }
   claim if result == :long { @held > @ideal }
 
-  match @jolt() {
+  match @error_size() {
     0..=15 => :perfect
-    jolt if jolt <= forgiven_error => :close
+    size if size <= forgiven_error => :close
     else => if @error() < 0 { :short } else { :long }
   }
 }

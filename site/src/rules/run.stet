@@ -1,4 +1,5 @@
-// The rules of one trip: which side each hump is for, and how much soup is left.
+// The humps of one road: which side each is for, how many the cart has ridden, and how much soup is
+// left. A run knows nothing of presses or their times, which are trip.stet's.
 import ./hump { Held, Hold, Hump, longest_hold }
 
 pub const full_bowl = 500

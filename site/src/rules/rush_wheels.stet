@@ -9,8 +9,8 @@ import ./hump { Hold }
 import ./point { Point }
 import ./wheel { Corner, Wheel }
 
-const shortest_hold = 500
-const longest_hold = 1400
+const shortest_fair_hold = 500
+const longest_fair_hold = 1400
 const least_difference = 50
 
 pub fn wheels_for(date: Date) -> List<Wheel> {
@@ -63,7 +63,7 @@ fn random_corners(edit rng: Rng, sides: Size) -> List<Corner> {
 
 fn are_fair(holds: [Hold]) -> Bool {
   for i, hold in holds {
-    if hold < shortest_hold or hold > longest_hold { return false }
+    if hold < shortest_fair_hold or hold > longest_fair_hold { return false }
     if holds[..i].any(other => (hold - other).abs() < least_difference) { return false }
   }
 

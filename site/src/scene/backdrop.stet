@@ -3,7 +3,7 @@
 const tile_width = 1200.0
 
 pub view Backdrop(traveled: F64) {
-  <Layer shift={0.0}><Stars/></Layer>
+  <Layer shift={0.0}><NightSky/></Layer>
   <g class="sun"><circle class="halo" r="62"/><circle r="40"/></g>
   <Layer shift={traveled * 0.06}>
     <Cloud x={130.0} y={-372.0} size={0.8}/>
@@ -44,7 +44,7 @@ view Layer(shift: F64, children: view()) {
 // Each star is a dot on one path. Steps that share no factor with the tile's size scatter them.
 const stars = List.filled_by(36, i => "M {i * i * 97 % 1193} {-230 - i * 137 % 499} h 0").join(" ")
 
-view Stars() { <path class="stars" d={stars}/> }
+view NightSky() { <path class="stars" d={stars}/> }
 
 view Cloud(x: F64, y: F64, size: F64) {
   <path
