@@ -13,6 +13,7 @@ import ./rules/lead { full_lead }
 import ./rules/road { Road, Slab }
 import ./rules/run { Run }
 import ./rules/rush { Rush }
+import ./rules/rush_bests { Score }
 import ./rules/score { stars_for }
 import ./rules/serving { Serving }
 import ./rules/trip { Grip, Trip }
@@ -53,8 +54,7 @@ pub live is_pouring = @game.is_pouring(@latest_frame)
 pub live traveled = @earlier_distance + @cart.x
 
 pub live lead = @rush?.lead.left_at(@latest_frame)
-live outcome = @rush?.outcome(@latest_frame)
-pub live is_out_of_road = @outcome?.ending == :out_of_road
+pub live is_out_of_road = @rush?.ending(@latest_frame) == :out_of_road
 live phase = if @run.is_spilled() { none } else { @rush?.lead.phase }
 live is_racing = @phase is some(:running | :spent)
 pub live is_waiting = @phase == :waiting
@@ -99,7 +99,8 @@ tested claim if @is_over and @is_delivered { @serving.carried() == 1.0 }
 
 // The result of a rush, which the rules work out for themselves, is what the cart was seen to ride.
 tested claim if @is_over and @rush is some(rush) {
-  @outcome?.humps == rush.ridden() and @outcome?.soup == @run.soup
+  rush.ending(@latest_frame) is not none
+    and rush.settled_score(@latest_frame) == Score { humps: rush.ridden(), soup: @run.soup }
 }
 
 fn first_game() -> Game {

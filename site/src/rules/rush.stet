@@ -7,6 +7,7 @@ import ./lead { Lead }
 import ./run { Bowlful, Run, empties_at_one_hump }
 import ./rush_bests { Score }
 import ./rush_wheels { wheels_for }
+import ./score { Ending }
 import ./trip { Following, Grip, Pour, Trip, whole_milliseconds }
 import ./wheel { Wheel }
 
@@ -59,6 +60,7 @@ fn leg_on(take wheel: Wheel) -> Delivery {
 
 // Legs are counted from 0.
 pub fn Rush.leg(self) -> Size { @earlier.size }
+pub fn Rush.is_last_leg(self) -> Bool { @leg() == leg_count - 1 }
 pub fn Rush.next_wheel(self) -> Wheel? { @wheels.get(@leg() + 1) }
 pub fn Rush.runs(self) -> List<Run> { @earlier + [@trip.run] }
 pub fn Rush.length(self) -> Int { turns_per_leg * @wheels.sum(wheel => wheel.holds.size) }
@@ -237,38 +239,24 @@ pub fn Rush.change_wheel(edit self, time: F64) {
   @lead = Lead(time)
 }
 
-pub type Ending = served | empty_bowl | out_of_road
-pub data Outcome { ending: Ending, humps: Int, soup: Int }
-
 // How the rush has ended by this time, if it has. A cart that runs out of road rides every hump
 // that was cast on its way there, however far behind it was last drawn.
-pub fn Rush.outcome(self, time: F64) -> Outcome? {
+pub fn Rush.ending(self, time: F64) -> Ending? {
   spec is_late = @lead.has_run_out(time)
+  spec left = @trip.run.starting_soup - @trip.run.humps.sum(hump => hump.spill())
   claim (result is none)
     == (not is_late and @trip.run.soup > 0 and not (@leg() == 5 and @trip.run.is_delivered()))
-  claim if result is some(it) {
-    (it.ending == :empty_bowl) == (it.soup == 0)
-      and (it.ending == :out_of_road) == (is_late and it.soup > 0)
-  }
+  claim (result == :empty_bowl) == (@trip.run.soup == 0 or (is_late and left <= 0))
+  claim (result == :out_of_road) == (is_late and left > 0)
 
-  // Running out of road spills nothing itself.
-  claim if result is some(it) {
-    if is_late {
-      it.soup == max(@trip.run.starting_soup - @trip.run.humps.sum(hump => hump.spill()), 0)
-    } else {
-      it.soup == @trip.run.soup and it.humps == @ridden()
-    }
-  }
+  @ending_after(if @lead.has_run_out(time) { @trip.run.caught_up() } else { @trip.run }, time)
+}
 
-  is_out = @lead.has_run_out(time)
-  run = if is_out { @trip.run.caught_up() } else { @trip.run }
-  is_served = run.is_delivered() and @leg() == leg_count - 1
-  if not (is_out or is_served or run.is_spilled()) { return none }
-  Outcome {
-    ending: if run.is_spilled() { :empty_bowl } else if is_out { :out_of_road } else { :served },
-    humps: @earlier.sum(it => it.ridden) + run.ridden,
-    soup: run.soup,
-  }
+// The ending, if any, once the cart has ridden as much of this leg as it has in `run`.
+fn Rush.ending_after(self, run: Run, time: F64) -> Ending? {
+  if run.is_spilled() { return :empty_bowl }
+  if @lead.has_run_out(time) { return :out_of_road }
+  if run.is_delivered() and @is_last_leg() { :served } else { none }
 }
 
 // The score that the rush is bound to end with, however far behind the cart is. It's none while the
@@ -277,16 +265,23 @@ pub fn Rush.settled_score(self, time: F64) -> Score? {
   spec left = @trip.run.starting_soup - @trip.run.humps.sum(hump => hump.spill())
   spec is_paved = @leg() == 5 and @trip.run.humps.size == @trip.run.length
   claim (result is not none) == (left <= 0 or is_paved or @lead.has_run_out(time))
+
+  // Running out of road spills nothing itself.
   claim if result is some(score) {
     score.soup == max(left, 0)
       and score.humps == @ridden() - @trip.run.ridden + @trip.run.caught_up().ridden
   }
 
-  claim if @outcome(time) is some(it) { result == Score { humps: it.humps, soup: it.soup } }
+  // A rush that has ended has a score. Unless the lead ran out, it's what the cart has ridden.
+  claim if @ending(time) is some(it) {
+    result is some(score)
+      and (it == :empty_bowl) == (score.soup == 0)
+      and (@lead.has_run_out(time) or score == Score { humps: @ridden(), soup: @trip.run.soup })
+  }
 
   run = @trip.run.caught_up()
-  is_served = run.is_delivered() and @leg() == leg_count - 1
-  if not (@lead.has_run_out(time) or is_served or run.is_spilled()) { return none }
+  proof empties_at_one_hump(@trip.run, run)
+  if @ending_after(run, time) is none { return none }
   Score { humps: @earlier.sum(it => it.ridden) + run.ridden, soup: run.soup }
 }
 
@@ -297,11 +292,11 @@ pub proof fn waiting_gives_the_settled_score(now: Rush, later: Rush, time: F64, 
   require later.trip.run.humps.size >= now.trip.run.humps.size
   require later.trip.run.humps[..now.trip.run.humps.size] == now.trip.run.humps
 
-  claim if later.outcome(later_time) is some(it) {
-    now.settled_score(time) == Score { humps: it.humps, soup: it.soup }
+  claim later.settled_score(later_time) == now.settled_score(time)
+  claim if later.ending(later_time) is not none and not later.lead.has_run_out(later_time) {
+    now.settled_score(time) == Score { humps: later.ridden(), soup: later.trip.run.soup }
   }
 
   (run, longer) = (now.trip.run.caught_up(), later.trip.run.caught_up())
   empties_at_one_hump(run, longer)
-  prove later.settled_score(later_time) == now.settled_score(time)
 }

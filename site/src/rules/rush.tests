@@ -19,13 +19,17 @@ fn Player.ride_on(edit self) {
   if @rush.trip.run.is_delivered() and @rush.leg() < 5 { @rush.change_wheel(@time) }
 }
 
+fn expect_ended(rush: Rush, time: F64, ending: Ending, humps: Int, soup: Int) {
+  expect rush.ending(time) == ending and rush.settled_score(time) == Score { humps, soup }
+}
+
 test "ideal holds deliver a full bowl on any date, with pauses as long as the breather" (
   date: Date,
 ) {
   var it = Player { rush: Rush(date) }
   for pause in [600, 500, 400, 300, 200, 100] {
     for _ in 0..it.rush.trip.run.length {
-      expect it.rush.outcome(it.time) is none
+      expect it.rush.ending(it.time) is none
       it.pour(pause, it.rush.trip.run.next_hold())
       expect it.rush.lead.left == 3000
     }
@@ -34,7 +38,7 @@ test "ideal holds deliver a full bowl on any date, with pauses as long as the br
     it.ride_on()
   }
 
-  expect it.rush.outcome(it.time) == Outcome { ending: :served, humps: 75, soup: 500 }
+  expect_ended(it.rush, it.time, :served, 75, 500)
 }
 
 test "the breather is 100 ms shorter on each leg" {
@@ -57,21 +61,19 @@ test "a hump earns its side's ideal, and a hold uses up the lead even after its 
 }
 
 test "humps that the cart hasn't reached yet decide the ending, and those after an empty bowl don't" {
-  (held, expected): (Int, Outcome) = each(
-    (200, Outcome { ending: :empty_bowl, humps: 2, soup: 0 }),
-    (900, Outcome { ending: :out_of_road, humps: 3, soup: 440 }),
-  )
+  (held, ending, humps, soup): (Int, Ending, Int, Int) =
+    each((200, :empty_bowl, 2, 0), (900, :out_of_road, 3, 440))
   var it = player()
   for _ in 0..3 { it.pour(0, held) }
-  expect it.rush.outcome(it.time + 3000.0) is none
-  expect it.rush.outcome(it.time + 3001.0) == expected
+  expect it.rush.ending(it.time + 3000.0) is none
+  expect_ended(it.rush, it.time + 3001.0, ending, humps, soup)
 }
 
 test "a leg's last hump isn't cast if it's let go too late" {
   var it = player()
   for _ in 0..11 { it.pour(0, 1000) }
   it.pour(2001, 1000)
-  expect it.rush.outcome(it.time) == Outcome { ending: :out_of_road, humps: 11, soup: 500 }
+  expect_ended(it.rush, it.time, :out_of_road, 11, 500)
 }
 
 test "an interruption gives back a hold's lead, unless that had already run out" {
@@ -122,5 +124,5 @@ test "a second hold that ends first earns its lead when it's cast, if that's in 
 test "a second hold isn't cast once the lead has run out on the first" {
   var rush = with_two_held()
   expect rush.release(space, 4001.0).is_empty() and rush.release(thumb, 4700.0).is_empty()
-  expect rush.outcome(4700.0) == Outcome { ending: :out_of_road, humps: 1, soup: 500 }
+  expect_ended(rush, 4700.0, :out_of_road, 1, 500)
 }

@@ -1,6 +1,9 @@
 // How a finished trip is judged.
 import ./run { Run }
 
+// Only a lunch rush can run out of road.
+pub type Ending = served | empty_bowl | out_of_road
+
 pub const soup_for_two_stars = 350
 pub const soup_for_three_stars = 470
 
