@@ -48,11 +48,15 @@ view Page() {
       <WheelRack/>
       <Toolbar/>
     </header>
-    <div id="stage" class="stage sky-{play.delivery.sky.name}" class.decided={play.is_decided}>
+    <div
+      id="stage"
+      class="stage sky-{play.delivery.sky.name}"
+      class.decided={play.ending is not none}
+    >
       <HoldArea class="hold-area"><Scene/></HoldArea>
       <HeadsUp/>
       <CalloutStatus/>
-      if play.is_over { <ResultCard/> }
+      if play.shows_result and play.ending is some(ending) { <ResultCard ending={ending}/> }
     </div>
     <div class="dashboard">
       <Strip/>

@@ -12,11 +12,11 @@ table review(stars: Int) -> Callout {
   else => Callout { title: "Delicious!", detail: "What a smooth ride", tone: "good" }
 }
 
-live callout = if play.is_over {
+live callout = if play.shows_result {
   review(play.stars)
-} else if play.is_out_of_road {
+} else if play.ending == :out_of_road {
   Callout { title: "Out of road", detail: "The cart caught up", tone: "bad" }
-} else if play.is_paused {
+} else if play.stage == :paused {
   Callout {
     title: "Paused",
     detail: if play.news == :interrupted { "Pour that one again" } else { "Hold to go on" },

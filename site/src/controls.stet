@@ -24,7 +24,7 @@ pub fn key_down(event: KeyEvent) {
   claim before Trip.press(_, _, time) { identical(time, event.time_stamp) }
 
   if event.repeat { return event.prevent_default() }
-  is_taken = not (event.ctrl or event.alt or event.meta or play.is_over)
+  is_taken = not (event.ctrl or event.alt or event.meta or play.shows_result)
   if event.key == " " { @is_space_taken = is_taken }
   if not is_taken { return }
   event.prevent_default()
@@ -82,7 +82,7 @@ pub view Pedal() {
     id="pedal"
     class="pedal plain hold-area"
     class.down={play.is_pouring}
-    disabled={if play.rush is none { not play.can_pour } else { play.is_over }}
+    disabled={if play.rush is none { not play.can_pour } else { play.shows_result }}
     aria-disabled={not play.can_pour}
     on.keydown={if event.key == "Enter" { key_down(event) }}
     on.pointerdown={pointer_down(event)}

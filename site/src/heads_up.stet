@@ -22,7 +22,7 @@ pub view HeadsUp() {
         <p>{play.delivery.hint}</p>
       }
     </hgroup>
-    if play.lead is some(lead) and (play.is_out_of_road or not play.is_decided) {
+    if play.lead is some(lead) and play.ending is none | some(:out_of_road) {
       <Lead milliseconds={lead}/>
     }
     <div class="gauge">
@@ -49,16 +49,12 @@ view RushHint(rush: Rush) {
       <span>"{rush.ridden()} of {rush.length()} humps"</span>
     </strong>
     <span class="rush-hint">
-      if play.is_waiting {
-        {play.delivery.hint}
-      } else if play.is_paused {
-        "Paused until your next press."
-      } else if play.is_between_legs {
-        "On to the next wheel…"
-      } else if @is_unchalked {
-        {no_chalk}
-      } else if play.can_pour {
-        "Stay ahead of the cart."
+      match play.stage {
+        :waiting => "{play.delivery.hint}"
+        :racing => if @is_unchalked { "{no_chalk}" } else { "Stay ahead of the cart." }
+        :paused => "Paused until your next press."
+        :between_legs => "On to the next wheel…"
+        else => {}
       }
     </span>
   </p>

@@ -4,17 +4,15 @@ import browser
 import locale
 import ./link { forget_link, linked_date, linked_wheel }
 import ./progress
-import ./rules/cart { Cart, rush_speed }
+import ./rules/cart { Cart }
 import ./rules/delivery { Delivery, homemade }
 import ./rules/game { Game }
 import ./rules/hump { Hump }
 import ./rules/jolt { Jolt }
-import ./rules/lead { full_lead }
 import ./rules/road { Road, Slab }
-import ./rules/run { Run }
 import ./rules/rush { Rush }
 import ./rules/rush_bests { Score }
-import ./rules/score { stars_for }
+import ./rules/score { Ending, stars_for }
 import ./rules/serving { Serving }
 import ./rules/trip { Grip, Trip }
 import ./sound
@@ -29,7 +27,7 @@ const stranded_time = 1500.0
 pub type News = nothing_yet | overran | cast(Hump) | tapped | interrupted | new_wheel
 
 var game = first_game()
-pub var cart = starting_cart(@game)
+pub var cart = @game.starting_cart()
 pub var jolts = List<Jolt>()
 pub var serving = Serving {}
 pub var news = News.nothing_yet
@@ -48,31 +46,24 @@ live trip = @game.trip()
 pub live rush = @game.rush()
 pub live delivery = @trip.delivery
 pub live run = @trip.run
-pub live legs: List<Run> = @rush?.runs() else [@run]
+pub live legs = @game.legs()
 pub live road = Road(@trip.delivery.wheel, @trip.run)
 pub live is_pouring = @game.is_pouring(@latest_frame)
 pub live traveled = @earlier_distance + @cart.x
 
 pub live lead = @rush?.lead.left_at(@latest_frame)
-pub live is_out_of_road = @rush?.ending(@latest_frame) == :out_of_road
-live phase = if @run.is_spilled() { none } else { @rush?.lead.phase }
-live is_racing = @phase is some(:running | :spent)
-pub live is_waiting = @phase == :waiting
-pub live is_paused = @phase == :paused
-pub live is_between_legs = @phase == :stopped and @rush?.next_wheel() is not none
+pub live stage = @game.stage(@latest_frame)
+pub live ending: Ending? = if @stage is :ended(ending) { ending } else { none }
+pub live can_pour = @run.can_cast() and @ending is none
+pub live stars = if @ending == :served { stars_for(@run.soup) } else { 0 }
 
-pub live can_pour = @run.can_cast() and not @is_out_of_road
-pub live is_delivered = @run.is_delivered() and not @is_between_legs
-pub live stars = if @is_delivered { stars_for(@run.soup) } else { 0 }
-
-pub live is_decided = @is_delivered or @run.is_spilled() or @is_out_of_road
-live is_serving = @is_delivered and not @serving.is_over()
-
-live is_stranding =
-  @is_out_of_road and @latest_frame - (@stranded_at else @latest_frame) < stranded_time
-
-// A trip isn't over until its last jolt has died away, and any soup has been served.
-pub live is_over = @is_decided and @jolts.is_empty() and not @is_serving and not @is_stranding
+// The result waits until the last jolt has died away, and the ending has played out.
+pub live shows_result = @jolts.is_empty() and match @ending {
+  none => false
+  some(:served) => @serving.is_over()
+  some(:empty_bowl) => true
+  some(:out_of_road) => @latest_frame - (@stranded_at else @latest_frame) >= stranded_time
+}
 
 // The hump that's being cast, as far as it has got.
 pub live wet_slab: Slab? = if @is_pouring {
@@ -84,21 +75,21 @@ pub live wet_slab: Slab? = if @is_pouring {
 // On an ordinary trip the cart waits on top of the newest hump, so it never runs out of road. In a
 // rush, or with soup to deliver, it goes on to the road's end. With no soup left, it goes no
 // further.
-live stop = if @run.is_delivered() or (@rush is not none and not @run.is_spilled()) {
-  @road.end()
-} else {
-  @road.slab((if @run.is_spilled() { @run.ridden } else { @run.humps.size }) - 1).middle()
+live stop = match @stage {
+  :paving => @road.slab(@run.humps.size - 1).middle()
+  :ended(:empty_bowl) => @road.slab(@run.ridden - 1).middle()
+  else => @road.end()
 }
 
 // A cart that passed its stop would be drawn on road that it never rode, and then jump back.
 tested claim @cart.x <= @stop
 
 // The bowl leaves only a cart that has brought soup to the road's end, and lands before the result.
-tested claim if @serving.carried() > 0.0 { @is_delivered and @cart.x == @road.end() }
-tested claim if @is_over and @is_delivered { @serving.carried() == 1.0 }
+tested claim if @serving.carried() > 0.0 { @ending == :served and @cart.x == @road.end() }
+tested claim if @shows_result and @ending == :served { @serving.carried() == 1.0 }
 
 // The result of a rush, which the rules work out for themselves, is what the cart was seen to ride.
-tested claim if @is_over and @rush is some(rush) {
+tested claim if @shows_result and @rush is some(rush) {
   rush.ending(@latest_frame) is not none
     and rush.settled_score(@latest_frame) == Score { humps: rush.ridden(), soup: @run.soup }
 }
@@ -106,10 +97,6 @@ tested claim if @is_over and @rush is some(rush) {
 fn first_game() -> Game {
   if linked_date() is some(date) { return :lunch(Rush(date)) }
   :ordinary(Trip(linked_wheel().map(wheel => homemade(wheel)) else progress.bests.next_to_play()))
-}
-
-fn starting_cart(next: Game) -> Cart {
-  Cart { x: if next is :lunch(_) { -rush_speed * F64(full_lead) / 1000.0 } else { -330.0 } }
 }
 
 pub fn start(take next: Delivery) {
@@ -123,14 +110,12 @@ pub fn start_todays_rush() {
   set_out(:lunch(Rush(today)))
 }
 
-pub fn restart() {
-  set_out(if @rush is some(rush) { :lunch(Rush(rush.date)) } else { :ordinary(Trip(@delivery)) })
-}
+pub fn restart() { set_out(@game.again()) }
 
 fn set_out(take next: Game) {
   record_if_settled(window.performance.now())
   @game = next
-  @cart = starting_cart(@game)
+  @cart = @game.starting_cart()
   @earlier_distance = 0.0
   @stranded_at = none
   @jolts = []
@@ -172,7 +157,7 @@ pub fn lose_grip(grip: Grip, time: F64) {
 // Stops a rush's lead for a dialog, and returns whether one may open. During a hold it may not,
 // since it would come between the player and the hump that they have to finish.
 pub fn pause(time: F64) -> Bool {
-  if edit @game is :lunch(rush) { rush.pause(time) }
+  @game.pause(time)
   not @game.is_pouring(time)
 }
 
@@ -200,7 +185,7 @@ task record_score {
 // A frame alone can't be sure that the road has run out, since a release may be on its way. That's
 // settled by an event that came too late, by the result's appearing, or by starting something else.
 task record_running_out {
-  run while @is_out_of_road and @is_over
+  run while @ending == :out_of_road and @shows_result
 
   record_if_settled(@latest_frame)
 }
@@ -237,11 +222,15 @@ task watch_for_leaving {
   }
 }
 
-live is_rolling = @cart.x < @stop and not @is_waiting and not @is_paused
-live is_rush_busy = (@is_racing and not @is_over) or @is_between_legs
+live is_moving = not @jolts.is_empty() or match @stage {
+  :waiting | :paused => false
+  :racing | :between_legs => true
+  :paving | :arriving => @cart.x < @stop
+  :ended(_) => @cart.x < @stop or not @shows_result
+}
 
 task animate {
-  run while @is_rolling or not @jolts.is_empty() or @is_serving or @is_rush_busy
+  run while @is_moving
 
   var last_frame = await Window.next_frame()
   loop {
@@ -253,31 +242,31 @@ task animate {
 }
 
 fn advance(seconds: F64) {
-  if @is_serving { @serving.age += seconds }
+  if @ending == :served and not @serving.is_over() { @serving.age += seconds }
   for edit jolt in @jolts { jolt.age += seconds }
   @jolts.retain(jolt => not jolt.is_over())
   move_cart(seconds)
   while has_reached_next_hump() { ride_next_hump() }
-  if @is_out_of_road and @stranded_at is none { sound.stop_hum() }
-  @stranded_at = if @is_out_of_road { @stranded_at else @latest_frame } else { none }
-  if @is_between_legs and @cart.x == @stop and @jolts.is_empty() { change_wheel() }
+  if @ending == :out_of_road and @stranded_at is none { sound.stop_hum() }
+  @stranded_at = if @ending == :out_of_road { @stranded_at else @latest_frame } else { none }
+  if @stage == :between_legs and @cart.x == @stop and @jolts.is_empty() { change_wheel() }
 }
 
 fn move_cart(seconds: F64) {
-  if @is_racing and @lead is some(lead) {
-    @cart.close_in(@stop, F64(lead) / 1000.0, seconds)
-  } else if @run.is_delivered() or @phase == :stopped {
-    @cart.pull_up(@stop, seconds)
-  } else if @is_rolling {
-    @cart.roll(@stop, seconds)
+  match @stage {
+    :waiting | :paused => {}
+    :paving | :ended(:empty_bowl) => @cart.roll(@stop, seconds)
+    :between_legs | :arriving | :ended(:served) => @cart.pull_up(@stop, seconds)
+    :racing | :ended(:out_of_road) => {
+      @cart.close_in(@stop, F64(@lead else panic("a rush has a lead")) / 1000.0, seconds)
+    }
   }
 }
 
 fn change_wheel() {
-  time = @latest_frame
-  if edit @game is :lunch(rush) { rush.change_wheel(time) }
-  @earlier_distance += @cart.x - starting_cart(@game).x
-  @cart = starting_cart(@game)
+  @game.change_wheel(@latest_frame)
+  @earlier_distance += @cart.x - @game.starting_cart().x
+  @cart = @game.starting_cart()
   @news = :new_wheel
 }
 
@@ -297,5 +286,5 @@ fn ride_next_hump() {
   @jolts.push(Jolt { number: @run.ridden, hump, loss, x: @cart.x })
   sound.splash(loss)
   if @run.is_spilled() { sound.stop_hum() }
-  if @is_delivered { sound.fanfare(@stars) }
+  if @ending == :served { sound.fanfare(@stars) }
 }

@@ -6,7 +6,7 @@ import ./play
 import ./progress
 import ./rating { Rating }
 import ./rules/rush { Rush }
-import ./rules/score { soup_for_three_stars, soup_for_two_stars, worst_habit }
+import ./rules/score { Ending, soup_for_three_stars, soup_for_two_stars, worst_habit }
 
 // A click comes just after its pointer is lifted. Not every browser says which pointer that was.
 var last_lifted: Int? = none
@@ -15,11 +15,11 @@ pub fn note_lift(event: PointerEvent) { @last_lifted = event.id }
 
 // A finger clicks whatever it's lifted from, and a busy page may hear of a press only after the
 // card has appeared. So its buttons take only presses that began on it, going by their own times.
-pub view ResultCard() {
+pub view ResultCard(ending: Ending) {
   var appeared = window.performance.now()
   var pressed_by: Int? = none
   var shows_log = false
-  live next = if play.is_delivered { play.delivery.next() } else { none }
+  live next = if ending == :served { play.delivery.next() } else { none }
 
   // A click that has no count is a key's or a screen reader's.
   fn is_meant(click: PointerEvent) -> Bool {
@@ -33,12 +33,12 @@ pub view ResultCard() {
     on.keydown={if event.time_stamp < @appeared { event.prevent_default() }}
   >
     <Rating stars={play.stars}/>
-    <h2>{ending()}</h2>
+    <h2>{headline(ending, play.run.soup)}</h2>
     if play.rush is some(rush) { <RushScore rush={rush}/> }
     <p class="advice">{advice()}</p>
     if play.rush is some(rush) {
       <RushStanding rush={rush}/>
-    } else if play.is_delivered {
+    } else if ending == :served {
       <Standing/>
     }
     <div class="row">
@@ -69,9 +69,10 @@ pub view ResultCard() {
   }
 }
 
-fn ending() -> Text {
-  if play.is_delivered { return "{play.run.soup} ml delivered" }
-  if play.is_out_of_road { "Out of road" } else { "The bowl is empty" }
+table headline(ending: Ending, soup: Int) -> Text {
+  :served      | _ => "{soup} ml delivered"
+  :empty_bowl  | _ => "The bowl is empty"
+  :out_of_road | _ => "Out of road"
 }
 
 view Standing() {
