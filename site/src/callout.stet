@@ -1,5 +1,6 @@
 // The speech bubble, in which the paver's driver says how the latest press went, and the customer
 // says what she thinks of the soup.
+import ./paver
 import ./play
 import ./words
 
@@ -19,13 +20,13 @@ live callout = if play.shows_result {
 } else if play.stage == :paused {
   Callout {
     title: "Paused",
-    detail: if play.news == :interrupted { "Pour that one again" } else { "Hold to go on" },
+    detail: if paver.news == :interrupted { "Pour that one again" } else { "Hold to go on" },
   }
 } else {
   @latest_press
 }
 
-live latest_press = match play.news {
+live latest_press = match paver.news {
   :nothing_yet => Callout { title: "Hold to pour", detail: "Let go at the flag" }
   :overran => Callout { title: "That's plenty", detail: "Let go to finish it" }
   :tapped => Callout { title: "Keep holding", detail: "A tap pours nothing" }

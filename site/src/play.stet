@@ -3,11 +3,11 @@
 import browser
 import locale
 import ./link { forget_link, linked_date, linked_wheel }
+import ./paver
 import ./progress
 import ./rules/cart { Cart }
 import ./rules/delivery { Delivery, homemade }
 import ./rules/game { Game }
-import ./rules/hump { Hump }
 import ./rules/jolt { Jolt }
 import ./rules/road { Road, Slab }
 import ./rules/rush { Rush }
@@ -23,14 +23,10 @@ const jolting_part = 0.15
 // A cart that's out of road stands there for this long before the result appears.
 const stranded_time = 1500.0
 
-// What came of the latest press.
-pub type News = nothing_yet | overran | cast(Hump) | tapped | interrupted | new_wheel
-
 var game = first_game()
 pub var cart = @game.starting_cart()
 pub var jolts = List<Jolt>()
 pub var serving = Serving {}
-pub var news = News.nothing_yet
 
 // When the game was last drawn. No hump is judged by this, and no lead is spent by it. So a release
 // that was in time still counts, even after a frame has shown the cart out of road.
@@ -120,8 +116,7 @@ fn set_out(take next: Game) {
   @stranded_at = none
   @jolts = []
   @serving = Serving {}
-  @news = :nothing_yet
-  sound.stop_hum()
+  paver.reset()
   Window.focus("pedal")
 
   // If there's no room for both, the picture wins, since it pours too.
@@ -130,7 +125,7 @@ fn set_out(take next: Game) {
 }
 
 pub fn press(grip: Grip, time: F64) {
-  if @game.press(grip, time) and @trip.is_held_by(grip) { start_hum(time) }
+  if @game.press(grip, time) and @trip.is_held_by(grip) { paver.start_pour(@trip, time) }
 }
 
 pub fn release(grip: Grip, time: F64) {
@@ -138,14 +133,8 @@ pub fn release(grip: Grip, time: F64) {
   is_in_time = @game.is_pouring(time)
   humps = @game.release(grip, time)
   if not ends_pour { return }
-  sound.stop_hum()
-  for hump in humps { sound.finish(hump) }
-  if humps.last() is some(hump) { @news = :cast(hump) } else if is_in_time { @news = :tapped }
-  if @is_pouring { start_hum(time) }
-}
-
-fn start_hum(time: F64) {
-  sound.start_hum(@trip.held_at(time) else panic("there's a pour"), @trip.longest_pour())
+  paver.finish_pour(humps, is_in_time)
+  if @is_pouring { paver.start_pour(@trip, time) }
 }
 
 // A following hold goes with the pour that's lost, or it would be judged against the wrong side.
@@ -163,8 +152,7 @@ pub fn pause(time: F64) -> Bool {
 
 // A hold that's cut off by the browser isn't the player's mistake, so it casts nothing.
 fn interrupt(time: F64) {
-  if @trip.pour is not none { sound.stop_hum() }
-  if @game.is_pouring(time) { @news = :interrupted }
+  if @trip.pour is not none { paver.lose_pour(is_in_time: @game.is_pouring(time)) }
   @game.interrupt(time)
 }
 
@@ -204,10 +192,7 @@ task extend_hump {
 
   loop {
     @latest_frame = await Window.next_frame()
-    if @trip.held_at(@latest_frame) == @trip.longest_pour() {
-      sound.stop_hum()
-      @news = :overran
-    }
+    if @trip.held_at(@latest_frame) == @trip.longest_pour() { paver.overrun() }
   }
 }
 
@@ -247,7 +232,7 @@ fn advance(seconds: F64) {
   @jolts.retain(jolt => not jolt.is_over())
   move_cart(seconds)
   while has_reached_next_hump() { ride_next_hump() }
-  if @ending == :out_of_road and @stranded_at is none { sound.stop_hum() }
+  if @ending == :out_of_road and @stranded_at is none { paver.stop() }
   @stranded_at = if @ending == :out_of_road { @stranded_at else @latest_frame } else { none }
   if @stage == :between_legs and @cart.x == @stop and @jolts.is_empty() { change_wheel() }
 }
@@ -267,7 +252,7 @@ fn change_wheel() {
   @game.change_wheel(@latest_frame)
   @earlier_distance += @cart.x - @game.starting_cart().x
   @cart = @game.starting_cart()
-  @news = :new_wheel
+  paver.announce_new_wheel()
 }
 
 fn has_reached_next_hump() -> Bool {
@@ -285,6 +270,6 @@ fn ride_next_hump() {
   if @cart.x > @stop { @cart = Cart { x: @stop } }
   @jolts.push(Jolt { number: @run.ridden, hump, loss, x: @cart.x })
   sound.splash(loss)
-  if @run.is_spilled() { sound.stop_hum() }
+  if @run.is_spilled() { paver.stop() }
   if @ending == :served { sound.fanfare(@stars) }
 }
