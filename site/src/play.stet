@@ -1,12 +1,11 @@
 // Plays the trip that's under way: passes presses and frames on to its rules, moves the cart, and
 // makes the sounds. Times are those of events and frames, in milliseconds.
 import browser
-import locale
-import ./link { forget_link, linked_date, linked_wheel }
+import ./link { linked_date, linked_wheel }
 import ./paver
 import ./progress
 import ./rules/cart { Cart }
-import ./rules/delivery { Delivery, homemade }
+import ./rules/delivery { homemade }
 import ./rules/game { Game }
 import ./rules/jolt { Jolt }
 import ./rules/road { Road, Slab }
@@ -23,14 +22,14 @@ const jolting_part = 0.15
 // A cart that's out of road stands there for this long before the result appears.
 const stranded_time = 1500.0
 
-var game = first_game()
+pub var game = first_game()
 pub var cart = @game.starting_cart()
 pub var jolts = List<Jolt>()
 pub var serving = Serving {}
 
 // When the game was last drawn. No hump is judged by this, and no lead is spent by it. So a release
 // that was in time still counts, even after a frame has shown the cart out of road.
-var latest_frame = 0.0
+pub var latest_frame = 0.0
 
 // The first frame that showed the cart out of road.
 var stranded_at: F64? = none
@@ -95,21 +94,7 @@ fn first_game() -> Game {
   :ordinary(Trip(linked_wheel().map(wheel => homemade(wheel)) else progress.bests.next_to_play()))
 }
 
-pub fn start(take next: Delivery) {
-  forget_link()
-  set_out(:ordinary(Trip(next)))
-}
-
-pub fn start_todays_rush() {
-  today = locale.local_date(Clock.now()) else panic("the browser knows its own time zone")
-  forget_link()
-  set_out(:lunch(Rush(today)))
-}
-
-pub fn restart() { set_out(@game.again()) }
-
-fn set_out(take next: Game) {
-  record_if_settled(window.performance.now())
+pub fn begin(take next: Game) {
   @game = next
   @cart = @game.starting_cart()
   @earlier_distance = 0.0
@@ -117,11 +102,6 @@ fn set_out(take next: Game) {
   @jolts = []
   @serving = Serving {}
   paver.reset()
-  Window.focus("pedal")
-
-  // If there's no room for both, the picture wins, since it pours too.
-  Window.scroll_into_view("pedal")
-  Window.scroll_into_view("stage")
 }
 
 pub fn press(grip: Grip, time: F64) {
@@ -154,36 +134,6 @@ pub fn pause(time: F64) -> Bool {
 fn interrupt(time: F64) {
   if @trip.pour is not none { paver.lose_pour(is_in_time: @game.is_pouring(time)) }
   @game.interrupt(time)
-}
-
-// Whether the events so far have settled the score. In a rush, the latest one set the lead.
-live is_settled = if @rush is some(rush) {
-  rush.settled_score(rush.lead.since) is not none
-} else {
-  @run.soup_to_deliver() is not none
-}
-
-// A score is saved as soon as it's settled, since the player may not wait for the cart.
-task record_score {
-  run while @is_settled
-
-  record_if_settled(@latest_frame)
-}
-
-// A frame alone can't be sure that the road has run out, since a release may be on its way. That's
-// settled by an event that came too late, by the result's appearing, or by starting something else.
-task record_running_out {
-  run while @ending == :out_of_road and @shows_result
-
-  record_if_settled(@latest_frame)
-}
-
-fn record_if_settled(time: F64) {
-  if @rush is some(rush) {
-    if rush.settled_score(time) is some(score) { progress.record_rush(rush.date, score) }
-  } else if @run.soup_to_deliver() is some(soup) {
-    progress.record(@delivery.id(), soup)
-  }
 }
 
 // At its limit a hump stops growing, but stays wet. Its release may be on the way, and on time.

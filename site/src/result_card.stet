@@ -7,6 +7,7 @@ import ./progress
 import ./rating { Rating }
 import ./rules/rush { Rush }
 import ./rules/score { Ending, soup_for_three_stars, soup_for_two_stars, worst_habit }
+import ./starting { start_again, start_trip }
 
 // A click comes just after its pointer is lifted. Not every browser says which pointer that was.
 var last_lifted: Int? = none
@@ -43,14 +44,14 @@ pub view ResultCard(ending: Ending) {
     }
     <div class="row">
       if @next is some(next) {
-        <button class="primary" autofocus on.click={if is_meant(event) { play.start(next) }}>
+        <button class="primary" autofocus on.click={if is_meant(event) { start_trip(next) }}>
           "Next: {next.name}"
         </button>
-        <button on.click={if is_meant(event) { play.restart() }}>
+        <button on.click={if is_meant(event) { start_again() }}>
           "Try again"
         </button>
       } else {
-        <button class="primary" autofocus on.click={if is_meant(event) { play.restart() }}>
+        <button class="primary" autofocus on.click={if is_meant(event) { start_again() }}>
           "Try again"
         </button>
       }

@@ -7,6 +7,7 @@ import ./rules/hump { forgiven_error }
 import ./rules/rush { breather, leg_count }
 import ./rules/score { soup_for_three_stars, soup_for_two_stars }
 import ./sound
+import ./starting { start_again }
 import ./workshop/workshop { Workshop }
 
 type Command = restart | toggle_sound | show(Sheet)
@@ -31,7 +32,7 @@ pub fn key_down(event: KeyEvent) {
 
 fn run(command: Command, time: F64) {
   match command {
-    :restart => play.restart()
+    :restart => start_again()
     :toggle_sound => sound.toggle()
     :show(sheet) => if play.pause(time) { @shown = sheet }
   }

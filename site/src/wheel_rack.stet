@@ -7,6 +7,7 @@ import ./rating { Rating }
 import ./rules/delivery { deliveries }
 import ./rules/score { stars_for }
 import ./scene/wheel_picture { outline }
+import ./starting { start_todays_rush, start_trip }
 
 pub view WheelRack() {
   <nav class="rack" aria-label="Wheels">
@@ -18,7 +19,7 @@ pub view WheelRack() {
         aria-label={label}
         aria-current={if delivery.name == play.delivery.name { "true" } else { "false" }}
         data-tip={label}
-        on.click={play.start(delivery)}
+        on.click={start_trip(delivery)}
       >
         <svg class="shape" viewBox="-125 -120 250 220" aria-hidden="true">
           <path d={outline(delivery.wheel)}/>
@@ -30,7 +31,7 @@ pub view WheelRack() {
     <button
       class="plain rush"
       aria-current={if play.rush is none { "false" } else { "true" }}
-      on.click={play.start_todays_rush()}
+      on.click={start_todays_rush()}
     >
       <Icon name={icons.timer}/>
       "Lunch rush"

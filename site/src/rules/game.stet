@@ -1,9 +1,11 @@
 // What's being played, which is one trip by itself or a lunch rush. Each event goes to its rules.
+import time { Date }
 import ./cart { Cart, rush_speed }
 import ./hump { Hump }
 import ./lead { full_lead }
 import ./run { Run }
 import ./rush { Rush }
+import ./rush_bests { Score }
 import ./score { Ending }
 import ./trip { Grip, Trip }
 
@@ -41,6 +43,18 @@ fn rush_stage(rush: Rush, time: F64) -> Stage {
     :running | :spent => :racing
     :paused => :paused
     :stopped => if rush.is_last_leg() { :arriving } else { :between_legs }
+  }
+}
+
+// A score that the player can no longer change, and what it's saved under.
+pub type Settled = delivery(id: Text, soup: Int) | rush(date: Date, score: Score)
+
+// Only events settle a score, unless the caller is sure that no release from before some later time
+// is still on its way. In a rush, the latest event that matters is the one that set the lead.
+pub fn Game.settled(self, sure_until: F64?) -> Settled? {
+  match self {
+    :ordinary(trip) => trip.run.soup_to_deliver().map(soup => :delivery(trip.delivery.id(), soup))
+    :lunch(rush) => :rush(rush.date, try rush.settled_score(sure_until else rush.lead.since))
   }
 }
 

@@ -1,9 +1,9 @@
-import time { Date }
 import ./delivery { deliveries }
 
 const space = Grip.key(" ")
 
-fn new_rush() -> Game { :lunch(Rush(Date.of(2027, 1, 9) else panic("it's a date"))) }
+fn lunch_date() -> Date { Date.of(2027, 1, 9) else panic("it's a date") }
+fn new_rush() -> Game { :lunch(Rush(lunch_date())) }
 
 // Casts a hump with no pause before it.
 fn pour(edit game: Game, edit now: F64, held: Int) {
@@ -58,4 +58,13 @@ test "a rush whose lead runs out before the hump that empties its bowl races on 
   expect game.stage(60000.0) == :racing
   ride_all(edit game)
   expect game.stage(60000.0) == :ended(:empty_bowl)
+}
+
+test "running out of road is settled by a time that's sure, or by an event that came too late" {
+  var game = new_rush(), now = 0.0
+  pour(edit game, edit now, 1100)
+  score = Settled.rush(lunch_date(), Score { humps: 1, soup: 480 })
+  expect game.settled(none) is none and game.settled(4100.0) is none
+  expect game.settled(4101.0) == score
+  expect not game.press(space, 4101.0) and game.settled(none) == score
 }

@@ -4,11 +4,11 @@ import widgets/dialog
 import ./board { Board }
 import ../link
 import ./preview { Preview }
-import ../play
 import ../rules/delivery { homemade }
 import ../rules/design { code_of, from_code, regular }
 import ../rules/wheel { Wheel, fewest_corners, most_corners }
 import ../side_list { SideList }
+import ../starting { start_trip }
 
 live saved_code = storage.slot("square-wheels.draft", "")
 live draft = from_code(@saved_code.value) else regular(5)
@@ -66,7 +66,7 @@ pub view Workshop(on.close) {
         autofocus
         on.click={
           on.close()
-          play.start(homemade(@draft))
+          start_trip(homemade(@draft))
         }
       >
         "Pave its road"
