@@ -6,6 +6,7 @@ import ./controls { HoldArea, Pedal }
 import ./heads_up { HeadsUp }
 import ./play
 import ./result_card { ResultCard }
+import ./ride
 import ./rules/trip { Trip }
 import ./scene/scene { Scene }
 import ./side_list { SideList }
@@ -56,7 +57,7 @@ view Page() {
       <HoldArea class="hold-area"><Scene/></HoldArea>
       <HeadsUp/>
       <CalloutStatus/>
-      if play.shows_result and play.ending is some(ending) { <ResultCard ending={ending}/> }
+      if ride.shows_result and play.ending is some(ending) { <ResultCard ending={ending}/> }
     </div>
     <div class="dashboard">
       <Strip/>

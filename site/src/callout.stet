@@ -2,6 +2,7 @@
 // says what she thinks of the soup.
 import ./paver
 import ./play
+import ./ride
 import ./words
 
 data Callout { title: Text, detail: Text, tone: Literal = "plain" }
@@ -13,7 +14,7 @@ table review(stars: Int) -> Callout {
   else => Callout { title: "Delicious!", detail: "What a smooth ride", tone: "good" }
 }
 
-live callout = if play.shows_result {
+live callout = if ride.shows_result {
   review(play.stars)
 } else if play.ending == :out_of_road {
   Callout { title: "Out of road", detail: "The cart caught up", tone: "bad" }

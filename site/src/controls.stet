@@ -1,5 +1,6 @@
 // The ways to hold a pour open: Space, F, J, the pedal, and the picture itself.
 import ./play
+import ./ride
 import ./rules/trip { Grip, Trip }
 
 // Whether Space is down, and was pressed during a trip. If so, letting it go mustn't click a
@@ -24,7 +25,7 @@ pub fn key_down(event: KeyEvent) {
   claim before Trip.press(_, _, time) { identical(time, event.time_stamp) }
 
   if event.repeat { return event.prevent_default() }
-  is_taken = not (event.ctrl or event.alt or event.meta or play.shows_result)
+  is_taken = not (event.ctrl or event.alt or event.meta or ride.shows_result)
   if event.key == " " { @is_space_taken = is_taken }
   if not is_taken { return }
   event.prevent_default()
@@ -82,7 +83,7 @@ pub view Pedal() {
     id="pedal"
     class="pedal plain hold-area"
     class.down={play.is_pouring}
-    disabled={if play.rush is none { not play.can_pour } else { play.shows_result }}
+    disabled={if play.rush is none { not play.can_pour } else { ride.shows_result }}
     aria-disabled={not play.can_pour}
     on.keydown={if event.key == "Enter" { key_down(event) }}
     on.pointerdown={pointer_down(event)}

@@ -2,11 +2,12 @@
 import browser
 import ./play
 import ./progress
+import ./ride
 
 // A frame alone can't be sure that the road has run out, since a release may be on its way. So the
 // time counts only once the result has appeared, or the player gives the game up.
 live settled =
-  play.game.settled(sure_until: if play.shows_result { play.latest_frame } else { none })
+  play.game.settled(sure_until: if ride.shows_result { play.latest_frame } else { none })
 
 task save_when_settled {
   run while @settled is some(score)

@@ -2,6 +2,7 @@
 import locale
 import ./link { forget_link }
 import ./play
+import ./ride
 import ./rules/delivery { Delivery }
 import ./rules/game { Game }
 import ./rules/rush { Rush }
@@ -24,6 +25,7 @@ pub fn start_again() { set_out(play.game.again()) }
 fn set_out(take next: Game) {
   save_before_giving_up()
   play.begin(next)
+  ride.reset()
   Window.focus("pedal")
 
   // If there's no room for both, the picture wins, since it pours too.

@@ -1,6 +1,7 @@
 // The whole trip at a glance: a cell for each hump, with the axle's trace across it and the soup
 // that it cost. The trace is magnified, since an error that spills may move the axle very little.
 import ./play
+import ./ride
 import ./rules/point { Point }
 import ./rules/road { Slab }
 import ./scene/paths
@@ -35,7 +36,7 @@ pub view Strip() {
 
 view Cell(number: Int, loss: Int) {
   live slab: Slab? = if number < play.run.humps.size { play.road.slab(number) } else { none }
-  live crossed = @slab?.part_at(play.cart.x) else 0.0
+  live crossed = @slab?.part_at(ride.cart.x) else 0.0
 
   <li
     class="side-{number % play.run.holds.size + 1}"

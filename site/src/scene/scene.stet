@@ -12,6 +12,7 @@ import ./spills { Puddle, Splash }
 import ./wheel_picture { SpareWheel, WheelNumbers, WheelSlices }
 import ../callout { CalloutPicture }
 import ../play
+import ../ride
 import ../rules/point { Point }
 
 // No road is drawn that's further from the cart than this.
@@ -19,21 +20,21 @@ const horizon = 1500.0
 
 // In a rush the paver is further ahead, so the view is wider and the bubble follows it a little.
 live extra_width = if play.rush is none { 0.0 } else { 80.0 }
-live bubble_shift = (@road_end.x - play.cart.x - 70.0).clamp(0.0, @extra_width)
+live bubble_shift = (@road_end.x - ride.cart.x - 70.0).clamp(0.0, @extra_width)
 
 live radius = play.delivery.wheel.radius()
 live ground = ground_depth(play.delivery.wheel)
-live pose = play.road.pose(play.cart.x)
+live pose = play.road.pose(ride.cart.x)
 live at_axle = "translate({paths.coordinates(@pose.axle)})"
-live slabs = play.road.slabs.filter(slab => slab.end() > play.cart.x - horizon)
+live slabs = play.road.slabs.filter(slab => slab.end() > ride.cart.x - horizon)
 live diner_x = play.road.expected_end(play.run.length) + 140.0
 live road_end = play.wet_slab?.surface(1.0) else play.road.next_ideal().surface(0.0)
 live leg = play.rush?.leg() else 0
-live tilt = play.jolts.sum(jolt => jolt.tilt())
-live is_alarmed = play.run.is_spilled() or play.jolts.any(jolt => jolt.loss > 0)
+live tilt = ride.jolts.sum(jolt => jolt.tilt())
+live is_alarmed = play.run.is_spilled() or ride.jolts.any(jolt => jolt.loss > 0)
 
 pub view Scene() {
-  live along_road = "translate({-play.cart.x} {-@ground})"
+  live along_road = "translate({-ride.cart.x} {-@ground})"
   at_cook = "translate({-cook_distance} 16)"
 
   <svg
@@ -43,14 +44,14 @@ pub view Scene() {
     role="img"
     aria-label="A soup cart following a paving machine"
   >
-    <Backdrop traveled={play.traveled}/>
+    <Backdrop traveled={ride.traveled}/>
     <g transform={@along_road} key={@leg} class.later-leg={@leg > 0}><Roadworks/></g>
-    <g transform={at_cook}><CookBody traveled={play.traveled}/></g>
+    <g transform={at_cook}><CookBody traveled={ride.traveled}/></g>
 
     // The trace goes over the cart and the cook, who would hide its newest part, but not his face.
     <g class="traces" transform={@along_road}>
-      for slab in @slabs if slab.start < play.cart.x {
-        <Trace slab={slab} up_to={slab.part_at(play.cart.x)}/>
+      for slab in @slabs if slab.start < ride.cart.x {
+        <Trace slab={slab} up_to={slab.part_at(ride.cart.x)}/>
       }
     </g>
 
@@ -59,7 +60,7 @@ pub view Scene() {
       <g transform={@at_axle}><WheelNumbers wheel={play.road.wheel} turn={@pose.turn}/></g>
     </g>
     <g class="cook-head" transform={at_cook}>
-      <CookHead traveled={play.traveled} is_alarmed={@is_alarmed}/>
+      <CookHead traveled={ride.traveled} is_alarmed={@is_alarmed}/>
     </g>
     <CalloutPicture shift={@bubble_shift}/>
   </svg>
@@ -75,7 +76,7 @@ view Roadworks() {
     if play.rush?.next_wheel() is some(wheel) {
       <SpareWheel wheel={wheel}/>
     } else {
-      <Diner is_served={play.serving.carried() == 1.0}/>
+      <Diner is_served={ride.serving.carried() == 1.0}/>
     }
   </g>
   <line class="level" x1={play.road.slabs[0].start} x2={play.road.end() + horizon}/>
@@ -111,7 +112,7 @@ view Roadworks() {
 // There's only one bowl, which is placed from the axle. It hops from the tray to the table, and
 // shrinks on the way to suit that.
 view CarriedBowl() {
-  carried = play.serving.carried()
+  carried = ride.serving.carried()
   on_tray = Point { x: 0.0, y: tray_height(@radius) }
   on_table = Point { x: @diner_x, y: -@ground } + place_setting - @pose.axle
   hop = Point { x: 0.0, y: 300.0 * carried * (1.0 - carried) }
@@ -132,7 +133,7 @@ view Spills() {
         <Puddle x={play.road.slab(number).middle()} ground={@ground} loss={loss}/>
       }
     }
-    for jolt in play.jolts {
+    for jolt in ride.jolts {
       <Splash jolt={jolt} rim={tray_height(@radius) + bowl_height} ground={@ground}/>
     }
   </g>
