@@ -31,6 +31,16 @@ def mouse_with(other, bit, gap, selector, tab, is_down, at):
         send(type="mouseReleased", button="left", buttons=0, timestamp=at)
 
 
+def mouse_leaving(selector, tab, is_down, at):
+    """The mouse leaves the window during the hold, and is let go outside it."""
+    if is_down:
+        mouse(selector, tab, True, at)
+    else:
+        send = functools.partial(tab.call, "Input.dispatchMouseEvent", button="left", x=-50, y=-50, timestamp=at)
+        send(type="mouseMoved", buttons=1)
+        send(type="mouseReleased", clickCount=1)
+
+
 def other_finger(selector, tab, is_down, at):
     finger(selector, tab, is_down, at, number=1)
 
@@ -55,6 +65,7 @@ HOLDS = {
         for change, gap in [("let go first", -0.1), ("still down", 0.1)]
         for selector in [".pedal", ".scene"]
     },
+    **{f"a mouse, on {selector}, let go outside the window": [on(mouse_leaving, selector)] for selector in [".pedal", ".scene"]},
     **{
         f"a {pointer.__name__}, on {selector}": [on(pointer, selector)]
         for pointer in [mouse, finger]

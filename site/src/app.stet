@@ -2,7 +2,7 @@ import widgets/dialog
 import widgets/toasts
 import widgets/tooltips
 import ./callout { CalloutStatus }
-import ./controls { HoldArea, Pedal }
+import ./controls { Controls, HoldArea, Pedal }
 import ./heads_up { HeadsUp }
 import ./play
 import ./result_card { ResultCard }
@@ -24,26 +24,11 @@ claim never uses Trip.release except [controls.key_up, controls.pointer_up]
 
 // A trip goes on without one of its holds only if the browser has cut that off. The player can give
 // a hold up too, but only with the whole trip, by starting again or starting another.
-claim never uses Trip.interrupt except [play.watch_for_leaving, play.lose_grip]
+claim never uses Trip.interrupt except [controls.watch_for_leaving, play.lose_grip]
 claim never uses Trip.drop_following except [play.lose_grip]
 
 view Page() {
-  // The focus is kept in here. A key that's pressed while nothing has it comes only as a copy,
-  // which is stamped with the time that it was copied.
-  <main
-    class="game light"
-    tabindex="-1"
-    autofocus
-    on.keydown={match event.key {
-      " " | "f" | "F" | "j" | "J" => controls.key_down(event)
-
-      // An Enter that was holding the pedal mustn't go on to press the result's first button.
-      "Enter" if event.repeat => event.prevent_default()
-      else => toolbar.key_down(event)
-    }}
-    on.keyup={controls.key_up(event)}
-    on.pointerup={result_card.note_lift(event)}
-  >
+  <Controls class="game light" on.other_key={toolbar.key_down(value)}>
     <header class="bar">
       <h1>"A Road for Square Wheels"</h1>
       <WheelRack/>
@@ -70,5 +55,5 @@ view Page() {
     <dialog.ConfirmDialog/>
     <toasts.ToastList/>
     <tooltips.Tooltips/>
-  </main>
+  </Controls>
 }

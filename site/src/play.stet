@@ -1,6 +1,5 @@
 // The game that's under way. This passes each press and frame on to its rules, and says how it
 // stands. Times are those of events and frames, in milliseconds.
-import browser
 import ./link { linked_date, linked_wheel }
 import ./paver
 import ./progress
@@ -77,7 +76,7 @@ pub fn pause(time: F64) -> Bool {
 }
 
 // A hold that's cut off by the browser isn't the player's mistake, so it casts nothing.
-fn interrupt(time: F64) {
+pub fn interrupt(time: F64) {
   if @trip.pour is not none { paver.lose_pour(is_in_time: @game.is_pouring(time)) }
   @game.interrupt(time)
 }
@@ -89,17 +88,6 @@ task extend_hump {
   loop {
     @latest_frame = await Window.next_frame()
     if @trip.held_at(@latest_frame) == @trip.longest_pour() { paver.overrun() }
-  }
-}
-
-// A key that's let go in another window is never reported.
-task watch_for_leaving {
-  // A page test can only hide the tab, which sends both events, so it wouldn't miss either one.
-  claim before Window.wait_for(events) { events.has("blur") and events.has("visibilitychange") }
-
-  loop {
-    await Window.wait_for(["blur", "visibilitychange"])
-    interrupt(window.performance.now())
   }
 }
 

@@ -1,5 +1,5 @@
 // How the trip went, and where to go next.
-import browser
+import ./controls { GuardedCard }
 import ./hump_log { HumpLog }
 import ./link
 import ./play
@@ -9,30 +9,11 @@ import ./rules/rush { Rush }
 import ./rules/score { Ending, soup_for_three_stars, soup_for_two_stars, worst_habit }
 import ./starting { start_again, start_trip }
 
-// A click comes just after its pointer is lifted. Not every browser says which pointer that was.
-var last_lifted: Int? = none
-
-pub fn note_lift(event: PointerEvent) { @last_lifted = event.id }
-
-// A finger clicks whatever it's lifted from, and a busy page may hear of a press only after the
-// card has appeared. So its buttons take only presses that began on it, going by their own times.
 pub view ResultCard(ending: Ending) {
-  var appeared = window.performance.now()
-  var pressed_by: Int? = none
   var shows_log = false
   live next = if ending == :served { play.delivery.next() } else { none }
 
-  // A click that has no count is a key's or a screen reader's.
-  fn is_meant(click: PointerEvent) -> Bool {
-    click.click_count == 0 or (@pressed_by is not none and @pressed_by == @last_lifted)
-  }
-
-  <section
-    class="result"
-    aria-label="Result"
-    on.pointerdown={@pressed_by = if event.time_stamp < @appeared { none } else { event.id }}
-    on.keydown={if event.time_stamp < @appeared { event.prevent_default() }}
-  >
+  <GuardedCard class="result" aria-label="Result">
     <Rating stars={play.stars}/>
     <h2>{headline(ending, play.run.soup)}</h2>
     if play.rush is some(rush) { <RushScore rush={rush}/> }
@@ -44,27 +25,17 @@ pub view ResultCard(ending: Ending) {
     }
     <div class="row">
       if @next is some(next) {
-        <button class="primary" autofocus on.click={if is_meant(event) { start_trip(next) }}>
-          "Next: {next.name}"
-        </button>
-        <button on.click={if is_meant(event) { start_again() }}>
-          "Try again"
-        </button>
-      } else {
-        <button class="primary" autofocus on.click={if is_meant(event) { start_again() }}>
-          "Try again"
-        </button>
+        <button class="primary" autofocus on.click={start_trip(next)}>"Next: {next.name}"</button>
       }
+      <button class.primary={@next is none} autofocus={@next is none} on.click={start_again()}>
+        "Try again"
+      </button>
       if play.rush is some(rush) {
-        <button on.click={if is_meant(event) { link.copy_rush(rush.date) }}>
-          "Copy link"
-        </button>
+        <button on.click={link.copy_rush(rush.date)}>"Copy link"</button>
       }
     </div>
-    <button class="link" on.click={if is_meant(event) { @shows_log = true }}>
-      "Hump by hump"
-    </button>
-  </section>
+    <button class="link" on.click={@shows_log = true}>"Hump by hump"</button>
+  </GuardedCard>
   if @shows_log {
     <HumpLog legs={play.legs} shows_leg={play.rush is not none} on.close={@shows_log = false}/>
   }
