@@ -19,6 +19,7 @@ window.AudioContext = class extends OfflineAudioContext {
 
 const text = (selector) => document.querySelector(selector)?.textContent;
 const news = () => text(".stage [role=status]");
+const savedRushes = () => JSON.parse(localStorage.getItem("square-wheels.rush-bests"))?.scores ?? null;
 const key = (type, name) => new KeyboardEvent(type, { key: name, bubbles: true, cancelable: true });
 const space = (type) => key(type, " ");
 
@@ -107,5 +108,20 @@ async function stalledRush(game) {
   await send(5200, window, new FocusEvent("blur"));
   await drawAt(60000);
   const after_blur = [news(), text(".lead strong")];
-  return { during_stall, after_stall, after_blur, saved: localStorage.getItem("square-wheels.rush-bests") };
+  return { during_stall, after_stall, after_blur, saved: savedRushes() };
+}
+
+// The stall is so long that the result appears before the page hears of a release that was in time.
+async function stalledPastResult(game) {
+  await send(0, game, space("keydown"));
+  await send(1000, game, space("keyup"));
+  await send(3000, game, space("keydown"));
+  for (const time of [5000, 8000]) await drawAt(time);
+  const at_first_result = savedRushes();
+  await send(4000, game, space("keyup"));
+  const after_release = savedRushes();
+
+  // The cart rides the new hump, and then its jolt dies away.
+  for (const time of [9000, 12000]) await drawAt(time);
+  return { at_first_result, after_release, at_second_result: savedRushes() };
 }

@@ -49,3 +49,8 @@ assert report == {
     "after_blur": ["Paused: Hold to go on", "0.4 s"],
     "saved": None,
 }
+
+# That release's lead has run out too, but more may be on the way, so only the result settles that.
+report = play("stalledPastResult", RUSH)
+one_hump, two_humps = ({"2027-01-09": {"humps": humps, "soup": 500}} for humps in [1, 2])
+assert report == {"at_first_result": one_hump, "after_release": one_hump, "at_second_result": two_humps}

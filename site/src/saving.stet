@@ -1,23 +1,21 @@
 // A score is saved as soon as it's settled, since the player may not wait for the cart.
+//
+// A frame alone can't be sure that the road has run out, since a release may be on its way. That's
+// settled by an event that came too late, by the result's appearing, or by giving the game up.
 import browser
 import ./play
 import ./progress
 import ./ride
 
-// A frame alone can't be sure that the road has run out, since a release may be on its way. So the
-// time counts only once the result has appeared, or the player gives the game up.
-live settled =
-  play.game.settled(sure_until: if ride.shows_result { play.latest_frame } else { none })
+task save_during_play {
+  restart on play.game.settled(sure_until: none), ride.shows_result
 
-task save_when_settled {
-  run while @settled is some(score)
-
-  progress.record(score)
+  save_if_settled(sure_until: if ride.shows_result { play.latest_frame } else { none })
 }
 
 // The task can't do this, since the game is gone by the time that it would look.
-pub fn save_before_giving_up() {
-  if play.game.settled(sure_until: window.performance.now()) is some(score) {
-    progress.record(score)
-  }
+pub fn save_before_giving_up() { save_if_settled(sure_until: window.performance.now()) }
+
+fn save_if_settled(sure_until: F64?) {
+  if play.game.settled(sure_until) is some(score) { progress.record(score) }
 }
